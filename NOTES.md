@@ -1,0 +1,25 @@
+# Notes
+
+## Open questions
+SPEC.md leaves these open. Each has the answer that the program gives today.
+
+1. **Which lines are similar, and how far does testing widen?** Lines with the same `activity`. An
+   error adds the three largest of them that aren't picked yet.
+2. **Does an error in an extra line widen testing again?** Yes, since SPEC.md makes no exception.
+   So a factor that's wrong on every diesel line leads the auditor through every diesel line.
+3. **Should a projection be capped at what the lines claim?** It isn't. Each random line stands for
+   a whole interval, which is right on average over all starts. But where most evidence is missing,
+   or the small lines add up to only a few intervals, the projected overstatement can be more than
+   those lines claim. The report gives what they claim beside it.
+4. **What about lines that claim nothing, or less?** A line of 0 kg can't be hit by the sample, so
+   the report counts such lines. A negative line, such as a credit note, is refused.
+
+## What must always hold
+1. Every kilogram has the same chance of being picked, and anyone can redo the picks from the
+   recorded start and interval.
+2. A line at least as large as the interval is always examined before the partner gets a report.
+3. A sample is drawn once. After that nobody changes the inventory, or drops or swaps a pick.
+4. Missing evidence counts as an error for the line's whole claim, and never earns a substitute.
+5. An error widens testing among similar lines, and those extra lines never move the projection.
+6. No finding is ever lost, and a report never changes once the partner has it.
+7. Only an audit's auditor can change it, and only they and its partner can see it.
