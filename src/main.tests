@@ -1,0 +1,19 @@
+// Tests of the whole server. The searches here find each route by themselves.
+import server/access_test { Customer }
+import server/request_search
+import server/scenarios
+import ./scenes { log_in, sign_up, terms, with_server }
+
+// A customer is one audit's people.
+fn set_up_customer(name: Str) -> Customer {
+  (auditor, partner, spare) = (sign_up(name), sign_up("{name}-partner"), log_in(name))
+  _ = auditor.post("/audits", terms("{name} Ltd", "{name}-partner"))
+  Customer {
+    people: [auditor, partner],
+    leavers: [(spare, spare.new_request("POST", "/logout", ""))],
+  }
+}
+
+test "no sequence of requests breaks a rule" (seed: request_search.Seed) with scenarios {
+  request_search.run(with_server, seed, set_up_customer)
+}

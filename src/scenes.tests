@@ -1,0 +1,24 @@
+// Helpers for the tests that run the real server on a simulated network, disk and clock.
+import json
+import server/scenarios { Reply, TestClient, anonymous, as_user }
+import ./main
+
+pub fn with_server(scene: fn()) { scenarios.run(main.main, scene) }
+
+pub fn sign_up(name: Str) -> TestClient {
+  as_user(name).with_login(anonymous().post("/join", "name={name}&password={name}+password", :form))
+}
+
+pub fn log_in(name: Str) -> TestClient {
+  as_user(name)
+    .with_login(anonymous().post("/login", "name={name}&password={name}+password", :form))
+}
+
+pub fn terms(client: Str, partner: Str) -> Text {
+  year = json.object().put("from", "2026-01-01").put("to", "2026-12-31")
+  json.object().put("client", client).object("period", year).put("partner", partner).finish()
+}
+
+pub fn is_refused(reply: Reply, status: Int, code: Str) -> Bool {
+  reply.status() == status and reply.text_at("error") == code
+}
