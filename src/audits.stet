@@ -1,13 +1,19 @@
-// The routes that open and show audits.
+// The routes that open, show and discard audits.
 import error
 import json { Json }
 import server/http { Created, Reply, Request, Response, SignedIn }
-import server/private_rows { Private }
 import server/verbs { Verbs }
+import ./access { Viewer }
+import ./paging { Page, PageQuery }
 import ./period { Period }
-import ./state { Audit, ClientName, database }
+import ./state { Audit, ClientName, State, database }
 
-pub fn add_routes(edit router: http.Router<Text>) { router.write("POST /audits", open) }
+pub fn add_routes(edit router: http.Router<Text>) {
+  router.write("POST /audits", open)
+  router.read("GET /audits", list)
+  router.read("GET /audits/:id", show)
+  router.write("DELETE /audits/:id", discard)
+}
 
 data AuditView is Json {
   id: Text,
@@ -18,9 +24,9 @@ data AuditView is Json {
   opened_at: Moment,
 }
 
-fn view(id: Str, audit: Audit) -> AuditView {
-  Audit { client, period, auditor, partner, opened_at } = audit
-  AuditView { id, client, period, auditor, partner, opened_at }
+fn view(state: State, viewer: Viewer) -> AuditView {
+  Audit { client, period, auditor, partner, opened_at } = viewer.audit(state)
+  AuditView { id: viewer.audit_id(), client, period, auditor, partner, opened_at }
 }
 
 data NewAudit is Json { client: ClientName, period: Period, partner: Text }
@@ -45,7 +51,33 @@ fn open(caller: SignedIn<Text>, request: Request, new: NewAudit) -> Response {
       opened_at: tx.now,
     }
 
-    state.audits.insert(id, Private(id, audit))
-    Created(view(id, audit)).respond()
+    state.open_audit(id, audit, auditor: tx.user_id, partner: partner.id)
+    Created(view(state, access.auditor_for(state, tx, id))).respond()
+  })
+}
+
+// The audits that the caller is the auditor or the partner of, newest first.
+fn list(caller: SignedIn<Text>, request: Request, query: PageQuery) -> Page<AuditView> {
+  database.read(request, state => {
+    seats = state.seats.all().under(caller.id).reversed()
+    paging.page_of(
+      seats.page(
+        query.from,
+        query.limit,
+        ((_, id), _) => view(state, access.viewer_for(state, caller, id)),
+      )
+    )
+  })
+}
+
+fn show(caller: SignedIn<Text>, request: Request, id: Str) -> AuditView {
+  database.read(request, state => view(state, access.viewer_for(state, caller, id)))
+}
+
+fn discard(caller: SignedIn<Text>, request: Request, id: Str) -> Response {
+  database.write(request, caller, (state, tx) => {
+    _ = access.auditor_for(state, tx, id)
+    state.discard_audit(id)
+    http.empty(204)
   })
 }

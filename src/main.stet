@@ -7,10 +7,16 @@ import server/auth
 import server/config
 import server/http
 import server/members
+import server/private_rows
 import server/saved_state
+import ./access
 import ./accounts
 import ./audits
 import ./state { database }
+
+// An audit's rows can only be read for its auditor or its partner. That takes this claim and those
+// in access.stet.
+claim never uses private_rows.read_as except [access.viewer_for, access.auditor_for]
 
 fn add_routes(edit router: http.Router<Text>) {
   accounts.add_routes(edit router)

@@ -17,3 +17,10 @@ fn set_up_customer(name: Str) -> Customer {
 test "no sequence of requests breaks a rule" (seed: request_search.Seed) with scenarios {
   request_search.run(with_server, seed, set_up_customer)
 }
+
+test "each route keeps audits apart" with scenarios {
+  set_time_limit(5m)
+
+  // An auditor may name any member as the partner, which shares only the auditor's own audit.
+  access_test.run(with_server, set_up_customer, [:shared_input("POST /audits", "partner")])
+}

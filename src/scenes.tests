@@ -22,3 +22,8 @@ pub fn terms(client: Str, partner: Str) -> Text {
 pub fn is_refused(reply: Reply, status: Int, code: Str) -> Bool {
   reply.status() == status and reply.text_at("error") == code
 }
+
+// Opens an audit of 2026 whose partner is Pat, and returns its path.
+pub fn open_audit(auditor: TestClient) -> Text {
+  "/audits/{auditor.post("/audits", terms("Acme", "pat")).text_at("id")}"
+}

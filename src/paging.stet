@@ -1,0 +1,17 @@
+// What every list's request and reply have in common.
+import json { Json }
+import server/http
+import server/store
+
+pub type PageSize = Int where 1 <= it <= 1_000
+
+// `from` is the `next` of the page before.
+pub data PageQuery { from: Text = "", limit: PageSize = 100 }
+pub PageQuery is http.Query
+
+pub data Page<T> { items: List<T>, next: Text? }
+pub Page<T: Json> is Json { writes_null = true }
+
+pub fn page_of<T: Owned>(take page: store.Page<T>) -> Page<T> {
+  Page { items: page.items, next: page.next }
+}

@@ -1,0 +1,55 @@
+// These tests break each rule in `State.rules` on purpose. The routes never do, so nothing else
+// would notice if a rule were weakened.
+import ./fixtures
+
+// Returns the rule that refuses this edit by `user_id`, or none if it's allowed.
+fn refusal(before: State, user_id: Str, make_edit: fn(edit State)) -> Text? {
+  var after = copy before, tx = saved_state.fake_tx(user_id, Moment.epoch())
+  make_edit(edit after)
+  saved_state.run_rules(before, after, edit tx)
+  tx.broken_rule.map(broken => "{broken.text()}")
+}
+
+fn audit_of(client: ClientName) -> Audit {
+  Audit {
+    client,
+    period: fixtures.year(),
+    auditor: "ann",
+    partner: "pat",
+    opened_at: Moment.epoch(),
+  }
+}
+
+fn opened() -> State {
+  var state = State {}
+  state.open_audit("a", audit_of("Acme"), "ann", "pat")
+  state
+}
+
+test "an audit's terms and people never change" {
+  expect refusal(opened(), "ann", state => state.audits.put("a", Private("a", audit_of("Other"))))
+    == "an audit's terms never change"
+
+  rule = "an audit's people never change"
+  expect refusal(opened(), "ann", state => state.seats.put(("eve", "a"), :partner)) == rule
+  expect refusal(opened(), "ann", state => state.seats.put(("pat", "a"), :auditor)) == rule
+  expect refusal(opened(), "ann", state => state.seats.remove(("pat", "a"))) == rule
+}
+
+test "only its auditor opens or discards an audit" {
+  rule = "only its auditor opens or discards an audit"
+  expect refusal(opened(), "ann", state => state.discard_audit("a")) is none
+  expect refusal(opened(), "pat", state => state.discard_audit("a")) == rule
+  expect refusal(opened(), "pat", state => state.open_audit("b", audit_of("B"), "ann", "pat"))
+    == rule
+}
+
+fn open_more(edit state: State, count: Int) {
+  for i in 0..count { state.open_audit("{i}", audit_of("Acme"), "ann", "pat") }
+}
+
+test "an auditor has at most 1,000 audits" {
+  expect refusal(opened(), "ann", state => open_more(edit state, 999)) is none
+  expect refusal(opened(), "ann", state => open_more(edit state, 1_000))
+    == "You have too many audits."
+}
