@@ -1,0 +1,68 @@
+// A client's inventory, with the lines' claimed kilograms laid end to end.
+import json { Json }
+import server/store
+import ./emissions { Document, Emissions, Factor, Kg, Quantity, Unit }
+import ./period { Period }
+
+pub const max_lines = 50_000
+
+// What was burned or bought, such as "diesel".
+pub type Activity = Text where 1 <= it.size <= 100 and not it.is_blank()
+
+// A line as the client gives it.
+pub data Entry {
+  document: Document,
+  activity: Activity,
+  quantity: Quantity,
+  unit: Unit,
+  period: Period,
+  factor: Factor,
+}
+
+pub Entry is Json
+
+// A line covers the `claimed` kilograms that begin `offset` kilograms into the inventory.
+pub data Line { entry: Entry, claimed: Emissions, offset: Emissions }
+
+pub type Inventory { pub readonly lines: List<Line> = [], pub readonly total: Emissions = 0 }
+  claim is_end_to_end(@lines, @total)
+
+// Each line begins where the one before it ends, from 0 up to `total`.
+pub fn is_end_to_end(lines: [Line], total: Emissions) -> Bool {
+  total == end_of(lines) and every i in 0..lines.size { lines[i].offset == end_of(lines[..i]) }
+}
+
+fn end_of(lines: [Line]) -> Kg {
+  if lines.last() is some(last) { last.offset + last.claimed } else { 0 }
+}
+
+pub Inventory is store.Row
+
+// The line at this index takes the inventory over a billion tonnes.
+pub data TooLarge { index: Size }
+
+spec fn is_line_of(line: Line, entry: Entry) -> Bool {
+  line.entry == entry and emissions.emissions_of(entry.quantity, entry.factor) == line.claimed
+}
+
+pub fn Inventory.of(entries: [Entry]) -> Inventory {
+  claim if succeeds {
+    result.lines.size == entries.size
+      and every i in 0..entries.size { is_line_of(result.lines[i], entries[i]) }
+  }
+
+  var lines = List<Line>(), total: Emissions = 0
+  for index, entry in entries {
+    invariant lines.size == index and is_end_to_end(lines, total)
+    invariant every i in 0..index { is_line_of(lines[i], entries[i]) }
+
+    claimed = emissions.emissions_of(entry.quantity, entry.factor) else fail TooLarge { index }
+    lines.push(Line { entry, claimed, offset: total })
+    total = Emissions.of(total + claimed) else fail TooLarge { index }
+  }
+
+  Inventory { lines, total }
+}
+
+// People count lines from 1.
+pub fn number_of(index: Size) -> Int { index + 1 }
