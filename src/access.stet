@@ -4,6 +4,7 @@ import error
 import server/http
 import server/private_rows { Private, Reader }
 import server/saved_state { Tx }
+import ./inventory { Inventory }
 import ./state { Audit, State }
 
 // The right to read one audit's rows.
@@ -37,4 +38,9 @@ pub fn Viewer.open<T>(self, stored: Private<T>) -> read T {
 
 pub fn Viewer.audit(self, state: State) -> Audit {
   @open(state.audits.get(@audit_id()) else panic("a seat's audit exists"))
+}
+
+// It has no lines until the auditor loads some.
+pub fn Viewer.inventory(self, state: State) -> Frozen<Inventory> {
+  @open(state.inventories.get(@audit_id()) else return Frozen.of(Inventory.empty()))
 }

@@ -4,6 +4,7 @@ import json { Json }
 import server/http { Created, Reply, Request, Response, SignedIn }
 import server/verbs { Verbs }
 import ./access { Viewer }
+import ./emissions { Emissions }
 import ./paging { Page, PageQuery }
 import ./period { Period }
 import ./state { Audit, ClientName, State, database }
@@ -22,11 +23,23 @@ data AuditView is Json {
   auditor: Text,
   partner: Text,
   opened_at: Moment,
+  lines: Int,
+  claimed_kg: Emissions,
 }
 
 fn view(state: State, viewer: Viewer) -> AuditView {
   Audit { client, period, auditor, partner, opened_at } = viewer.audit(state)
-  AuditView { id: viewer.audit_id(), client, period, auditor, partner, opened_at }
+  laid = viewer.inventory(state)
+  AuditView {
+    id: viewer.audit_id(),
+    client,
+    period,
+    auditor,
+    partner,
+    opened_at,
+    lines: laid.lines.size,
+    claimed_kg: laid.total,
+  }
 }
 
 data NewAudit is Json { client: ClientName, period: Period, partner: Text }

@@ -15,7 +15,14 @@ pub fn year() -> Period { period("2026-01-01", "2026-12-31") }
 
 // A line for March whose factor is 1, so that it claims `kg`.
 pub fn entry(kg: Int, activity: Activity = "diesel") -> Entry {
-  Entry { document: "invoice", activity, quantity: Quantity(kg), unit: "litre", period: period("2026-03-01", "2026-03-31"), factor: 1 }
+  Entry {
+    document: "invoice",
+    activity,
+    quantity: Quantity(kg),
+    unit: "litre",
+    period: period("2026-03-01", "2026-03-31"),
+    factor: 1,
+  }
 }
 
 pub fn inventory_of(sizes: [Int]) -> Inventory { Inventory.of(sizes.map(kg => entry(kg))) }

@@ -38,6 +38,8 @@ fn end_of(lines: [Line]) -> Kg {
 
 pub Inventory is store.Row
 
+pub fn Inventory.empty() -> Inventory { Inventory {} }
+
 // The line at this index takes the inventory over a billion tonnes.
 pub data TooLarge { index: Size }
 

@@ -12,6 +12,7 @@ import server/saved_state
 import ./access
 import ./accounts
 import ./audits
+import ./inventory_routes
 import ./state { database }
 
 // An audit's rows can only be read for its auditor or its partner. That takes this claim and those
@@ -21,6 +22,7 @@ claim never uses private_rows.read_as except [access.viewer_for, access.auditor_
 fn add_routes(edit router: http.Router<Text>) {
   accounts.add_routes(edit router)
   audits.add_routes(edit router)
+  inventory_routes.add_routes(edit router)
   router.health("/healthz", () => true)
 }
 

@@ -2,12 +2,14 @@
 import server/access_test { Customer }
 import server/request_search
 import server/scenarios
-import ./scenes { log_in, sign_up, terms, with_server }
+import ./fixtures
+import ./scenes { load, log_in, sign_up, terms, with_server }
 
 // A customer is one audit's people.
 fn set_up_customer(name: Str) -> Customer {
   (auditor, partner, spare) = (sign_up(name), sign_up("{name}-partner"), log_in(name))
-  _ = auditor.post("/audits", terms("{name} Ltd", "{name}-partner"))
+  audit = "/audits/{auditor.post("/audits", terms("{name} Ltd", "{name}-partner")).text_at("id")}"
+  _ = load(auditor, audit, [100, 10, 10, 10, 10].map(kg => fixtures.entry(kg, "{name} fuel")))
   Customer {
     people: [auditor, partner],
     leavers: [(spare, spare.new_request("POST", "/logout", ""))],

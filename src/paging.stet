@@ -4,9 +4,10 @@ import server/http
 import server/store
 
 pub type PageSize = Int where 1 <= it <= 1_000
+pub const usual_size = 100
 
 // `from` is the `next` of the page before.
-pub data PageQuery { from: Text = "", limit: PageSize = 100 }
+pub data PageQuery { from: Text = "", limit: PageSize = usual_size }
 pub PageQuery is http.Query
 
 pub data Page<T> { items: List<T>, next: Text? }

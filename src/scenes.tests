@@ -1,6 +1,7 @@
 // Helpers for the tests that run the real server on a simulated network, disk and clock.
 import json
 import server/scenarios { Reply, TestClient, anonymous, as_user }
+import ./inventory { Entry }
 import ./main
 
 pub fn with_server(scene: fn()) { scenarios.run(main.main, scene) }
@@ -26,4 +27,8 @@ pub fn is_refused(reply: Reply, status: Int, code: Str) -> Bool {
 // Opens an audit of 2026 whose partner is Pat, and returns its path.
 pub fn open_audit(auditor: TestClient) -> Text {
   "/audits/{auditor.post("/audits", terms("Acme", "pat")).text_at("id")}"
+}
+
+pub fn load(auditor: TestClient, audit: Str, entries: List<Entry>) -> Reply {
+  auditor.put("{audit}/inventory", json.object().put("lines", entries).finish())
 }

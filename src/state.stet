@@ -2,6 +2,7 @@
 import server/private_rows { Private }
 import server/saved_state { Tx }
 import server/store
+import ./inventory { Inventory }
 import ./period { Period }
 
 pub type ClientName = Text where 1 <= it.size <= 200 and not it.is_blank()
@@ -32,6 +33,8 @@ pub type State {
   pub audits: store.Table<Text, Private<Audit>> = store.Table(),
   // By member and audit.
   pub seats: store.Table<(Text, Text), Role, store.InMemory, SeatIndexes> = store.Table(),
+  // An inventory is one row, since it's only ever replaced whole.
+  pub inventories: store.Table<Text, Private<Frozen<Inventory>>> = store.Table(),
 }
 
 pub State is store.Tables
@@ -48,6 +51,7 @@ pub fn State.open_audit(edit self, id: Str, take audit: Audit, auditor: Str, par
 
 pub fn State.discard_audit(edit self, id: Str) {
   @audits.remove(id)
+  @inventories.remove(id)
   for key in @seats.all_with_key(it => it.audit, id).keys() { @seats.remove(key) }
 }
 
@@ -58,7 +62,7 @@ pub State is saved_state.Stored {
 
   fn rules(before: State, after: State, edit tx: Tx) {
     // A new table won't compile until it's listed here.
-    State { audits, seats } = after
+    State { audits, seats, inventories } = after
 
     terms_are_fixed = audits.all_changes(before.audits, (_, was, now) => was is none or now is none)
     tx.guard_rule("an audit's terms never change", terms_are_fixed)
@@ -75,6 +79,12 @@ pub State is saved_state.Stored {
     })
 
     tx.guard_rule("an audit's people never change", people_are_fixed)
+
+    loaded_by_auditor = inventories.all_changes(
+      before.inventories,
+      (id, _, _) => before.role(tx.user_id, id) == :auditor,
+    )
+    tx.guard_rule("only its auditor changes an inventory", loaded_by_auditor)
 
     tx.guard_rule(
       "an auditor has at most 1,000 audits",

@@ -53,3 +53,20 @@ test "an auditor has at most 1,000 audits" {
   expect refusal(opened(), "ann", state => open_more(edit state, 1_000))
     == "You have too many audits."
 }
+
+fn load(edit state: State, sizes: [Int]) {
+  state.inventories.put("a", Private("a", Frozen.of(fixtures.inventory_of(sizes))))
+}
+
+test "only its auditor changes an inventory" {
+  expect refusal(opened(), "ann", state => load(edit state, [1])) is none
+  expect refusal(opened(), each("pat", "eve", ""), state => load(edit state, [1]))
+    == "only its auditor changes an inventory"
+}
+
+test "a discarded audit leaves nothing behind" {
+  var state = opened()
+  load(edit state, [1])
+  state.discard_audit("a")
+  expect state.audits.size() + state.seats.size() + state.inventories.size() == 0
+}

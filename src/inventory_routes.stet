@@ -1,0 +1,97 @@
+// The routes that load an audit's inventory and list its lines.
+import error
+import json { Json }
+import server/http { Request, Response, SignedIn }
+import server/private_rows { Private }
+import server/verbs { Verbs }
+import ./access
+import ./emissions { Emissions, Factor, Quantity }
+import ./inventory { Entry, Inventory, max_lines }
+import ./paging { Page, PageSize }
+import ./period { Period }
+import ./state { database }
+
+pub fn add_routes(edit router: http.Router<Text>) {
+  router.with(http.Options { max_body: 32 << 20, cpu: 5s }, group => {
+    group.write("PUT /audits/:id/inventory", load_json)
+  })
+
+  router.read("GET /audits/:id/inventory", list)
+}
+
+data NewInventory is Json { lines: List<Entry> }
+data Loaded is Json { lines: Int, claimed_kg: Emissions }
+
+fn load_json(caller: SignedIn<Text>, request: Request, id: Str, new: NewInventory) -> Response {
+  replace_inventory(caller, request, id, new.lines)
+}
+
+// Replaces the whole inventory, so a file that's sent twice isn't counted twice.
+fn replace_inventory(
+  caller: SignedIn<Text>,
+  request: Request,
+  id: Str,
+  entries: [Entry],
+) -> Response {
+  error.check(
+    entries.size <= max_lines,
+    "An inventory has at most {max_lines} lines.",
+    code: "too_many_lines",
+  )
+  laid = Frozen.of(Inventory.of(entries)) catch e {
+    fail error.bad_request(
+      "Line {inventory.number_of(e.index)} takes the inventory over a billion tonnes.",
+      code: "too_large",
+    )
+  }
+
+  database.write(request, caller, (state, tx) => {
+    _ = access.auditor_for(state, tx, id)
+    state.inventories.put(id, Private(id, laid))
+    http.json_of(200, Loaded { lines: laid.lines.size, claimed_kg: laid.total })
+  })
+}
+
+pub data LineView {
+  number: Int,
+  document: Text,
+  activity: Text,
+  quantity: Quantity,
+  unit: Text,
+  period: Period,
+  factor: Factor,
+  claimed_kg: Emissions,
+  offset_kg: Emissions,
+}
+
+pub LineView is Json
+
+pub fn line_view(laid: Inventory, index: Size) -> LineView {
+  line = laid.lines[index]
+  Entry { document, activity, quantity, unit, period, factor } = line.entry
+  LineView {
+    number: inventory.number_of(index),
+    document,
+    activity,
+    quantity,
+    unit,
+    period,
+    factor,
+    claimed_kg: line.claimed,
+    offset_kg: line.offset,
+  }
+}
+
+type LineNumber = Int where 1 <= it <= max_lines
+data LinesQuery is http.Query { from: LineNumber = 1, limit: PageSize = paging.usual_size }
+
+fn list(caller: SignedIn<Text>, request: Request, id: Str, query: LinesQuery) -> Page<LineView> {
+  database.read(request, state => {
+    laid = access.viewer_for(state, caller, id).inventory(state)
+    first = query.from - 1
+    end = min(first + query.limit, laid.lines.size)
+    var items = List<LineView>()
+    for index in first..end { items.push(line_view(laid, index)) }
+    Page { items, next: if end < laid.lines.size { "{inventory.number_of(end)}" } else { none } }
+  })
+}
