@@ -1,0 +1,84 @@
+// Picks lines at regular intervals along an inventory's claimed kilograms.
+import ./emissions { Emissions }
+import ./inventory { Inventory, Line }
+
+pub type Interval = Emissions where it > 0
+
+// The sample's points are at `start`, `start + interval`, `start + 2 * interval` and so on.
+pub data Plan { interval: Interval, start: Emissions } where start < interval
+
+// Why a line has to be examined. A `large` line claims at least the interval, and a `random` one
+// is a smaller line that a point fell on.
+pub type Selection = large | random
+
+// Whether point number `k` falls on one of the line's grams.
+spec fn falls_on(plan: Plan, k: Int, line: Line) -> Bool {
+  line.offset.units
+    <= plan.start.units + k * plan.interval.units
+    < line.offset.units + line.claimed.units
+}
+
+// The same for any point, worked out from how far into the line the next one comes.
+spec fn is_hit(start: Int, interval: Int, line: Line) -> Bool {
+  interval > 0 and (start - line.offset.units).floor_mod(interval) < line.claimed.units
+}
+
+pub fn Plan.selection(self, line: Line) -> Selection? {
+  claim (result is not none) == any k: Int { k >= 0 and falls_on(self, k, line) }
+  claim (result is not none) == is_hit(@start.units, @interval.units, line)
+  claim (result == :large) == (line.claimed >= @interval)
+
+  // The number of the first point that isn't before the line.
+  spec first = -(@start.units - line.offset.units).floor_div(@interval.units)
+  prove first >= 0 and falls_on(self, first, line) == is_hit(@start.units, @interval.units, line)
+
+  if line.claimed >= @interval { return :large }
+  grams_to_next_point = (@start.units - line.offset.units).floor_mod(@interval.units)
+  if grams_to_next_point < line.claimed.units { :random } else { none }
+}
+
+// A smaller line is hit from as many of the possible starts as it has grams, wherever it lies.
+pub proof fn chance_is_in_proportion(interval: Interval, line: Line) {
+  require line.claimed < interval
+  claim range_list(0, interval.units).count(start => is_hit(start, interval.units, line))
+    == line.claimed.units
+
+  hits_below(interval.units, interval.units, line)
+}
+
+// The starts that hit a line are one run, which may wrap around to 0.
+proof fn hits_below(n: Int, interval: Int, line: Line) {
+  require 0 <= n <= interval, line.claimed.units < interval
+
+  spec from = line.offset.units % interval
+  spec to = from + line.claimed.units
+  claim range_list(0, n).count(start => is_hit(start, interval, line))
+    == max(min(n, to) - from, 0) + min(n, max(to - interval, 0))
+
+  if n > 0 {
+    hits_below(n - 1, interval, line)
+    prove (n - 1 - line.offset.units).floor_mod(interval)
+      == if n - 1 >= from { n - 1 - from } else { n - 1 - from + interval }
+    prove range_list(0, n) == range_list(0, n - 1) + [n - 1]
+  }
+}
+
+pub data Selected { index: Size, selection: Selection }
+
+// The lines to examine, in the inventory's order.
+pub fn draw(laid: Inventory, plan: Plan) -> List<Selected> {
+  claim every chosen in result {
+    chosen.index < laid.lines.size and plan.selection(laid.lines[chosen.index]) == chosen.selection
+  }
+
+  claim every i in 0..laid.lines.size {
+    if plan.selection(laid.lines[i]) is not none { result.any(chosen => chosen.index == i) }
+  }
+
+  var sample = List<Selected>()
+  for index, line in laid.lines {
+    if plan.selection(line) is some(selection) { sample.push(Selected { index, selection }) }
+  }
+
+  sample
+}
