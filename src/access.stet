@@ -5,7 +5,7 @@ import server/http
 import server/private_rows { Private, Reader }
 import server/saved_state { Tx }
 import ./inventory { Inventory }
-import ./state { Audit, State }
+import ./state { Audit, Sample, State }
 
 // The right to read one audit's rows.
 pub check Viewer { reader: Reader }
@@ -44,3 +44,5 @@ pub fn Viewer.audit(self, state: State) -> Audit {
 pub fn Viewer.inventory(self, state: State) -> Frozen<Inventory> {
   @open(state.inventories.get(@audit_id()) else return Frozen.of(Inventory.empty()))
 }
+
+pub fn Viewer.sample(self, state: State) -> Sample? { @open(try state.samples.get(@audit_id())) }

@@ -7,7 +7,7 @@ import ./access { Viewer }
 import ./emissions { Emissions }
 import ./paging { Page, PageQuery }
 import ./period { Period }
-import ./state { Audit, ClientName, State, database }
+import ./state { Audit, ClientName, Stage, State, database }
 
 pub fn add_routes(edit router: http.Router<Text>) {
   router.write("POST /audits", open)
@@ -23,6 +23,7 @@ data AuditView is Json {
   auditor: Text,
   partner: Text,
   opened_at: Moment,
+  stage: Stage,
   lines: Int,
   claimed_kg: Emissions,
 }
@@ -37,6 +38,7 @@ fn view(state: State, viewer: Viewer) -> AuditView {
     auditor,
     partner,
     opened_at,
+    stage: state.stage(viewer.audit_id()),
     lines: laid.lines.size,
     claimed_kg: laid.total,
   }
@@ -90,6 +92,7 @@ fn show(caller: SignedIn<Text>, request: Request, id: Str) -> AuditView {
 fn discard(caller: SignedIn<Text>, request: Request, id: Str) -> Response {
   database.write(request, caller, (state, tx) => {
     _ = access.auditor_for(state, tx, id)
+    state.check_stage(id, :planning)
     state.discard_audit(id)
     http.empty(204)
   })

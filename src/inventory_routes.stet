@@ -47,6 +47,7 @@ fn replace_inventory(
 
   database.write(request, caller, (state, tx) => {
     _ = access.auditor_for(state, tx, id)
+    state.check_stage(id, :planning)
     state.inventories.put(id, Private(id, laid))
     http.json_of(200, Loaded { lines: laid.lines.size, claimed_kg: laid.total })
   })

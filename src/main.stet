@@ -13,6 +13,8 @@ import ./access
 import ./accounts
 import ./audits
 import ./inventory_routes
+import ./pick_routes
+import ./sample_routes
 import ./state { database }
 
 // An audit's rows can only be read for its auditor or its partner. That takes this claim and those
@@ -23,6 +25,8 @@ fn add_routes(edit router: http.Router<Text>) {
   accounts.add_routes(edit router)
   audits.add_routes(edit router)
   inventory_routes.add_routes(edit router)
+  sample_routes.add_routes(edit router)
+  pick_routes.add_routes(edit router)
   router.health("/healthz", () => true)
 }
 

@@ -1,15 +1,23 @@
 // Tests of the whole server. The searches here find each route by themselves.
 import server/access_test { Customer }
 import server/request_search
-import server/scenarios
+import server/scenarios { TestClient }
 import ./fixtures
-import ./scenes { load, log_in, sign_up, terms, with_server }
+import ./scenes { draw, load, log_in, sign_up, terms, with_server }
 
-// A customer is one audit's people.
-fn set_up_customer(name: Str) -> Customer {
-  (auditor, partner, spare) = (sign_up(name), sign_up("{name}-partner"), log_in(name))
+fn loaded_audit(auditor: TestClient, name: Str) -> Text {
   audit = "/audits/{auditor.post("/audits", terms("{name} Ltd", "{name}-partner")).text_at("id")}"
   _ = load(auditor, audit, [100, 10, 10, 10, 10].map(kg => fixtures.entry(kg, "{name} fuel")))
+  audit
+}
+
+// A customer is an auditor and a partner, with an audit at each stage.
+fn set_up_customer(name: Str) -> Customer {
+  (auditor, partner, spare) = (sign_up(name), sign_up("{name}-partner"), log_in(name))
+  testing = loaded_audit(auditor, name)
+  _ = draw(auditor, testing, 100)
+  _ = loaded_audit(auditor, name)
+
   Customer {
     people: [auditor, partner],
     leavers: [(spare, spare.new_request("POST", "/logout", ""))],

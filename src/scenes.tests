@@ -32,3 +32,20 @@ pub fn open_audit(auditor: TestClient) -> Text {
 pub fn load(auditor: TestClient, audit: Str, entries: List<Entry>) -> Reply {
   auditor.put("{audit}/inventory", json.object().put("lines", entries).finish())
 }
+
+pub fn draw(auditor: TestClient, audit: Str, interval_kg: Int) -> Reply {
+  auditor.post("{audit}/sample", json.object().put("interval_kg", interval_kg).finish())
+}
+
+// The numbers of the lines that were picked for this reason.
+pub fn picked(client: TestClient, audit: Str, reason: Str) -> List<Int> {
+  picks = client.get("{audit}/picks")
+  var numbers = List<Int>()
+  for i in 0..picks.int_at("items.size") {
+    if picks.text_at("items.{i}.reason") == reason {
+      numbers.push(picks.int_at("items.{i}.line.number"))
+    }
+  }
+
+  numbers
+}

@@ -1,9 +1,11 @@
 // The stored data, and the rules that every change to it has to pass.
+import error
 import server/private_rows { Private }
 import server/saved_state { Tx }
 import server/store
 import ./inventory { Inventory }
 import ./period { Period }
+import ./sampling { Plan, Selection }
 
 pub type ClientName = Text where 1 <= it.size <= 200 and not it.is_blank()
 
@@ -15,6 +17,10 @@ pub data Audit {
   partner: Text,
   opened_at: Moment,
 }
+
+pub data Sample { plan: Plan, drawn_at: Moment }
+
+pub type Stage = planning | testing
 
 pub type Role = auditor | partner
 
@@ -35,6 +41,9 @@ pub type State {
   pub seats: store.Table<(Text, Text), Role, store.InMemory, SeatIndexes> = store.Table(),
   // An inventory is one row, since it's only ever replaced whole.
   pub inventories: store.Table<Text, Private<Frozen<Inventory>>> = store.Table(),
+  pub samples: store.Table<Text, Private<Sample>> = store.Table(),
+  // By audit and line's index. A row isn't Private, since it says little more than its key does.
+  pub picks: store.Table<(Text, Size), Selection> = store.Table(),
 }
 
 pub State is store.Tables
@@ -42,6 +51,18 @@ pub State is store.Tables
 pub const database = saved_state.Database<State>.new()
 
 pub fn State.role(self, member: Str, audit: Str) -> Role? { @seats.get((member, audit)) }
+
+pub fn State.stage(self, id: Str) -> Stage {
+  if @samples.has(id) { :testing } else { :planning }
+}
+
+pub fn State.check_stage(self, id: Str, wanted: Stage) {
+  match @stage(id) {
+    stage if stage == wanted => {}
+    :planning => fail error.conflict("The sample hasn't been drawn yet.", code: "not_drawn")
+    :testing => fail error.conflict("The sample has already been drawn.", code: "already_drawn")
+  }
+}
 
 pub fn State.open_audit(edit self, id: Str, take audit: Audit, auditor: Str, partner: Str) {
   @audits.insert(id, Private(id, audit))
@@ -55,6 +76,14 @@ pub fn State.discard_audit(edit self, id: Str) {
   for key in @seats.all_with_key(it => it.audit, id).keys() { @seats.remove(key) }
 }
 
+pub fn State.draw_sample(edit self, id: Str, laid: Inventory, take sample: Sample) {
+  for chosen in sampling.draw(laid, sample.plan) {
+    @picks.insert((id, chosen.index), chosen.selection)
+  }
+
+  @samples.insert(id, Private(id, sample))
+}
+
 const max_audits_per_auditor = 1_000
 
 pub State is saved_state.Stored {
@@ -62,7 +91,7 @@ pub State is saved_state.Stored {
 
   fn rules(before: State, after: State, edit tx: Tx) {
     // A new table won't compile until it's listed here.
-    State { audits, seats, inventories } = after
+    State { audits, seats, inventories, samples, picks } = after
 
     terms_are_fixed = audits.all_changes(before.audits, (_, was, now) => was is none or now is none)
     tx.guard_rule("an audit's terms never change", terms_are_fixed)
@@ -85,6 +114,22 @@ pub State is saved_state.Stored {
       (id, _, _) => before.role(tx.user_id, id) == :auditor,
     )
     tx.guard_rule("only its auditor changes an inventory", loaded_by_auditor)
+
+    drawn_by_auditor =
+      samples.all_changes(before.samples, (id, _, _) => before.role(tx.user_id, id) == :auditor)
+    tx.guard_rule("only its auditor draws a sample", drawn_by_auditor)
+
+    // Discarding an audit would hide a draw from its partner.
+    drawn_once = samples.all_old_rows(before.samples, _ => false)
+      and inventories.all_changes(before.inventories, (id, _, _) => not samples.has(id))
+      and audits.all_changes(before.audits, (id, _, _) => not samples.has(id))
+    tx.guard_rule("a sample is drawn once, and its audit and inventory then stay", drawn_once)
+
+    picks_stand = picks.all_changes(
+      before.picks,
+      ((id, _), was, _) => was is none and samples.has(id) and not before.samples.has(id),
+    )
+    tx.guard_rule("no pick is dropped, swapped or slipped into the sample", picks_stand)
 
     tx.guard_rule(
       "an auditor has at most 1,000 audits",

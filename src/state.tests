@@ -70,3 +70,35 @@ test "a discarded audit leaves nothing behind" {
   state.discard_audit("a")
   expect state.audits.size() + state.seats.size() + state.inventories.size() == 0
 }
+
+fn draw(edit state: State) {
+  sample = Sample { plan: Plan { interval: 10, start: 0 }, drawn_at: Moment.epoch() }
+  state.draw_sample("a", fixtures.inventory_of([10, 5, 5]), sample)
+}
+
+// Its picks are at indexes 0 and 1.
+fn drawn() -> State {
+  var state = opened()
+  load(edit state, [10, 5, 5])
+  draw(edit state)
+  state
+}
+
+test "only its auditor draws a sample" {
+  expect refusal(opened(), "ann", state => draw(edit state)) is none
+  expect refusal(opened(), "pat", state => draw(edit state)) == "only its auditor draws a sample"
+}
+
+test "a sample is drawn once, and its audit and inventory then stay" {
+  rule = "a sample is drawn once, and its audit and inventory then stay"
+  expect refusal(drawn(), "ann", state => state.samples.remove("a")) == rule
+  expect refusal(drawn(), "ann", state => load(edit state, [1])) == rule
+  expect refusal(drawn(), "ann", state => state.discard_audit("a")) == rule
+}
+
+test "no pick is dropped, swapped or slipped into the sample" {
+  rule = "no pick is dropped, swapped or slipped into the sample"
+  expect refusal(drawn(), "ann", state => state.picks.remove(("a", 1))) == rule
+  expect refusal(drawn(), "ann", state => state.picks.put(("a", 1), :large)) == rule
+  expect refusal(drawn(), "ann", state => state.picks.put(("a", 2), :random)) == rule
+}
