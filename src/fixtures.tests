@@ -1,6 +1,7 @@
 // Values for the tests of pure functions.
 import time
 import ./emissions { Quantity }
+import ./evidence { Seen }
 import ./inventory { Activity, Entry, Inventory }
 import ./period { Period }
 
@@ -26,3 +27,9 @@ pub fn entry(kg: Int, activity: Activity = "diesel") -> Entry {
 }
 
 pub fn inventory_of(sizes: [Int]) -> Inventory { Inventory.of(sizes.map(kg => entry(kg))) }
+
+// Evidence that agrees with `entry(kg)`.
+pub fn seen(kg: Int) -> Seen {
+  Entry { document, quantity, unit, period: covered, factor, .. } = entry(kg)
+  Seen { document, quantity, unit, period: covered, factor }
+}

@@ -43,7 +43,7 @@ pub fn Inventory.empty() -> Inventory { Inventory {} }
 // The line at this index takes the inventory over a billion tonnes.
 pub data TooLarge { index: Size }
 
-spec fn is_line_of(line: Line, entry: Entry) -> Bool {
+pub spec fn is_line_of(line: Line, entry: Entry) -> Bool {
   line.entry == entry and emissions.emissions_of(entry.quantity, entry.factor) == line.claimed
 }
 
