@@ -5,7 +5,7 @@ import server/http
 import server/private_rows { Private, Reader }
 import server/saved_state { Tx }
 import ./inventory { Inventory }
-import ./state { Audit, Sample, State }
+import ./state { Audit, Finding, Sample, State }
 
 // The right to read one audit's rows.
 pub check Viewer { reader: Reader }
@@ -46,3 +46,8 @@ pub fn Viewer.inventory(self, state: State) -> Frozen<Inventory> {
 }
 
 pub fn Viewer.sample(self, state: State) -> Sample? { @open(try state.samples.get(@audit_id())) }
+
+pub fn Viewer.latest_finding(self, state: State, index: Size) -> Finding? {
+  count = state.findings.count_under((@audit_id(), index))
+  @open(try state.findings.get((@audit_id(), index, count)))
+}

@@ -67,4 +67,7 @@ pub fn Inventory.of(entries: [Entry]) -> Inventory {
 }
 
 // People count lines from 1.
+pub type LineNumber = Int where 1 <= it <= max_lines
+
+pub fn index_of(number: LineNumber) -> Size { number - 1 }
 pub fn number_of(index: Size) -> Int { index + 1 }

@@ -6,7 +6,7 @@ import server/private_rows { Private }
 import server/verbs { Verbs }
 import ./access
 import ./emissions { Emissions, Factor, Quantity }
-import ./inventory { Entry, Inventory, max_lines }
+import ./inventory { Entry, Inventory, LineNumber, max_lines }
 import ./paging { Page, PageSize }
 import ./period { Period }
 import ./state { database }
@@ -83,13 +83,12 @@ pub fn line_view(laid: Inventory, index: Size) -> LineView {
   }
 }
 
-type LineNumber = Int where 1 <= it <= max_lines
 data LinesQuery is http.Query { from: LineNumber = 1, limit: PageSize = paging.usual_size }
 
 fn list(caller: SignedIn<Text>, request: Request, id: Str, query: LinesQuery) -> Page<LineView> {
   database.read(request, state => {
     laid = access.viewer_for(state, caller, id).inventory(state)
-    first = query.from - 1
+    first = inventory.index_of(query.from)
     end = min(first + query.limit, laid.lines.size)
     var items = List<LineView>()
     for index in first..end { items.push(line_view(laid, index)) }

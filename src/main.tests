@@ -2,8 +2,9 @@
 import server/access_test { Customer }
 import server/request_search
 import server/scenarios { TestClient }
+import ./evidence { Seen }
 import ./fixtures
-import ./scenes { draw, load, log_in, sign_up, terms, with_server }
+import ./scenes { draw, load, log_in, record, sign_up, terms, with_server }
 
 fn loaded_audit(auditor: TestClient, name: Str) -> Text {
   audit = "/audits/{auditor.post("/audits", terms("{name} Ltd", "{name}-partner")).text_at("id")}"
@@ -16,6 +17,7 @@ fn set_up_customer(name: Str) -> Customer {
   (auditor, partner, spare) = (sign_up(name), sign_up("{name}-partner"), log_in(name))
   testing = loaded_audit(auditor, name)
   _ = draw(auditor, testing, 100)
+  _ = record(auditor, testing, 1, :seen(Seen { ..fixtures.seen(100), document: "{name} bill" }))
   _ = loaded_audit(auditor, name)
 
   Customer {

@@ -1,28 +1,134 @@
-// The routes that lead the auditor through the picked lines.
+// The routes that lead the auditor through the picked lines, and record what each one's evidence
+// shows.
+import error
 import json { Json }
-import server/http { Request, SignedIn }
+import server/http { Created, Reply, Request, Response, SignedIn }
 import server/verbs { Verbs }
-import ./access
-import ./inventory { Inventory }
+import ./access { Viewer }
+import ./emissions { Emissions, Kg }
+import ./evidence { Evidence, Fault }
+import ./inventory { Inventory, Line, LineNumber }
 import ./inventory_routes { LineView, line_view }
-import ./paging { Page, PageQuery }
+import ./paging { Page, PageQuery, PageSize }
 import ./sampling { Selection }
-import ./state { database }
+import ./state { Finding, Note, State, database }
 
-pub fn add_routes(edit router: http.Router<Text>) { router.read("GET /audits/:id/picks", list) }
-
-data PickView is Json { reason: Text, line: LineView }
-
-fn view(laid: Inventory, index: Size, selection: Selection) -> PickView {
-  PickView { reason: selection.name, line: line_view(laid, index) }
+pub fn add_routes(edit router: http.Router<Text>) {
+  router.read("GET /audits/:id/picks", list)
+  router.write("POST /audits/:id/picks/:number/findings", record)
+  router.read("GET /audits/:id/picks/:number/findings", history)
 }
 
-fn list(caller: SignedIn<Text>, request: Request, id: Str, query: PageQuery) -> Page<PickView> {
+// `misstated_kg` is positive if the line claims too much.
+data FindingView is Json {
+  evidence: Evidence,
+  note: Text,
+  faults: List<Fault>,
+  supported_kg: Emissions,
+  misstated_kg: Kg,
+  recorded_at: Moment,
+}
+
+fn finding_view(line: Line, finding: Finding) -> FindingView {
+  FindingView {
+    evidence: finding.evidence,
+    note: finding.note,
+    faults: finding.assessment.faults,
+    supported_kg: finding.assessment.supported,
+    misstated_kg: line.claimed - finding.assessment.supported,
+    recorded_at: finding.recorded_at,
+  }
+}
+
+data PickView is Json { reason: Text, line: LineView, finding: FindingView? }
+
+fn pick_view(laid: Inventory, index: Size, selection: Selection, finding: Finding?) -> PickView {
+  PickView {
+    reason: selection.name,
+    line: line_view(laid, index),
+    finding: finding.map(latest => finding_view(laid.lines[index], latest)),
+  }
+}
+
+type Filter = all | unexamined | errors
+
+data PicksQuery is http.Query {
+  show: Filter = :all,
+  from: Text = "",
+  limit: PageSize = paging.usual_size,
+}
+
+fn Filter.includes(self, finding: Finding?) -> Bool {
+  match self {
+    :all => true
+    :unexamined => finding is none
+    :errors => finding is some(latest) and latest.assessment.is_error()
+  }
+}
+
+fn list(caller: SignedIn<Text>, request: Request, id: Str, query: PicksQuery) -> Page<PickView> {
   database.read(request, state => {
-    laid = access.viewer_for(state, caller, id).inventory(state)
-    picks = state.picks.all().under(id)
+    viewer = access.viewer_for(state, caller, id)
+    laid = viewer.inventory(state)
+    page = state.picks.all().under(id).page(query.from, query.limit, ((_, index), selection) => {
+      finding = viewer.latest_finding(state, index)
+      if query.show.includes(finding) { pick_view(laid, index, selection, finding) } else { none }
+    })
+
+    paging.page_of(page)
+  })
+}
+
+// A line that wasn't picked gets 404, so the auditor can't examine one in place of another.
+fn picked_index(state: State, viewer: Viewer, number: LineNumber) -> Size {
+  index = inventory.index_of(number)
+  _ = error.found(state.picks.get((viewer.audit_id(), index)))
+  index
+}
+
+data NewFinding is Json { evidence: Evidence, note: Note = "" }
+data Recorded is Json { finding: FindingView }
+
+fn record(
+  caller: SignedIn<Text>,
+  request: Request,
+  id: Str,
+  number: LineNumber,
+  new: NewFinding,
+) -> Response {
+  database.write(request, caller, (state, tx) => {
+    auditor = access.auditor_for(state, tx, id)
+    state.check_stage(id, :testing)
+    index = picked_index(state, auditor, number)
+    laid = auditor.inventory(state)
+    assessment = evidence.assess(laid.lines[index], new.evidence, auditor.audit(state).period)
+      else fail error.bad_request("The evidence comes to over a billion tonnes.", code: "too_large")
+
+    finding = Finding { evidence: new.evidence, note: new.note, assessment, recorded_at: tx.now }
+    state.add_finding(id, index, finding)
+    Created(Recorded { finding: finding_view(laid.lines[index], finding) }).respond()
+  })
+}
+
+// A line's findings, oldest first. The last is the one that counts.
+fn history(
+  caller: SignedIn<Text>,
+  request: Request,
+  id: Str,
+  number: LineNumber,
+  query: PageQuery,
+) -> Page<FindingView> {
+  database.read(request, state => {
+    viewer = access.viewer_for(state, caller, id)
+    index = picked_index(state, viewer, number)
+    laid = viewer.inventory(state)
+    findings = state.findings.all().under((id, index))
     paging.page_of(
-      picks.page(query.from, query.limit, ((_, index), selection) => view(laid, index, selection))
+      findings.page(
+        query.from,
+        query.limit,
+        (_, stored) => finding_view(laid.lines[index], viewer.open(stored)),
+      )
     )
   })
 }

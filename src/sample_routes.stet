@@ -19,6 +19,7 @@ data SampleView is Json {
   start_kg: Emissions,
   drawn_at: Moment,
   picked: Int,
+  unexamined: Int,
 }
 
 fn view(state: State, viewer: Viewer) -> SampleView {
@@ -28,6 +29,7 @@ fn view(state: State, viewer: Viewer) -> SampleView {
     start_kg: plan.start,
     drawn_at,
     picked: state.picks.count_under(viewer.audit_id()),
+    unexamined: state.unexamined_count(viewer.audit_id()),
   }
 }
 

@@ -1,6 +1,7 @@
 // Helpers for the tests that run the real server on a simulated network, disk and clock.
 import json
 import server/scenarios { Reply, TestClient, anonymous, as_user }
+import ./evidence { Evidence }
 import ./inventory { Entry }
 import ./main
 
@@ -48,4 +49,17 @@ pub fn picked(client: TestClient, audit: Str, reason: Str) -> List<Int> {
   }
 
   numbers
+}
+
+pub fn record(auditor: TestClient, audit: Str, number: Int, evidence: Evidence) -> Reply {
+  auditor.post("{audit}/picks/{number}/findings", "\{\"evidence\":{json.encode(evidence)}}")
+}
+
+// Signs up Ann and her partner Pat, and draws an audit's sample at an interval of 100 kg.
+pub fn drawn_audit(entries: List<Entry>) -> (TestClient, TestClient, Text) {
+  (ann, pat) = (sign_up("ann"), sign_up("pat"))
+  audit = open_audit(ann)
+  _ = load(ann, audit, entries)
+  expect draw(ann, audit, 100).status() == 201
+  (ann, pat, audit)
 }

@@ -3,6 +3,7 @@ import error
 import server/private_rows { Private }
 import server/saved_state { Tx }
 import server/store
+import ./evidence { Assessment, Evidence }
 import ./inventory { Inventory }
 import ./period { Period }
 import ./sampling { Plan, Selection }
@@ -20,6 +21,9 @@ pub data Audit {
 
 pub data Sample { plan: Plan, drawn_at: Moment }
 
+pub type Note = Text where it.size <= 2_000
+pub data Finding { evidence: Evidence, note: Note, assessment: Assessment, recorded_at: Moment }
+
 pub type Stage = planning | testing
 
 pub type Role = auditor | partner
@@ -34,6 +38,18 @@ pub SeatIndexes is store.Indexes<(Text, Text), Role> {
   }
 }
 
+// An audit, a line's index, and which of that line's findings this is, counting from 1.
+pub type FindingKey = (Text, Size, Int)
+
+pub data FindingIndexes { first_in_audit: store.Index<Text> }
+
+pub FindingIndexes is store.Indexes<FindingKey, Private<Finding>> {
+  fn add_keys(edit self, key: FindingKey, _finding: Private<Finding>) {
+    (audit, _, revision) = key
+    if revision == 1 { @first_in_audit.add(audit) }
+  }
+}
+
 // The owner of each Private row is its audit's id.
 pub type State {
   pub audits: store.Table<Text, Private<Audit>> = store.Table(),
@@ -44,6 +60,8 @@ pub type State {
   pub samples: store.Table<Text, Private<Sample>> = store.Table(),
   // By audit and line's index. A row isn't Private, since it says little more than its key does.
   pub picks: store.Table<(Text, Size), Selection> = store.Table(),
+  pub findings: store.Table<FindingKey, Private<Finding>, store.InMemory, FindingIndexes> =
+    store.Table(),
 }
 
 pub State is store.Tables
@@ -84,14 +102,24 @@ pub fn State.draw_sample(edit self, id: Str, laid: Inventory, take sample: Sampl
   @samples.insert(id, Private(id, sample))
 }
 
+pub fn State.add_finding(edit self, id: Str, index: Size, take finding: Finding) {
+  revision = @findings.count_under((id, index)) + 1
+  @findings.insert((id, index, revision), Private(id, finding))
+}
+
+pub fn State.unexamined_count(self, id: Str) -> Int {
+  @picks.count_under(id) - @findings.count_by(it => it.first_in_audit, id)
+}
+
 const max_audits_per_auditor = 1_000
+const max_findings_per_line = 100
 
 pub State is saved_state.Stored {
   keeps_members = true
 
   fn rules(before: State, after: State, edit tx: Tx) {
     // A new table won't compile until it's listed here.
-    State { audits, seats, inventories, samples, picks } = after
+    State { audits, seats, inventories, samples, picks, findings } = after
 
     terms_are_fixed = audits.all_changes(before.audits, (_, was, now) => was is none or now is none)
     tx.guard_rule("an audit's terms never change", terms_are_fixed)
@@ -130,6 +158,26 @@ pub State is saved_state.Stored {
       ((id, _), was, _) => was is none and samples.has(id) and not before.samples.has(id),
     )
     tx.guard_rule("no pick is dropped, swapped or slipped into the sample", picks_stand)
+
+    found_by_auditor = findings.all_changes(before.findings, ((id, index, _), _, _) => {
+      before.role(tx.user_id, id) == :auditor and before.picks.has((id, index))
+    })
+
+    tx.guard_rule("only its auditor records findings, and only on picked lines", found_by_auditor)
+
+    tx.guard_rule(
+      "no finding is changed or lost",
+      findings.all_old_rows(before.findings, _ => false),
+    )
+
+    tx.guard_rule(
+      "a line has at most 100 findings",
+      findings.all_changes(
+        before.findings,
+        ((_, _, revision), _, _) => revision <= max_findings_per_line,
+      ),
+      message: "This line has too many findings.",
+    )
 
     tx.guard_rule(
       "an auditor has at most 1,000 audits",

@@ -102,3 +102,26 @@ test "no pick is dropped, swapped or slipped into the sample" {
   expect refusal(drawn(), "ann", state => state.picks.put(("a", 1), :large)) == rule
   expect refusal(drawn(), "ann", state => state.picks.put(("a", 2), :random)) == rule
 }
+
+fn find_missing(edit state: State, index: Size, times: Int = 1) {
+  assessment = Assessment { faults: [:missing_evidence], supported: 0 }
+  finding = Finding { evidence: :missing, note: "", assessment, recorded_at: Moment.epoch() }
+  for _ in 0..times { state.add_finding("a", index, finding) }
+}
+
+test "only its auditor records findings, and only on picked lines" {
+  rule = "only its auditor records findings, and only on picked lines"
+  expect refusal(drawn(), "ann", state => find_missing(edit state, 1)) is none
+  expect refusal(drawn(), "pat", state => find_missing(edit state, 1)) == rule
+  expect refusal(drawn(), "ann", state => find_missing(edit state, 2)) == rule
+}
+
+test "no finding is changed or lost, and a line has at most 100" {
+  var found = drawn()
+  find_missing(edit found, 0)
+  expect refusal(found, "ann", state => state.findings.remove(("a", 0, 1)))
+    == "no finding is changed or lost"
+  expect refusal(found, "ann", state => find_missing(edit state, 0, 99)) is none
+  expect refusal(found, "ann", state => find_missing(edit state, 0, 100))
+    == "This line has too many findings."
+}
