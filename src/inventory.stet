@@ -1,5 +1,6 @@
 // A client's inventory, with the lines' claimed kilograms laid end to end.
 import json { Json }
+import unicode
 import server/store
 import ./emissions { Document, Emissions, Factor, Kg, Quantity, Unit }
 import ./period { Period }
@@ -21,8 +22,9 @@ pub data Entry {
 
 pub Entry is Json
 
-// A line covers the `claimed` kilograms that begin `offset` kilograms into the inventory.
-pub data Line { entry: Entry, claimed: Emissions, offset: Emissions }
+// A line covers the `claimed` kilograms that begin `offset` kilograms into the inventory. Lines
+// with the same `group` are similar.
+pub data Line { entry: Entry, group: Text, claimed: Emissions, offset: Emissions }
 
 pub type Inventory { pub readonly lines: List<Line> = [], pub readonly total: Emissions = 0 }
   claim is_end_to_end(@lines, @total)
@@ -59,7 +61,7 @@ pub fn Inventory.of(entries: [Entry]) -> Inventory {
     invariant every i in 0..index { is_line_of(lines[i], entries[i]) }
 
     claimed = emissions.emissions_of(entry.quantity, entry.factor) else fail TooLarge { index }
-    lines.push(Line { entry, claimed, offset: total })
+    lines.push(Line { entry, group: unicode.name_key(entry.activity), claimed, offset: total })
     total = Emissions.of(total + claimed) else fail TooLarge { index }
   }
 

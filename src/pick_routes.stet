@@ -10,7 +10,7 @@ import ./evidence { Evidence, Fault }
 import ./inventory { Inventory, Line, LineNumber }
 import ./inventory_routes { LineView, line_view }
 import ./paging { Page, PageQuery, PageSize }
-import ./sampling { Selection }
+import ./sampling { Pick }
 import ./state { Finding, Note, State, database }
 
 pub fn add_routes(edit router: http.Router<Text>) {
@@ -40,11 +40,18 @@ fn finding_view(line: Line, finding: Finding) -> FindingView {
   }
 }
 
-data PickView is Json { reason: Text, line: LineView, finding: FindingView? }
+// `because_of` is the number of the line whose error led to an extra one.
+data PickView is Json { reason: Text, because_of: Int?, line: LineView, finding: FindingView? }
 
-fn pick_view(laid: Inventory, index: Size, selection: Selection, finding: Finding?) -> PickView {
+fn pick_view(laid: Inventory, index: Size, pick: Pick, finding: Finding?) -> PickView {
+  (reason, because_of): (Str, Int?) = match pick {
+    :sampled(selection) => (selection.name, none)
+    :extra(cause) => ("extra", some(inventory.number_of(cause)))
+  }
+
   PickView {
-    reason: selection.name,
+    reason,
+    because_of,
     line: line_view(laid, index),
     finding: finding.map(latest => finding_view(laid.lines[index], latest)),
   }
@@ -70,9 +77,9 @@ fn list(caller: SignedIn<Text>, request: Request, id: Str, query: PicksQuery) ->
   database.read(request, state => {
     viewer = access.viewer_for(state, caller, id)
     laid = viewer.inventory(state)
-    page = state.picks.all().under(id).page(query.from, query.limit, ((_, index), selection) => {
+    page = state.picks.all().under(id).page(query.from, query.limit, ((_, index), pick) => {
       finding = viewer.latest_finding(state, index)
-      if query.show.includes(finding) { pick_view(laid, index, selection, finding) } else { none }
+      if query.show.includes(finding) { pick_view(laid, index, pick, finding) } else { none }
     })
 
     paging.page_of(page)
@@ -87,7 +94,7 @@ fn picked_index(state: State, viewer: Viewer, number: LineNumber) -> Size {
 }
 
 data NewFinding is Json { evidence: Evidence, note: Note = "" }
-data Recorded is Json { finding: FindingView }
+data Recorded is Json { finding: FindingView, extra_lines: List<LineView> }
 
 fn record(
   caller: SignedIn<Text>,
@@ -106,7 +113,11 @@ fn record(
 
     finding = Finding { evidence: new.evidence, note: new.note, assessment, recorded_at: tx.now }
     state.add_finding(id, index, finding)
-    Created(Recorded { finding: finding_view(laid.lines[index], finding) }).respond()
+    extra = if assessment.is_error() { state.widen(id, laid, index) } else { [] }
+    Created(Recorded {
+      finding: finding_view(laid.lines[index], finding),
+      extra_lines: extra.map(added => line_view(laid, added)),
+    }).respond()
   })
 }
 

@@ -1,7 +1,9 @@
+import tasks
 import server/scenarios
 import ./evidence { Seen }
 import ./fixtures { entry, seen }
-import ./scenes { drawn_audit, is_refused, with_server }
+import ./inventory { Entry }
+import ./scenes { drawn_audit, is_refused, picked, with_server }
 
 test "the auditor works through the unexamined picks" with scenarios {
   with_server(() => {
@@ -51,5 +53,65 @@ test "a finding needs the auditor, a picked line and all four facts" with scenar
     huge = Seen { ..seen(1_000_000_000_000), factor: 2 }
     expect is_refused(scenes.record(ann, audit, 1, :seen(huge)), 400, "too_large")
     expect ann.get("{audit}/sample").int_at("unexamined") == 1
+  })
+}
+
+// Whatever the start, the sample is lines 1 and 2, since the others claim nothing. Line 3 is the
+// only one that isn't diesel.
+fn two_large_lines() -> List<Entry> {
+  [entry(100), entry(100), entry(0, "gas")] + List.filled(7, entry(0))
+}
+
+test "an error adds similar lines once, and an error in one of those adds more" with scenarios {
+  with_server(() => {
+    (ann, _, audit) = drawn_audit(two_large_lines())
+    expect scenes.record(ann, audit, 2, :seen(seen(100))).int_at("extra_lines.size") == 0
+    expect scenes.record(ann, audit, 1, :seen(seen(90))).int_at("extra_lines.0.number") == 4
+    for evidence in [Evidence.missing, :seen(seen(100)), :seen(seen(80))] {
+      expect scenes.record(ann, audit, 1, evidence).int_at("extra_lines.size") == 0
+      expect picked(ann, audit, "extra") == [4, 5, 6]
+    }
+
+    _ = scenes.record(ann, audit, 5, :seen(seen(1)))
+    expect picked(ann, audit, "extra") == [4, 5, 6, 7, 8, 9]
+    picks = ann.get("{audit}/picks")
+    expect picks.int_at("items.2.because_of") == 1 and picks.int_at("items.5.because_of") == 5
+  })
+}
+
+test "missing evidence widens testing like any error, and its line stays in the sample"
+    with scenarios {
+  with_server(() => {
+    (ann, _, audit) = drawn_audit(two_large_lines())
+    _ = scenes.record(ann, audit, 1, :missing)
+    expect picked(ann, audit, "large") == [1, 2] and picked(ann, audit, "random") == []
+    expect picked(ann, audit, "extra") == [4, 5, 6]
+  })
+}
+
+test "errors that are recorded at the same time each get their own extra lines" with scenarios {
+  with_server(() => {
+    (ann, _, audit) = drawn_audit(two_large_lines())
+    replies = simulate(
+      only: [],
+      () => tasks.map([1, 1, 2], number => scenes.record(ann, audit, number, :missing)),
+    )
+    expect replies.map(reply => reply.int_at("extra_lines.size")).sorted() == [0, 3, 3]
+    expect picked(ann, audit, "extra") == [4, 5, 6, 7, 8, 9]
+  })
+}
+
+test "whatever fails, an error is saved with its extra lines, and a retry saves it once"
+    with scenarios {
+  with_server(() => {
+    (ann, _, audit) = drawn_audit(two_large_lines())
+    retrying = ann.with_header("idempotency-key", "k")
+    reply = simulate(() => scenes.record(retrying, audit, 1, :missing))
+    saved = ann.get("{audit}/picks/1/findings").int_at("items.size")
+    if reply.end is :status(201) { expect saved == 1 }
+    expect picked(ann, audit, "extra").size == 3 * saved
+
+    expect scenes.record(retrying, audit, 1, :missing).int_at("extra_lines.size") == 3
+    expect ann.get("{audit}/picks/1/findings").int_at("items.size") == 1
   })
 }

@@ -13,7 +13,7 @@ pub fn add_routes(edit router: http.Router<Text>) {
   router.read("GET /audits/:id/sample", show)
 }
 
-// `picked` counts lines, so it can be less than the number of points.
+// `picked` counts lines, including extra ones.
 data SampleView is Json {
   interval_kg: Emissions,
   start_kg: Emissions,

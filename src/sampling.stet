@@ -7,9 +7,12 @@ pub type Interval = Emissions where it > 0
 // The sample's points are at `start`, `start + interval`, `start + 2 * interval` and so on.
 pub data Plan { interval: Interval, start: Emissions } where start < interval
 
-// Why a line has to be examined. A `large` line claims at least the interval, and a `random` one
+// How a line came into the sample. A `large` line claims at least the interval, and a `random` one
 // is a smaller line that a point fell on.
 pub type Selection = large | random
+
+// Why a line has to be examined. An extra line has the index of the line whose error led to it.
+pub type Pick = sampled(Selection) | extra(cause: Size)
 
 // Whether point number `k` falls on one of the line's grams.
 spec fn falls_on(plan: Plan, k: Int, line: Line) -> Bool {

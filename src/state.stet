@@ -6,7 +6,8 @@ import server/store
 import ./evidence { Assessment, Evidence }
 import ./inventory { Inventory }
 import ./period { Period }
-import ./sampling { Plan, Selection }
+import ./sampling { Pick, Plan }
+import ./widening
 
 pub type ClientName = Text where 1 <= it.size <= 200 and not it.is_blank()
 
@@ -38,6 +39,14 @@ pub SeatIndexes is store.Indexes<(Text, Text), Role> {
   }
 }
 
+pub data PickIndexes { cause: store.Index<(Text, Size)> }
+
+pub PickIndexes is store.Indexes<(Text, Size), Pick> {
+  fn add_keys(edit self, key: (Text, Size), pick: Pick) {
+    if pick is :extra(cause) { @cause.add((key.0, cause)) }
+  }
+}
+
 // An audit, a line's index, and which of that line's findings this is, counting from 1.
 pub type FindingKey = (Text, Size, Int)
 
@@ -59,7 +68,7 @@ pub type State {
   pub inventories: store.Table<Text, Private<Frozen<Inventory>>> = store.Table(),
   pub samples: store.Table<Text, Private<Sample>> = store.Table(),
   // By audit and line's index. A row isn't Private, since it says little more than its key does.
-  pub picks: store.Table<(Text, Size), Selection> = store.Table(),
+  pub picks: store.Table<(Text, Size), Pick, store.InMemory, PickIndexes> = store.Table(),
   pub findings: store.Table<FindingKey, Private<Finding>, store.InMemory, FindingIndexes> =
     store.Table(),
 }
@@ -96,7 +105,7 @@ pub fn State.discard_audit(edit self, id: Str) {
 
 pub fn State.draw_sample(edit self, id: Str, laid: Inventory, take sample: Sample) {
   for chosen in sampling.draw(laid, sample.plan) {
-    @picks.insert((id, chosen.index), chosen.selection)
+    @picks.insert((id, chosen.index), :sampled(chosen.selection))
   }
 
   @samples.insert(id, Private(id, sample))
@@ -105,6 +114,17 @@ pub fn State.draw_sample(edit self, id: Str, laid: Inventory, take sample: Sampl
 pub fn State.add_finding(edit self, id: Str, index: Size, take finding: Finding) {
   revision = @findings.count_under((id, index)) + 1
   @findings.insert((id, index, revision), Private(id, finding))
+}
+
+// Picks extra lines for an error in the line at `cause`, and returns their indexes. A line does
+// this only once, however often its finding is corrected.
+pub fn State.widen(edit self, id: Str, laid: Inventory, cause: Size) -> List<Size> {
+  if @picks.count_by(it => it.cause, (id, cause)) > 0 { return [] }
+
+  picked = Set.of(@picks.all().under(id).keys().map(((_, index)) => index))
+  extra = widening.extra_lines(laid, cause, picked)
+  for index in extra { @picks.insert((id, index), :extra(cause)) }
+  extra
 }
 
 pub fn State.unexamined_count(self, id: Str) -> Int {
@@ -153,10 +173,13 @@ pub State is saved_state.Stored {
       and audits.all_changes(before.audits, (id, _, _) => not samples.has(id))
     tx.guard_rule("a sample is drawn once, and its audit and inventory then stay", drawn_once)
 
-    picks_stand = picks.all_changes(
-      before.picks,
-      ((id, _), was, _) => was is none and samples.has(id) and not before.samples.has(id),
-    )
+    picks_stand = picks.all_changes(before.picks, ((id, _), was, now) => match (was, now) {
+      (none, some(:sampled(_))) => samples.has(id) and not before.samples.has(id)
+      (none, some(:extra(cause))) =>
+        findings.count_under((id, cause)) > before.findings.count_under((id, cause))
+      else => false
+    })
+
     tx.guard_rule("no pick is dropped, swapped or slipped into the sample", picks_stand)
 
     found_by_auditor = findings.all_changes(before.findings, ((id, index, _), _, _) => {

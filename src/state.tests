@@ -99,8 +99,11 @@ test "a sample is drawn once, and its audit and inventory then stay" {
 test "no pick is dropped, swapped or slipped into the sample" {
   rule = "no pick is dropped, swapped or slipped into the sample"
   expect refusal(drawn(), "ann", state => state.picks.remove(("a", 1))) == rule
-  expect refusal(drawn(), "ann", state => state.picks.put(("a", 1), :large)) == rule
-  expect refusal(drawn(), "ann", state => state.picks.put(("a", 2), :random)) == rule
+  expect refusal(drawn(), "ann", state => state.picks.put(("a", 1), :sampled(:large))) == rule
+  expect refusal(drawn(), "ann", state => state.picks.put(("a", 2), :sampled(:random))) == rule
+
+  // An extra line comes with a finding on its cause.
+  expect refusal(drawn(), "ann", state => state.picks.put(("a", 2), :extra(1))) == rule
 }
 
 fn find_missing(edit state: State, index: Size, times: Int = 1) {
