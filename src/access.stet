@@ -5,6 +5,7 @@ import server/http
 import server/private_rows { Private, Reader }
 import server/saved_state { Tx }
 import ./inventory { Inventory }
+import ./report { Report }
 import ./state { Audit, Finding, Sample, State }
 
 // The right to read one audit's rows.
@@ -51,3 +52,5 @@ pub fn Viewer.latest_finding(self, state: State, index: Size) -> Finding? {
   count = state.findings.count_under((@audit_id(), index))
   @open(try state.findings.get((@audit_id(), index, count)))
 }
+
+pub fn Viewer.report(self, state: State) -> Report? { @open(try state.reports.get(@audit_id())) }

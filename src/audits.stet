@@ -16,7 +16,7 @@ pub fn add_routes(edit router: http.Router<Text>) {
   router.write("DELETE /audits/:id", discard)
 }
 
-data AuditView is Json {
+pub data AuditView is Json {
   id: Text,
   client: Text,
   period: Period,
@@ -28,7 +28,7 @@ data AuditView is Json {
   claimed_kg: Emissions,
 }
 
-fn view(state: State, viewer: Viewer) -> AuditView {
+pub fn view(state: State, viewer: Viewer) -> AuditView {
   Audit { client, period, auditor, partner, opened_at } = viewer.audit(state)
   laid = viewer.inventory(state)
   AuditView {

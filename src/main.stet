@@ -14,6 +14,7 @@ import ./accounts
 import ./audits
 import ./inventory_routes
 import ./pick_routes
+import ./report_routes
 import ./sample_routes
 import ./state { database }
 
@@ -27,6 +28,7 @@ fn add_routes(edit router: http.Router<Text>) {
   inventory_routes.add_routes(edit router)
   sample_routes.add_routes(edit router)
   pick_routes.add_routes(edit router)
+  report_routes.add_routes(edit router)
   router.health("/healthz", () => true)
 }
 

@@ -15,6 +15,17 @@ fn loaded_audit(auditor: TestClient, name: Str) -> Text {
 // A customer is an auditor and a partner, with an audit at each stage.
 fn set_up_customer(name: Str) -> Customer {
   (auditor, partner, spare) = (sign_up(name), sign_up("{name}-partner"), log_in(name))
+  reported = loaded_audit(auditor, name)
+  _ = draw(auditor, reported, 10)
+  for number in 1..=5 {
+    _ = record(auditor, reported, number, :seen(Seen {
+      ..fixtures.seen(10),
+      document: "{name} bill",
+    }))
+  }
+
+  _ = auditor.post("{reported}/report", "")
+
   testing = loaded_audit(auditor, name)
   _ = draw(auditor, testing, 100)
   _ = record(auditor, testing, 1, :seen(Seen { ..fixtures.seen(100), document: "{name} bill" }))

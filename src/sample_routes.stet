@@ -14,7 +14,7 @@ pub fn add_routes(edit router: http.Router<Text>) {
 }
 
 // `picked` counts lines, including extra ones.
-data SampleView is Json {
+pub data SampleView is Json {
   interval_kg: Emissions,
   start_kg: Emissions,
   drawn_at: Moment,
@@ -22,7 +22,7 @@ data SampleView is Json {
   unexamined: Int,
 }
 
-fn view(state: State, viewer: Viewer) -> SampleView {
+pub fn view(state: State, viewer: Viewer) -> SampleView {
   Sample { plan, drawn_at } = error.found(viewer.sample(state))
   SampleView {
     interval_kg: plan.interval,

@@ -6,6 +6,7 @@ import server/store
 import ./evidence { Assessment, Evidence }
 import ./inventory { Inventory }
 import ./period { Period }
+import ./report { Report }
 import ./sampling { Pick, Plan }
 import ./widening
 
@@ -25,7 +26,7 @@ pub data Sample { plan: Plan, drawn_at: Moment }
 pub type Note = Text where it.size <= 2_000
 pub data Finding { evidence: Evidence, note: Note, assessment: Assessment, recorded_at: Moment }
 
-pub type Stage = planning | testing
+pub type Stage = planning | testing | reported
 
 pub type Role = auditor | partner
 
@@ -71,6 +72,7 @@ pub type State {
   pub picks: store.Table<(Text, Size), Pick, store.InMemory, PickIndexes> = store.Table(),
   pub findings: store.Table<FindingKey, Private<Finding>, store.InMemory, FindingIndexes> =
     store.Table(),
+  pub reports: store.Table<Text, Private<Report>> = store.Table(),
 }
 
 pub State is store.Tables
@@ -80,7 +82,7 @@ pub const database = saved_state.Database<State>.new()
 pub fn State.role(self, member: Str, audit: Str) -> Role? { @seats.get((member, audit)) }
 
 pub fn State.stage(self, id: Str) -> Stage {
-  if @samples.has(id) { :testing } else { :planning }
+  if @reports.has(id) { :reported } else if @samples.has(id) { :testing } else { :planning }
 }
 
 pub fn State.check_stage(self, id: Str, wanted: Stage) {
@@ -88,6 +90,7 @@ pub fn State.check_stage(self, id: Str, wanted: Stage) {
     stage if stage == wanted => {}
     :planning => fail error.conflict("The sample hasn't been drawn yet.", code: "not_drawn")
     :testing => fail error.conflict("The sample has already been drawn.", code: "already_drawn")
+    :reported => fail error.conflict("The report has been issued.", code: "already_reported")
   }
 }
 
@@ -139,7 +142,7 @@ pub State is saved_state.Stored {
 
   fn rules(before: State, after: State, edit tx: Tx) {
     // A new table won't compile until it's listed here.
-    State { audits, seats, inventories, samples, picks, findings } = after
+    State { audits, seats, inventories, samples, picks, findings, reports } = after
 
     terms_are_fixed = audits.all_changes(before.audits, (_, was, now) => was is none or now is none)
     tx.guard_rule("an audit's terms never change", terms_are_fixed)
@@ -192,6 +195,18 @@ pub State is saved_state.Stored {
       "no finding is changed or lost",
       findings.all_old_rows(before.findings, _ => false),
     )
+
+    issued_when_done = reports.all_changes(before.reports, (id, _, _) => {
+      before.role(tx.user_id, id) == :auditor
+        and samples.has(id)
+        and after.unexamined_count(id) == 0
+    })
+
+    tx.guard_rule("only its auditor issues a report, once every pick is examined", issued_when_done)
+
+    report_is_final = reports.all_old_rows(before.reports, _ => false)
+      and findings.all_changes(before.findings, ((id, _, _), _, _) => not reports.has(id))
+    tx.guard_rule("a report and its findings are final", report_is_final)
 
     tx.guard_rule(
       "a line has at most 100 findings",

@@ -128,3 +128,23 @@ test "no finding is changed or lost, and a line has at most 100" {
   expect refusal(found, "ann", state => find_missing(edit state, 0, 100))
     == "This line has too many findings."
 }
+
+fn issue(edit state: State) {
+  state.reports.put("a", Private("a", report.compile(Inventory.empty(), 10, [], Moment.epoch())))
+}
+
+test "a report comes from its auditor once every pick is examined, and is final" {
+  rule = "only its auditor issues a report, once every pick is examined"
+  expect refusal(opened(), "ann", state => issue(edit state)) == rule
+  var audit = drawn()
+  find_missing(edit audit, 1, times: 2)
+  expect refusal(audit, "ann", state => issue(edit state)) == rule
+  find_missing(edit audit, 0)
+  expect refusal(audit, "pat", state => issue(edit state)) == rule
+  expect refusal(audit, "ann", state => issue(edit state)) is none
+
+  issue(edit audit)
+  final = "a report and its findings are final"
+  expect refusal(audit, "ann", state => state.reports.remove("a")) == final
+  expect refusal(audit, "ann", state => find_missing(edit state, 0)) == final
+}

@@ -1,0 +1,113 @@
+// The routes by which the auditor issues a report, and the partner reads it.
+import error
+import json { Json, RawJson }
+import server/http { Created, Reply, Request, Response, SignedIn }
+import server/private_rows { Private }
+import server/verbs { Verbs }
+import ./access { Viewer }
+import ./audits { AuditView }
+import ./emissions { Emissions }
+import ./inventory { Inventory }
+import ./report { Misstatement, Outcome, Tally }
+import ./sample_routes { SampleView }
+import ./state { State, database }
+
+pub fn add_routes(edit router: http.Router<Text>) {
+  router.write("POST /audits/:id/report", issue)
+  router.read("GET /audits/:id/report", show)
+}
+
+fn issue(caller: SignedIn<Text>, request: Request, id: Str) -> Response {
+  database.write(request, caller, (state, tx) => {
+    auditor = access.auditor_for(state, tx, id)
+    state.check_stage(id, :testing)
+    laid = auditor.inventory(state)
+    sample = auditor.sample(state) else panic("an audit in testing has a sample")
+    issued = report.compile(laid, sample.plan.interval, outcomes(state, auditor, laid), tx.now)
+    state.reports.insert(id, Private(id, issued))
+    Created(view(state, auditor)).respond()
+  })
+}
+
+// Fails unless every picked line has been examined.
+fn outcomes(state: State, viewer: Viewer, laid: Inventory) -> List<Outcome> {
+  var found = List<Outcome>()
+  for row in state.picks.all().under(viewer.audit_id()) {
+    (_, index) = row.key()
+    finding = viewer.latest_finding(state, index) else fail error.conflict(
+      "Line {inventory.number_of(index)} hasn't been examined.",
+      code: "unexamined",
+    )
+    found.push(Outcome {
+      pick: row.value(),
+      claimed: laid.lines[index].claimed,
+      assessment: finding.assessment,
+    })
+  }
+
+  found
+}
+
+fn show(caller: SignedIn<Text>, request: Request, id: Str) -> ReportView {
+  database.read(request, state => view(state, access.viewer_for(state, caller, id)))
+}
+
+// `net_kg` is positive if the inventory claims too much.
+data MisstatementView is Json { overstated_kg: RawJson, understated_kg: RawJson, net_kg: RawJson }
+
+data TallyView is Json {
+  examined: Int,
+  errors: Int,
+  missing_evidence: Int,
+  known: MisstatementView,
+}
+
+data ReportView is Json {
+  known: MisstatementView,
+  projected: MisstatementView,
+  large: TallyView,
+  random: TallyView,
+  extra: TallyView,
+  small_lines_claim_kg: Emissions,
+  lines_claiming_nothing: Int,
+  issued_at: Moment,
+  audit: AuditView,
+  sample: SampleView,
+}
+
+fn view(state: State, viewer: Viewer) -> ReportView {
+  issued = error.found(viewer.report(state))
+  ReportView {
+    known: misstatement_view(issued.known),
+    projected: misstatement_view(issued.projected),
+    large: tally_view(issued.large),
+    random: tally_view(issued.random),
+    extra: tally_view(issued.extra),
+    small_lines_claim_kg: issued.small_lines_claim,
+    lines_claiming_nothing: issued.lines_claiming_nothing,
+    issued_at: issued.issued_at,
+    audit: audits.view(state, viewer),
+    sample: sample_routes.view(state, viewer),
+  }
+}
+
+fn tally_view(tally: Tally) -> TallyView {
+  Tally { examined, errors, missing_evidence, known } = tally
+  TallyView { examined, errors, missing_evidence, known: misstatement_view(known) }
+}
+
+fn misstatement_view(misstatement: Misstatement) -> MisstatementView {
+  Misstatement { overstated, understated } = misstatement
+  MisstatementView {
+    overstated_kg: kilograms(overstated),
+    understated_kg: kilograms(understated),
+    net_kg: kilograms(overstated - understated),
+  }
+}
+
+// Writes a total as every other amount is written, though it may be too large for a Decimal.
+fn kilograms(grams: i128) -> RawJson {
+  sign = if grams < 0 { "-" } else { "" }
+  number = "{sign}{grams.abs() / 1_000}.{Int(grams.abs() % 1_000).zero_pad(3)}"
+  RawJson.read_json(number) else panic("a number is JSON")
+}
