@@ -1,11 +1,20 @@
 // A client's inventory, with the lines' claimed kilograms laid end to end.
+import error
 import json { Json }
 import unicode
 import server/store
 import ./emissions { Document, Emissions, Factor, Kg, Quantity, Unit }
 import ./period { Period }
 
-pub const max_lines = 50_000
+const max_lines = 50_000
+
+pub fn check_size(lines: Int) {
+  error.check(
+    lines <= max_lines,
+    "An inventory has at most {max_lines} lines.",
+    code: "too_many_lines",
+  )
+}
 
 // What was burned or bought, such as "diesel".
 pub type Activity = Text where 1 <= it.size <= 100 and not it.is_blank()

@@ -6,7 +6,8 @@ import server/private_rows { Private }
 import server/verbs { Verbs }
 import ./access
 import ./emissions { Emissions, Factor, Quantity }
-import ./inventory { Entry, Inventory, LineNumber, max_lines }
+import ./inventory { Entry, Inventory, LineNumber }
+import ./inventory_csv
 import ./paging { Page, PageSize }
 import ./period { Period }
 import ./state { database }
@@ -14,6 +15,7 @@ import ./state { database }
 pub fn add_routes(edit router: http.Router<Text>) {
   router.with(http.Options { max_body: 32 << 20, cpu: 5s }, group => {
     group.write("PUT /audits/:id/inventory", load_json)
+    group.write("PUT /audits/:id/inventory.csv", load_csv)
   })
 
   router.read("GET /audits/:id/inventory", list)
@@ -26,6 +28,10 @@ fn load_json(caller: SignedIn<Text>, request: Request, id: Str, new: NewInventor
   replace_inventory(caller, request, id, new.lines)
 }
 
+fn load_csv(caller: SignedIn<Text>, request: Request, id: Str, file: http.Body) -> Response {
+  replace_inventory(caller, request, id, inventory_csv.entries_in(file.bytes))
+}
+
 // Replaces the whole inventory, so a file that's sent twice isn't counted twice.
 fn replace_inventory(
   caller: SignedIn<Text>,
@@ -33,11 +39,7 @@ fn replace_inventory(
   id: Str,
   entries: [Entry],
 ) -> Response {
-  error.check(
-    entries.size <= max_lines,
-    "An inventory has at most {max_lines} lines.",
-    code: "too_many_lines",
-  )
+  inventory.check_size(entries.size)
   laid = Frozen.of(Inventory.of(entries)) catch e {
     fail error.bad_request(
       "Line {inventory.number_of(e.index)} takes the inventory over a billion tonnes.",

@@ -36,3 +36,16 @@ test "one bad line refuses the whole inventory, and is named" with scenarios {
     expect ann.get(audit).int_at("lines") == 0
   })
 }
+
+test "an inventory can come as CSV" with scenarios {
+  with_server(() => {
+    (ann, pat) = (sign_up("ann"), sign_up("pat"))
+    path = "{open_audit(ann)}/inventory.csv"
+    file = "document,activity,quantity,unit,from,to,factor\nbill,gas,1000,kWh,2026-01-01,2026-01-31,0.18293"
+    expect ann.put(path, file, :text).body == `{"lines":1,"claimed_kg":182.930}`
+    expect is_refused(pat.put(path, file, :text), 403, "not_auditor")
+
+    refused = ann.put(path, file.replace("1000", "lots"), :text)
+    expect refused.status() == 400 and refused.contains("quantity") and refused.contains("line 2")
+  })
+}

@@ -29,7 +29,10 @@ fn set_up_customer(name: Str) -> Customer {
   testing = loaded_audit(auditor, name)
   _ = draw(auditor, testing, 100)
   _ = record(auditor, testing, 1, :seen(Seen { ..fixtures.seen(100), document: "{name} bill" }))
-  _ = loaded_audit(auditor, name)
+
+  file =
+    "document,activity,quantity,unit,from,to,factor\n{name} bill,gas,5,kWh,2026-01-01,2026-01-31,2"
+  _ = auditor.put("{loaded_audit(auditor, name)}/inventory.csv", file, :text)
 
   Customer {
     people: [auditor, partner],
