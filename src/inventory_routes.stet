@@ -25,11 +25,22 @@ data NewInventory is Json { lines: List<Entry> }
 data Loaded is Json { lines: Int, claimed_kg: Emissions }
 
 fn load_json(caller: SignedIn<Text>, request: Request, id: Str, new: NewInventory) -> Response {
-  replace_inventory(caller, request, id, new.lines)
+  replace_inventory(caller, request, id, request.compute(() => lay_out(new.lines)))
 }
 
 fn load_csv(caller: SignedIn<Text>, request: Request, id: Str, file: http.Body) -> Response {
-  replace_inventory(caller, request, id, inventory_csv.entries_in(file.bytes))
+  laid = request.compute(() => lay_out(inventory_csv.entries_in(file.bytes)))
+  replace_inventory(caller, request, id, laid)
+}
+
+fn lay_out(entries: [Entry]) -> Frozen<Inventory> {
+  inventory.check_size(entries.size)
+  Frozen.of(Inventory.of(entries)) catch e {
+    fail error.bad_request(
+      "Line {inventory.number_of(e.index)} takes the inventory over a billion tonnes.",
+      code: "too_large",
+    )
+  }
 }
 
 // Replaces the whole inventory, so a file that's sent twice isn't counted twice.
@@ -37,16 +48,8 @@ fn replace_inventory(
   caller: SignedIn<Text>,
   request: Request,
   id: Str,
-  entries: [Entry],
+  laid: Frozen<Inventory>,
 ) -> Response {
-  inventory.check_size(entries.size)
-  laid = Frozen.of(Inventory.of(entries)) catch e {
-    fail error.bad_request(
-      "Line {inventory.number_of(e.index)} takes the inventory over a billion tonnes.",
-      code: "too_large",
-    )
-  }
-
   database.write(request, caller, (state, tx) => {
     _ = access.auditor_for(state, tx, id)
     state.check_stage(id, :planning)

@@ -1,14 +1,14 @@
-// Runs the built server on real sockets and files. It starts in an empty folder, with the
-// program's path in PROGRAM and its address in URL.
+// Takes the largest allowed inventory through the built server, on real sockets and files. It
+// starts in an empty folder, with the program's path in PROGRAM and its address in URL.
 import exec
 import json { Json }
 import settings
 import unix
 import web
 
+const lines = 50_000
+
 data Login is Json { name: Text, password: Text }
-data Joined is Json { token: Text }
-data Audit is Json { id: Text }
 
 // Starts the server, and waits until it says that it's ready.
 fn start() -> exec.Child {
@@ -28,13 +28,90 @@ fn sign_up(name: Str) -> web.Client {
   api
 }
 
+data Joined is Json { token: Text }
+data Audit is Json { id: Text }
+data Sample is Json { picked: Int }
+data Line is Json { number: Int }
+data Pick is Json { line: Line }
+data Picks is Json { items: List<Pick> }
+data Misstatement is Json { net_kg: json.RawJson }
+data Report is Json { projected: Misstatement }
+
+// Every line claims 10 kg, and has the longest texts that are allowed.
+fn largest_csv() -> Text {
+  row = "{"d".repeat(200)},{"a".repeat(100)},10,{"u".repeat(40)},2026-01-01,2026-01-31,1\n"
+  "document,activity,quantity,unit,from,to,factor\n" + row.repeat(lines)
+}
+
+fn largest_json() -> Text {
+  line = json.object()
+    .put("document", "d".repeat(200))
+    .put("activity", "a".repeat(100))
+    .put("quantity", 10)
+    .put("unit", "u".repeat(40))
+    .object("period", json.object().put("from", "2026-01-01").put("to", "2026-01-31"))
+    .put("factor", 1)
+    .finish()
+  `{"lines":[` + List.filled(lines, line).join(",") + "]}"
+}
+
+fn open_audit(api: web.Client) -> Text {
+  terms = `{"client":"Acme","period":{"from":"2026-01-01","to":"2026-12-31"},"partner":"pat"}`
+  api.post_json<Audit>("/audits", terms).id
+}
+
+fn put(content_type: Str, body: Str) -> web.Request {
+  web.Request { method: "PUT", body: :bytes(content_type, body.bytes) }
+}
+
+// An interval of one gram picks every line.
+fn draw_every_line(api: web.Client) {
+  id = open_audit(api)
+  _ = api.request("/audits/{id}/inventory", put("application/json", largest_json()))
+  sample = api.post_json<Sample>("/audits/{id}/sample", `{"interval_kg":0.001}`)
+  if sample.picked != lines { panic("a large line wasn't picked") }
+
+  _ = api.post_json<json.RawJson>("/audits/{id}/picks/{lines}/findings", missing)
+  errors = api.get_json<Picks>("/audits/{id}/picks?show=errors")
+  if errors.items.map(pick => pick.line.number) != [lines] { panic("the error isn't listed") }
+}
+
+const missing = `{"evidence":{"status":"missing"}}`
+
+// Takes a sample of 100 lines to its report, with the first one's evidence missing.
+fn audit_a_sample(api: web.Client) -> Text {
+  id = open_audit(api)
+  _ = api.request("/audits/{id}/inventory.csv", put("text/csv", largest_csv()))
+  _ = api.post_json<Sample>("/audits/{id}/sample", `{"interval_kg":5000}`)
+  first = api.get_json<Picks>("/audits/{id}/picks").items[0].line.number
+  _ = api.post_json<json.RawJson>("/audits/{id}/picks/{first}/findings", missing)
+
+  agrees = `{"evidence":{"status":"seen","document":"bill","quantity":10,"unit":"UNIT","factor":1,`
+    + `"period":{"from":"2026-01-01","to":"2026-01-31"}}}`
+  rest = api.get_json<Picks>("/audits/{id}/picks?show=unexamined&limit=1000").items
+  if rest.size != 99 + 3 { panic("the error didn't add three lines") }
+  for pick in rest {
+    _ = api.post_json<json.RawJson>(
+      "/audits/{id}/picks/{pick.line.number}/findings",
+      agrees.replace("UNIT", "u".repeat(40)),
+    )
+  }
+
+  _ = api.post_json<Report>("/audits/{id}/report", "\{}")
+  id
+}
+
 fn main() {
+  var server = start()
+  (auditor, partner) = (sign_up("ann"), sign_up("pat"))
+  draw_every_line(auditor)
+  id = audit_a_sample(auditor)
+
+  // The report is really on the disk.
+  _ = exec.stop(server, :kill, 0s)
   server = start()
-  (auditor, _) = (sign_up("ann"), sign_up("pat"))
-  _ = auditor.post_json<Audit>(
-    "/audits",
-    `{"client":"Acme","period":{"from":"2026-01-01","to":"2026-12-31"},"partner":"pat"}`,
-  )
+  report = partner.get_json<Report>("/audits/{id}/report")
+  if report.projected.net_kg.text() != "5000.000" { panic("the projection isn't one interval") }
 
   // On Windows, :term is a kill.
   stopped = exec.stop(server, :term, 10s)
