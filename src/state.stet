@@ -48,6 +48,8 @@ pub PickIndexes is store.Indexes<(Text, Size), Pick> {
   }
 }
 
+pub type Picks = store.Table<(Text, Size), Pick, store.InMemory, PickIndexes>
+
 // An audit, a line's index, and which of that line's findings this is, counting from 1.
 pub type FindingKey = (Text, Size, Int)
 
@@ -69,7 +71,7 @@ pub type State {
   pub inventories: store.Table<Text, Private<Frozen<Inventory>>> = store.Table(),
   pub samples: store.Table<Text, Private<Sample>> = store.Table(),
   // By audit and line's index. A row isn't Private, since it says little more than its key does.
-  pub picks: store.Table<(Text, Size), Pick, store.InMemory, PickIndexes> = store.Table(),
+  pub picks: Picks = store.Table(),
   pub findings: store.Table<FindingKey, Private<Finding>, store.InMemory, FindingIndexes> =
     store.Table(),
   pub reports: store.Table<Text, Private<Report>> = store.Table(),
@@ -106,12 +108,32 @@ pub fn State.discard_audit(edit self, id: Str) {
   for key in @seats.all_with_key(it => it.audit, id).keys() { @seats.remove(key) }
 }
 
-pub fn State.draw_sample(edit self, id: Str, laid: Inventory, take sample: Sample) {
-  for chosen in sampling.draw(laid, sample.plan) {
-    @picks.insert((id, chosen.index), :sampled(chosen.selection))
+pub fn State.draw_sample(edit self, id: Str, laid: Inventory, sample: Sample) {
+  claim every index in 0..laid.lines.size {
+    if sample.plan.selection(laid.lines[index]) is some(selection) {
+      @picks.row((id, index)) == :sampled(selection)
+    }
   }
 
+  claim only_adds_sampled(old @picks, @picks, id)
+
   @samples.insert(id, Private(id, sample))
+  drawn = sampling.draw(laid, sample.plan)
+  for done, chosen in drawn {
+    invariant only_adds_sampled(old @picks, @picks, id)
+    invariant every earlier in drawn[..done] {
+      @picks.row((id, earlier.index)) == :sampled(earlier.selection)
+    }
+
+    @picks.insert((id, chosen.index), :sampled(chosen.selection))
+  }
+}
+
+spec fn only_adds_sampled(before: Picks, after: Picks, id: Str) -> Bool {
+  every key: (Text, Size) {
+    after.row(key) == before.row(key)
+      or (key.0 == id and before.row(key) is none and after.row(key) is some(:sampled(_)))
+  }
 }
 
 pub fn State.add_finding(edit self, id: Str, index: Size, take finding: Finding) {
@@ -134,93 +156,125 @@ pub fn State.unexamined_count(self, id: Str) -> Int {
   @picks.count_under(id) - @findings.count_by(it => it.first_in_audit, id)
 }
 
-const max_audits_per_auditor = 1_000
-const max_findings_per_line = 100
-
 pub State is saved_state.Stored {
   keeps_members = true
 
   fn rules(before: State, after: State, edit tx: Tx) {
     // A new table won't compile until it's listed here.
-    State { audits, seats, inventories, samples, picks, findings, reports } = after
+    State { audits: _, seats: _, inventories: _, samples: _, picks: _, findings: _, reports: _ } =
+      after
 
-    terms_are_fixed = audits.all_changes(before.audits, (_, was, now) => was is none or now is none)
-    tx.guard_rule("an audit's terms never change", terms_are_fixed)
+    kept_auditor =
+      tx.keeps_rule("only its auditor changes an audit", is_by_auditor(before, after, tx.user_id))
+    proved require kept_auditor
 
-    by_auditor = audits.all_changes(before.audits, (id, was, _) => {
-      (if was is none { after.role(tx.user_id, id) } else { before.role(tx.user_id, id) })
-        == :auditor
-    })
-
-    tx.guard_rule("only its auditor opens or discards an audit", by_auditor)
-
-    people_are_fixed = seats.all_changes(before.seats, ((_, id), _, now) => {
-      if now is none { not audits.has(id) } else { audits.has(id) and not before.audits.has(id) }
-    })
-
-    tx.guard_rule("an audit's people never change", people_are_fixed)
-
-    loaded_by_auditor = inventories.all_changes(
-      before.inventories,
-      (id, _, _) => before.role(tx.user_id, id) == :auditor,
+    kept_draw = tx.keeps_rule(
+      "a sample is drawn once, and its audit and inventory then stay",
+      keeps_draws(before, after),
     )
-    tx.guard_rule("only its auditor changes an inventory", loaded_by_auditor)
+    proved require kept_draw
 
-    drawn_by_auditor =
-      samples.all_changes(before.samples, (id, _, _) => before.role(tx.user_id, id) == :auditor)
-    tx.guard_rule("only its auditor draws a sample", drawn_by_auditor)
+    kept_picks = tx.keeps_rule(
+      "no pick is dropped, swapped or slipped into the sample",
+      keeps_picks(before, after),
+    )
+    proved require kept_picks
 
-    // Discarding an audit would hide a draw from its partner.
-    drawn_once = samples.all_old_rows(before.samples, _ => false)
-      and inventories.all_changes(before.inventories, (id, _, _) => not samples.has(id))
-      and audits.all_changes(before.audits, (id, _, _) => not samples.has(id))
-    tx.guard_rule("a sample is drawn once, and its audit and inventory then stay", drawn_once)
+    kept_findings = tx.keeps_rule(
+      "findings are on picked lines, and are never changed or lost",
+      keeps_findings(before, after),
+    )
+    proved require kept_findings
 
-    picks_stand = picks.all_changes(before.picks, ((id, _), was, now) => match (was, now) {
-      (none, some(:sampled(_))) => samples.has(id) and not before.samples.has(id)
-      (none, some(:extra(cause))) =>
-        findings.count_under((id, cause)) > before.findings.count_under((id, cause))
-      else => false
-    })
+    kept_reports =
+      tx.keeps_rule("a report and its findings are final", keeps_reports(before, after))
+    proved require kept_reports
 
-    tx.guard_rule("no pick is dropped, swapped or slipped into the sample", picks_stand)
-
-    found_by_auditor = findings.all_changes(before.findings, ((id, index, _), _, _) => {
-      before.role(tx.user_id, id) == :auditor and before.picks.has((id, index))
-    })
-
-    tx.guard_rule("only its auditor records findings, and only on picked lines", found_by_auditor)
-
+    tx.guard_rule("an audit's terms and people never change", keeps_terms(before, after))
     tx.guard_rule(
-      "no finding is changed or lost",
-      findings.all_old_rows(before.findings, _ => false),
+      "a report waits until every pick is examined",
+      reports_are_complete(before, after),
     )
-
-    issued_when_done = reports.all_changes(before.reports, (id, _, _) => {
-      before.role(tx.user_id, id) == :auditor
-        and samples.has(id)
-        and after.unexamined_count(id) == 0
-    })
-
-    tx.guard_rule("only its auditor issues a report, once every pick is examined", issued_when_done)
-
-    report_is_final = reports.all_old_rows(before.reports, _ => false)
-      and findings.all_changes(before.findings, ((id, _, _), _, _) => not reports.has(id))
-    tx.guard_rule("a report and its findings are final", report_is_final)
 
     tx.guard_rule(
       "a line has at most 100 findings",
-      findings.all_changes(
-        before.findings,
-        ((_, _, revision), _, _) => revision <= max_findings_per_line,
-      ),
+      after.findings.all_changes(before.findings, ((_, _, revision), _, _) => revision <= 100),
       message: "This line has too many findings.",
     )
 
     tx.guard_rule(
       "an auditor has at most 1,000 audits",
-      seats.count_by(it => it.auditor, tx.user_id) <= max_audits_per_auditor,
+      after.seats.count_by(it => it.auditor, tx.user_id) <= 1_000,
       message: "You have too many audits.",
     )
   }
+}
+
+fn State.is_auditor(self, member: Str, id: Str) -> Bool { @role(member, id) == :auditor }
+
+fn is_by_auditor(before: State, after: State, member: Str) -> Bool {
+  after.audits.all_changes(before.audits, (id, was, _) => {
+    if was is none { after.is_auditor(member, id) } else { before.is_auditor(member, id) }
+  })
+    and after.inventories.all_changes(
+      before.inventories,
+      (id, _, _) => before.is_auditor(member, id),
+    )
+    and after.samples.all_changes(before.samples, (id, _, _) => before.is_auditor(member, id))
+    and after.picks.all_changes(before.picks, ((id, _), _, _) => before.is_auditor(member, id))
+    and after.findings.all_changes(
+      before.findings,
+      ((id, _, _), _, _) => before.is_auditor(member, id),
+    )
+    and after.reports.all_changes(before.reports, (id, _, _) => before.is_auditor(member, id))
+}
+
+// Discarding the audit would hide a draw from its partner.
+fn keeps_draws(before: State, after: State) -> Bool {
+  after.samples.all_old_rows(before.samples, _ => false)
+    and after.inventories.all_changes(before.inventories, (id, _, _) => not after.samples.has(id))
+    and after.audits.all_changes(
+      before.audits,
+      (id, was, _) => was is none or not after.samples.has(id),
+    )
+}
+
+// A sampled line comes with the draw, and an extra one with a finding on its cause.
+fn keeps_picks(before: State, after: State) -> Bool {
+  after.picks.all_changes(before.picks, ((id, _), was, now) => match (was, now) {
+    (none, some(:sampled(_))) => after.samples.has(id) and not before.samples.has(id)
+    (none, some(:extra(cause))) =>
+      after.findings.count_under((id, cause)) > before.findings.count_under((id, cause))
+    else => false
+  })
+}
+
+fn keeps_findings(before: State, after: State) -> Bool {
+  after.findings.all_changes(
+    before.findings,
+    ((id, index, _), was, _) => was is none and before.picks.has((id, index)),
+  )
+}
+
+fn keeps_reports(before: State, after: State) -> Bool {
+  after.reports.all_old_rows(before.reports, _ => false)
+    and after.findings.all_changes(before.findings, ((id, _, _), _, _) => not after.reports.has(id))
+}
+
+fn keeps_terms(before: State, after: State) -> Bool {
+  after.audits.all_changes(before.audits, (_, was, now) => was is none or now is none)
+    and after.seats.all_changes(before.seats, ((_, id), _, now) => {
+      if now is none {
+        not after.audits.has(id)
+      } else {
+        after.audits.has(id) and not before.audits.has(id)
+      }
+    })
+}
+
+fn reports_are_complete(before: State, after: State) -> Bool {
+  after.reports.all_changes(
+    before.reports,
+    (id, _, _) => after.samples.has(id) and after.unexamined_count(id) == 0,
+  )
 }

@@ -28,16 +28,16 @@ fn opened() -> State {
 
 test "an audit's terms and people never change" {
   expect refusal(opened(), "ann", state => state.audits.put("a", Private("a", audit_of("Other"))))
-    == "an audit's terms never change"
+    == "an audit's terms and people never change"
 
-  rule = "an audit's people never change"
+  rule = "an audit's terms and people never change"
   expect refusal(opened(), "ann", state => state.seats.put(("eve", "a"), :partner)) == rule
   expect refusal(opened(), "ann", state => state.seats.put(("pat", "a"), :auditor)) == rule
   expect refusal(opened(), "ann", state => state.seats.remove(("pat", "a"))) == rule
 }
 
 test "only its auditor opens or discards an audit" {
-  rule = "only its auditor opens or discards an audit"
+  rule = "only its auditor changes an audit"
   expect refusal(opened(), "ann", state => state.discard_audit("a")) is none
   expect refusal(opened(), "pat", state => state.discard_audit("a")) == rule
   expect refusal(opened(), "pat", state => state.open_audit("b", audit_of("B"), "ann", "pat"))
@@ -61,7 +61,7 @@ fn load(edit state: State, sizes: [Int]) {
 test "only its auditor changes an inventory" {
   expect refusal(opened(), "ann", state => load(edit state, [1])) is none
   expect refusal(opened(), each("pat", "eve", ""), state => load(edit state, [1]))
-    == "only its auditor changes an inventory"
+    == "only its auditor changes an audit"
 }
 
 test "a discarded audit leaves nothing behind" {
@@ -86,7 +86,7 @@ fn drawn() -> State {
 
 test "only its auditor draws a sample" {
   expect refusal(opened(), "ann", state => draw(edit state)) is none
-  expect refusal(opened(), "pat", state => draw(edit state)) == "only its auditor draws a sample"
+  expect refusal(opened(), "pat", state => draw(edit state)) == "only its auditor changes an audit"
 }
 
 test "a sample is drawn once, and its audit and inventory then stay" {
@@ -113,9 +113,10 @@ fn find_missing(edit state: State, index: Size, times: Int = 1) {
 }
 
 test "only its auditor records findings, and only on picked lines" {
-  rule = "only its auditor records findings, and only on picked lines"
+  rule = "findings are on picked lines, and are never changed or lost"
   expect refusal(drawn(), "ann", state => find_missing(edit state, 1)) is none
-  expect refusal(drawn(), "pat", state => find_missing(edit state, 1)) == rule
+  expect refusal(drawn(), "pat", state => find_missing(edit state, 1))
+    == "only its auditor changes an audit"
   expect refusal(drawn(), "ann", state => find_missing(edit state, 2)) == rule
 }
 
@@ -123,7 +124,7 @@ test "no finding is changed or lost, and a line has at most 100" {
   var found = drawn()
   find_missing(edit found, 0)
   expect refusal(found, "ann", state => state.findings.remove(("a", 0, 1)))
-    == "no finding is changed or lost"
+    == "findings are on picked lines, and are never changed or lost"
   expect refusal(found, "ann", state => find_missing(edit state, 0, 99)) is none
   expect refusal(found, "ann", state => find_missing(edit state, 0, 100))
     == "This line has too many findings."
@@ -134,13 +135,13 @@ fn issue(edit state: State) {
 }
 
 test "a report comes from its auditor once every pick is examined, and is final" {
-  rule = "only its auditor issues a report, once every pick is examined"
+  rule = "a report waits until every pick is examined"
   expect refusal(opened(), "ann", state => issue(edit state)) == rule
   var audit = drawn()
   find_missing(edit audit, 1, times: 2)
   expect refusal(audit, "ann", state => issue(edit state)) == rule
   find_missing(edit audit, 0)
-  expect refusal(audit, "pat", state => issue(edit state)) == rule
+  expect refusal(audit, "pat", state => issue(edit state)) == "only its auditor changes an audit"
   expect refusal(audit, "ann", state => issue(edit state)) is none
 
   issue(edit audit)
