@@ -1,7 +1,8 @@
 // Tests of the whole server. The searches here find each route by themselves.
 import server/access_test { Customer }
 import server/request_search
-import server/scenarios { TestClient }
+import server/scenarios { TestClient, anonymous }
+import server/two_worlds
 import ./evidence { Seen }
 import ./fixtures
 import ./scenes { draw, load, log_in, record, sign_up, terms, with_server }
@@ -36,6 +37,7 @@ fn set_up_customer(name: Str) -> Customer {
 
   Customer {
     people: [auditor, partner],
+    refused: [(partner, "POST PUT DELETE /audits/:id/*")],
     leavers: [(spare, spare.new_request("POST", "/logout", ""))],
   }
 }
@@ -49,4 +51,19 @@ test "each route keeps audits apart" with scenarios {
 
   // An auditor may name any member as the partner, which shares only the auditor's own audit.
   access_test.run(with_server, set_up_customer, [:shared_input("POST /audits", "partner")])
+}
+
+// Ann records the finding in only one of two worlds, and the outsiders then try every route in
+// both.
+test "nobody outside an audit can tell that it found an error" with scenarios {
+  set_time_limit(5m)
+  two_worlds.run(with_server, worlds => {
+    (ann, _, audit) = scenes.drawn_audit([fixtures.entry(100), fixtures.entry(0)])
+    outsider = set_up_customer("bo").people[0]
+    _ = worlds.secretly(
+      owner: ann,
+      outsiders: [outsider, anonymous()],
+      () => record(ann, audit, 1, :missing),
+    )
+  })
 }
