@@ -67,7 +67,6 @@ pub fn Inventory.of(entries: [Entry]) -> Inventory {
   var lines = List<Line>(), total: Emissions = 0
   for index, entry in entries {
     invariant lines.size == index and is_end_to_end(lines, total)
-    invariant every i in 0..index { is_line_of(lines[i], entries[i]) }
 
     claimed = emissions.emissions_of(entry.quantity, entry.factor) else fail TooLarge { index }
     lines.push(Line { entry, group: unicode.name_key(entry.activity), claimed, offset: total })

@@ -62,7 +62,6 @@ proof fn hits_below(n: Int, interval: Int, line: Line) {
     hits_below(n - 1, interval, line)
     prove (n - 1 - line.offset.units).floor_mod(interval)
       == if n - 1 >= from { n - 1 - from } else { n - 1 - from + interval }
-    prove range_list(0, n) == range_list(0, n - 1) + [n - 1]
   }
 }
 

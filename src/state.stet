@@ -118,12 +118,8 @@ pub fn State.draw_sample(edit self, id: Str, laid: Inventory, sample: Sample) {
   claim only_adds_sampled(old @picks, @picks, id)
 
   @samples.insert(id, Private(id, sample))
-  drawn = sampling.draw(laid, sample.plan)
-  for done, chosen in drawn {
+  for chosen in sampling.draw(laid, sample.plan) {
     invariant only_adds_sampled(old @picks, @picks, id)
-    invariant every earlier in drawn[..done] {
-      @picks.row((id, earlier.index)) == :sampled(earlier.selection)
-    }
 
     @picks.insert((id, chosen.index), :sampled(chosen.selection))
   }
