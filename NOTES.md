@@ -23,3 +23,24 @@ SPEC.md leaves these open. Each has the answer that the program gives today.
 5. An error widens testing among similar lines, and those extra lines never move the projection.
 6. No finding is ever lost, and a report never changes once the partner has it.
 7. Only an audit's auditor can change it, and only they and its partner can see it.
+
+## Other rules
+- A line claims its quantity times its factor. A total of the client's own isn't read, so compare it
+  with the audit's `claimed_kg` before the draw.
+- Quantities and kilograms have up to 3 decimal places, and factors 8. An input with more is refused.
+- Lines are laid in the order given, and numbered from 1. One bad line refuses the whole inventory.
+- Activities are the same if they differ only in case or in spaces around them. So are units, for
+  ASCII letters. Of two similar lines of the same size, the earlier is picked first.
+- The start is a whole number of grams, from 0 to just under the interval. A point on a boundary
+  belongs to the line that begins there. The interval can't be more than the inventory claims.
+- Any difference in quantity, unit, period or factor is an error, even if the kilograms agree.
+- Units aren't converted. A finding's factor is for the finding's own unit. Where the client rightly
+  converted a document or split it between lines, record it as converted or split.
+- Evidence that reaches outside the reporting period is a period error, and supports only the share
+  of its days that are inside.
+- A line's latest finding is the one that counts. Its extra lines stay if the error is corrected.
+- The partner is another member, and can follow the audit from the start. Neither of them can be
+  replaced, and accounts can't be deleted.
+- An audit can't be discarded after its draw, so a partner sees every draw that names them.
+- Limits: 50,000 lines and 32 MiB in an inventory, a billion tonnes in an inventory or a finding,
+  100 findings on a line, and 1,000 audits for an auditor.
