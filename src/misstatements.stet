@@ -14,6 +14,10 @@ pub type Direction = overstated | understated
 
 // By how many grams the line is wrong in that direction.
 fn Examined.misstated(self, direction: Direction) -> Int {
+  claim (result != 0)
+    == if direction is :overstated { @claimed > @supported } else { @claimed < @supported }
+  claim result == 0 or result == (@claimed - @supported).units.abs()
+
   match direction {
     :overstated => max(@claimed.units - @supported.units, 0)
     :understated => max(@supported.units - @claimed.units, 0)

@@ -8,7 +8,7 @@ const extra_lines_per_error = 3
 pub fn extra_lines(laid: Inventory, cause: Size, picked: Set<Size>) -> List<Size> {
   require cause < laid.lines.size
   claim every index in result { is_candidate(laid, cause, picked, index) }
-  claim result.size <= 3
+  claim result.size <= 3 and every index in result { result.count(other => other == index) == 1 }
 
   // It only stops short when there are no more.
   claim result.size == 3 or every index in 0..laid.lines.size {
@@ -17,6 +17,10 @@ pub fn extra_lines(laid: Inventory, cause: Size, picked: Set<Size>) -> List<Size
 
   var similar = List<Size>()
   for index, line in laid.lines {
+    invariant every seen: Size {
+      similar.count(other => other == seen) <= if seen < index { 1 } else { 0 }
+    }
+
     if line.group == laid.lines[cause].group and not picked.has(index) { similar.push(index) }
   }
 
