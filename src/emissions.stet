@@ -21,6 +21,8 @@ pub type Document = Text where 1 <= it.size <= 200 and not it.is_blank()
 
 // Rounds to the nearest gram. Returns none if that's over a billion tonnes.
 pub fn emissions_of(quantity: Quantity, factor: Factor) -> Emissions? {
+  claim (result is none)
+    == (quantity.units * factor.units > 1_000_000_000_000_000 * 100_000_000 + 50_000_000)
   claim if result is some(kg) {
     (kg.units * 100_000_000 - quantity.units * factor.units).abs() <= 50_000_000
   }

@@ -20,8 +20,36 @@ pub fn Assessment.is_error(self) -> Bool { not @faults.is_empty() }
 
 // Returns none if the evidence comes to over a billion tonnes.
 pub fn assess(line: Line, evidence: Evidence, reporting: Period) -> Assessment? {
+  claim (result is none)
+    == (evidence is :seen(shown) and emissions.emissions_of(shown.quantity, shown.factor) is none)
+
   claim if evidence is :missing {
-    result is some(found) and found.is_error() and found.supported == 0
+    result is some(found)
+      and found.is_error()
+      and found.faults == [:missing_evidence]
+      and found.supported == 0
+  }
+
+  // Each fact that differs is a fault, whatever the kilograms come to. Nothing else is an error.
+  claim if evidence is :seen(shown) and result is some(found) {
+    found.faults.has(:quantity) == (shown.quantity != line.entry.quantity)
+      and found.faults.has(:unit) == not confirms_unit(shown, line)
+      and found.faults.has(:period) == not confirms_period(shown, line, reporting)
+      and found.faults.has(:factor) == (shown.factor != line.entry.factor)
+      and not found.faults.has(:missing_evidence)
+      and found.is_error() == not confirms(shown, line, reporting)
+  }
+
+  // A document supports its quantity times its factor, for the share of its days that are in the
+  // reporting period, to the nearest gram.
+  claim if evidence is :seen(shown) and result is some(found) {
+    emissions.emissions_of(shown.quantity, shown.factor) is some(whole)
+      and 2
+          * (
+            found.supported.units * shown.period.days()
+              - whole.units * shown.period.days_within(reporting)
+          ).abs()
+        <= shown.period.days()
   }
 
   // No misstatement goes by without counting as an error.
@@ -33,6 +61,23 @@ pub fn assess(line: Line, evidence: Evidence, reporting: Period) -> Assessment? 
   whole = try emissions.emissions_of(seen.quantity, seen.factor)
   supported = share_within(whole, seen.period, reporting)
   Assessment { faults: faults_in(line, seen, reporting), supported }
+}
+
+spec fn confirms(seen: Seen, line: Line, reporting: Period) -> Bool {
+  seen.quantity == line.entry.quantity
+    and confirms_unit(seen, line)
+    and confirms_period(seen, line, reporting)
+    and seen.factor == line.entry.factor
+}
+
+spec fn confirms_unit(seen: Seen, line: Line) -> Bool {
+  seen.unit.trim().equals_no_case_ascii(line.entry.unit.trim())
+}
+
+spec fn confirms_period(seen: Seen, line: Line, reporting: Period) -> Bool {
+  seen.period == line.entry.period
+    and reporting.from <= seen.period.from
+    and seen.period.to <= reporting.to
 }
 
 fn faults_in(line: Line, seen: Seen, reporting: Period) -> List<Fault> {
