@@ -38,6 +38,14 @@ data NewSample is Json { interval_kg: Interval }
 
 fn draw(caller: SignedIn<Text>, request: Request, id: Str, new: NewSample) -> Response {
   database.write(request, caller, (state, tx) => {
+    // It saves the first plan that it draws, for the interval that was asked for.
+    claim random_plan.calls.size <= 1
+    claim before State.draw_sample(_, _, _, sample) {
+      any random_plan(interval) returned plan {
+        interval == new.interval_kg and plan == sample.plan
+      }
+    }
+
     auditor = access.auditor_for(state, tx, id)
     state.check_stage(id, :planning)
     laid = auditor.inventory(state)
@@ -48,10 +56,19 @@ fn draw(caller: SignedIn<Text>, request: Request, id: Str, new: NewSample) -> Re
       )
     }
 
-    plan = Plan { interval: new.interval_kg, start: Kg.units(Random.below(new.interval_kg.units)) }
-    state.draw_sample(id, laid, Sample { plan, drawn_at: tx.now })
+    state.draw_sample(id, laid, Sample { plan: random_plan(new.interval_kg), drawn_at: tx.now })
     Created(view(state, auditor)).respond()
   })
+}
+
+fn random_plan(interval: Interval) -> Plan {
+  // The start is the first random number, used as it comes, so each gram is as likely as any other.
+  claim result.interval == interval and Random.below.calls.size == 1
+  claim any Random.below(grams) returned start {
+    grams == interval.units and start == result.start.units
+  }
+
+  Plan { interval, start: Kg.units(Random.below(interval.units)) }
 }
 
 fn show(caller: SignedIn<Text>, request: Request, id: Str) -> SampleView {

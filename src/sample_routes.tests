@@ -36,6 +36,27 @@ test "starts are spread over the whole interval" with scenarios {
   })
 }
 
+// Each count is about 400, with a standard deviation of 20.
+test "every gram of the interval is as likely a start as any other" {
+  var times = List.filled(1_250, 0)
+  for _ in 0..500_000 { times[random_plan(1.25).start.units] += 1 }
+  expect times.all(count => 290 <= count <= 510)
+
+  // Larger groups show a lean of even 2%.
+  for fifth in times.chunks(250) { expect 98_500 <= fifth.sum() <= 101_500 }
+}
+
+test "starts are even over the largest interval, in their first digit and their last" {
+  var firsts = [0; 10], lasts = [0; 10]
+  for _ in 0..100_000 {
+    grams = random_plan(1_000_000_000_000).start.units
+    firsts[grams / 100_000_000_000_000] += 1
+    lasts[grams % 10] += 1
+  }
+
+  for times in [firsts, lasts] { expect times.all(count => 9_500 <= count <= 10_500) }
+}
+
 test "the auditor can't choose the start, draw again or hide a draw" with scenarios {
   with_server(() => {
     (ann, pat) = (sign_up("ann"), sign_up("pat"))
