@@ -1,13 +1,15 @@
 // The stored data, and the rules that every change to it has to pass.
+part invariants
+
 import error
 import server/private_rows { Private }
 import server/saved_state { Tx }
 import server/store
 import ./evidence { Assessment, Evidence }
-import ./inventory { Inventory }
+import ./inventory { Inventory, Line }
 import ./period { Period }
 import ./report { Report }
-import ./sampling { Pick, Plan }
+import ./sampling { Pick, Plan, Selection }
 import ./widening
 
 pub type ClientName = Text where 1 <= it.size <= 200 and not it.is_blank()
@@ -115,20 +117,30 @@ pub fn State.draw_sample(edit self, id: Str, laid: Inventory, sample: Sample) {
     }
   }
 
-  claim only_adds_sampled(old @picks, @picks, id)
+  claim only_adds_selected(old @picks, @picks, id, laid, sample.plan)
 
   @samples.insert(id, Private(id, sample))
   for chosen in sampling.draw(laid, sample.plan) {
-    invariant only_adds_sampled(old @picks, @picks, id)
+    invariant only_adds_selected(old @picks, @picks, id, laid, sample.plan)
 
     @picks.insert((id, chosen.index), :sampled(chosen.selection))
   }
 }
 
-spec fn only_adds_sampled(before: Picks, after: Picks, id: Str) -> Bool {
+spec fn only_adds_selected(
+  before: Picks,
+  after: Picks,
+  id: Str,
+  laid: Inventory,
+  plan: Plan,
+) -> Bool {
   every key: (Text, Size) {
     after.row(key) == before.row(key)
-      or (key.0 == id and before.row(key) is none and after.row(key) is some(:sampled(_)))
+      or (key.0 == id
+        and before.row(key) is none
+        and after.row(key) is some(:sampled(selection))
+        and key.1 < laid.lines.size
+        and plan.selection(laid.lines[key.1]) == selection)
   }
 }
 
@@ -203,6 +215,10 @@ pub State is saved_state.Stored {
       after.seats.count_by(it => it.auditor, tx.user_id) <= 1_000,
       message: "You have too many audits.",
     )
+
+    if not tx.skips_proof {
+      proved require if before.is_valid() { after.is_valid() }
+    }
   }
 }
 
