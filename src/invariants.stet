@@ -1,10 +1,10 @@
-// What's true of the stored audits, whichever routes have run. `State.rules` has every change prove
-// it. None of this runs, so it can read whole inventories and Private rows.
+// The rules that `State.rules` has every change prove, but doesn't test. None of this runs, so it
+// can read whole inventories and Private rows.
 part of state
 
-pub spec fn State.is_valid(self) -> Bool { @samples_are_exact() }
-
-pub proof fn new_state_is_valid() { claim State {}.is_valid() }
+pub proof fn new_state_is_valid() {
+  claim State {}.samples_are_exact() and State {}.findings_are_numbered()
+}
 
 // The sampled lines are just those that the recorded plan selects from the stored inventory.
 spec fn State.samples_are_exact(self) -> Bool {
@@ -13,22 +13,50 @@ spec fn State.samples_are_exact(self) -> Bool {
   }
 }
 
-spec fn State.sampled_as(self, id: Str, index: Size) -> Selection? {
+spec fn State.sampled_as(self, id: Text, index: Size) -> Selection? {
   if @picks.row((id, index)) is some(:sampled(selection)) { selection } else { none }
 }
 
-spec fn State.planned_as(self, id: Str, index: Size) -> Selection? {
+spec fn State.planned_as(self, id: Text, index: Size) -> Selection? {
   (try @sample_of(id)).plan.selection(try @line_at(id, index))
 }
 
-pub spec fn State.inventory_of(self, id: Str) -> Frozen<Inventory>? {
+// A line's findings count from 1 with no gaps, so the one whose number is their count is the
+// latest.
+spec fn State.findings_are_numbered(self) -> Bool {
+  every key: FindingKey {
+    (@findings.row(key) is not none) == (1 <= key.2 <= @findings.count_in(:under((key.0, key.1))))
+  }
+}
+
+// A new finding is assessed from its own evidence, the stored line and the audit's period.
+spec fn assesses_findings(before: State, after: State) -> Bool {
+  every key: FindingKey {
+    if before.findings.row(key) is none and after.findings.row(key) is not none {
+      after.finding_at(key) is some(finding)
+        and before.audit_of(key.0) is some(audit)
+        and before.line_at(key.0, key.1) is some(line)
+        and evidence.assess(line, finding.evidence, audit.period) == finding.assessment
+    }
+  }
+}
+
+spec fn State.audit_of(self, id: Text) -> Audit? {
+  (try @audits.row(id)).read(private_rows.read_as(id))
+}
+
+pub spec fn State.inventory_of(self, id: Text) -> Frozen<Inventory>? {
   (try @inventories.row(id)).read(private_rows.read_as(id))
 }
 
-pub spec fn State.line_at(self, id: Str, index: Size) -> Line? {
+pub spec fn State.line_at(self, id: Text, index: Size) -> Line? {
   (try @inventory_of(id)).lines.get(index)
 }
 
-pub spec fn State.sample_of(self, id: Str) -> Sample? {
+pub spec fn State.sample_of(self, id: Text) -> Sample? {
   (try @samples.row(id)).read(private_rows.read_as(id))
+}
+
+pub spec fn State.finding_at(self, key: FindingKey) -> Finding? {
+  (try @findings.row(key)).read(private_rows.read_as(key.0))
 }

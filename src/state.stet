@@ -145,6 +145,8 @@ spec fn only_adds_selected(
 }
 
 pub fn State.add_finding(edit self, id: Str, index: Size, take finding: Finding) {
+  claim if (old self).findings_are_numbered() { @findings_are_numbered() }
+
   revision = @findings.count_under((id, index)) + 1
   @findings.insert((id, index, revision), Private(id, finding))
 }
@@ -217,7 +219,9 @@ pub State is saved_state.Stored {
     )
 
     if not tx.skips_proof {
-      proved require if before.is_valid() { after.is_valid() }
+      proved require if before.samples_are_exact() { after.samples_are_exact() }
+      proved require if before.findings_are_numbered() { after.findings_are_numbered() }
+      proved require assesses_findings(before, after)
     }
   }
 }
