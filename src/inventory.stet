@@ -64,6 +64,10 @@ pub fn Inventory.of(entries: [Entry]) -> Inventory {
       and every i in 0..entries.size { is_line_of(result.lines[i], entries[i]) }
   }
 
+  claim if succeeds {
+    every line in result.lines { line.group == unicode.name_key(line.entry.activity) }
+  }
+
   var lines = List<Line>(), total: Emissions = 0
   for index, entry in entries {
     invariant lines.size == index and is_end_to_end(lines, total)

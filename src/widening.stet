@@ -15,23 +15,52 @@ pub fn extra_lines(laid: Inventory, cause: Size, picked: Set<Size>) -> List<Size
     if is_candidate(laid, cause, picked, index) { result.has(index) }
   }
 
+  // It never passes over a larger line, or an earlier one of the same size.
+  claim every index in 0..laid.lines.size {
+    if is_candidate(laid, cause, picked, index) and not result.has(index) {
+      every chosen in result { comes_first(laid, chosen, index) }
+    }
+  }
+
   var similar = List<Size>()
   for index, line in laid.lines {
     invariant every seen: Size {
       similar.count(other => other == seen) <= if seen < index { 1 } else { 0 }
     }
 
+    invariant every seen in similar { seen < index }
+    invariant every j in 0..similar.size {
+      every i in 0..j { similar[i] < similar[j] }
+    }
+
     if line.group == laid.lines[cause].group and not picked.has(index) { similar.push(index) }
   }
 
   similar.sort_by(index => -laid.lines[index].claimed.units)
+  prove every j in 0..similar.size {
+    every i in 0..j { comes_first(laid, similar[i], similar[j]) }
+  }
+
+  prove every index in 0..laid.lines.size {
+    if is_candidate(laid, cause, picked, index) { similar.has(index) }
+  }
+
   similar.truncate(extra_lines_per_error)
   similar
 }
 
 spec fn is_candidate(laid: Inventory, cause: Size, picked: Set<Size>, index: Size) -> Bool {
+  is_similar(laid, cause, index) and not picked.has(index)
+}
+
+pub spec fn is_similar(laid: Inventory, cause: Size, index: Size) -> Bool {
   cause < laid.lines.size
     and index < laid.lines.size
     and laid.lines[index].group == laid.lines[cause].group
-    and not picked.has(index)
+}
+
+pub spec fn comes_first(laid: Inventory, index: Size, other: Size) -> Bool {
+  laid.lines.get(index) is some(line)
+    and laid.lines.get(other) is some(rival)
+    and (line.claimed > rival.claimed or (line.claimed == rival.claimed and index < other))
 }
