@@ -41,6 +41,38 @@ spec fn assesses_findings(before: State, after: State) -> Bool {
   }
 }
 
+// A new extra line comes with a new error in a similar line, which had added none before.
+spec fn only_errors_widen(before: State, after: State) -> Bool {
+  every id: Text {
+    every index: Size {
+      if before.picks.row((id, index)) is none
+          and after.picks.row((id, index)) is some(:extra(cause)) {
+        any revision: Int { is_new_error(before, after, (id, cause, revision)) }
+          and not has_extra(before.picks, id, cause)
+          and before.inventory_of(id) is some(laid)
+          and widening.is_similar(laid, cause, index)
+      }
+    }
+  }
+}
+
+// An error is saved along with its extra lines, unless an earlier error in that line added them.
+spec fn every_error_widens(before: State, after: State) -> Bool {
+  every key: FindingKey {
+    (id, cause, _) = key
+    if is_new_error(before, after, key) and not has_extra(before.picks, id, cause) {
+      before.inventory_of(id) is some(laid)
+        and any extra: List<Size> { is_widened(after.picks, id, laid, cause, extra) }
+    }
+  }
+}
+
+spec fn is_new_error(before: State, after: State, key: FindingKey) -> Bool {
+  before.findings.row(key) is none
+    and after.finding_at(key) is some(finding)
+    and finding.assessment.is_error()
+}
+
 spec fn State.audit_of(self, id: Text) -> Audit? {
   (try @audits.row(id)).read(private_rows.read_as(id))
 }

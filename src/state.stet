@@ -154,12 +154,59 @@ pub fn State.add_finding(edit self, id: Str, index: Size, take finding: Finding)
 // Picks extra lines for an error in the line at `cause`, and returns their indexes. A line does
 // this only once, however often its finding is corrected.
 pub fn State.widen(edit self, id: Str, laid: Inventory, cause: Size) -> List<Size> {
+  // It adds the lines that it returns, and changes no other pick.
+  claim adds_extra(old @picks, @picks, id, cause, result)
+  claim every index in result { widening.is_similar(laid, cause, index) }
+
+  claim if has_extra(old @picks, id, cause) {
+    result.is_empty()
+  } else {
+    is_widened(@picks, id, laid, cause, result)
+  }
+
   if @picks.count_by(it => it.cause, (id, cause)) > 0 { return [] }
 
   picked = Set.of(@picks.all().under(id).keys().map(((_, index)) => index))
+  prove every index: Size { picked.has(index) == (@picks.row((id, index)) is not none) }
+  prove every index: Size { @picks.row((id, index)) != :extra(cause) }
   extra = widening.extra_lines(laid, cause, picked)
-  for index in extra { @picks.insert((id, index), :extra(cause)) }
+  for done, index in extra {
+    invariant adds_extra(old @picks, @picks, id, cause, extra[..done])
+
+    @picks.insert((id, index), :extra(cause))
+  }
+
   extra
+}
+
+spec fn adds_extra(before: Picks, after: Picks, id: Text, cause: Size, indexes: [Size]) -> Bool {
+  every key: (Text, Size) {
+    if key.0 == id and indexes.has(key.1) {
+      before.row(key) is none and after.row(key) == :extra(cause)
+    } else {
+      after.row(key) == before.row(key)
+    }
+  }
+}
+
+spec fn has_extra(picks: Picks, id: Text, cause: Size) -> Bool {
+  any index: Size { picks.row((id, index)) == :extra(cause) }
+}
+
+// These are all of the extra lines for the one at `cause`. There are three, or fewer if no similar
+// line is left, and none that's left should have come before them.
+spec fn is_widened(picks: Picks, id: Text, laid: Inventory, cause: Size, extra: [Size]) -> Bool {
+  opaque
+  extra.size <= 3
+    and every index in extra { extra.count(other => other == index) == 1 }
+    and every index: Size {
+      (picks.row((id, index)) == :extra(cause)) == extra.has(index)
+    }
+    and every left: Size {
+      if widening.is_similar(laid, cause, left) and picks.row((id, left)) is none {
+        extra.size == 3 and every index in extra { widening.comes_first(laid, index, left) }
+      }
+    }
 }
 
 pub fn State.unexamined_count(self, id: Str) -> Int {
@@ -222,6 +269,8 @@ pub State is saved_state.Stored {
       proved require if before.samples_are_exact() { after.samples_are_exact() }
       proved require if before.findings_are_numbered() { after.findings_are_numbered() }
       proved require assesses_findings(before, after)
+      proved require only_errors_widen(before, after)
+      proved require every_error_widens(before, after)
     }
   }
 }
