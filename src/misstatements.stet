@@ -40,7 +40,7 @@ pub fn projected(lines: [Examined], interval: Interval, direction: Direction) ->
   lines.sum(line => line.projected(interval, direction))
 }
 
-fn Examined.projected(self, interval: Interval, direction: Direction) -> i128 {
+pub fn Examined.projected(self, interval: Interval, direction: Direction) -> i128 {
   claim if @pick is :sampled(:large) { result == @misstated(direction) }
 
   // A random line's share in error is applied to a whole interval, to the nearest gram.

@@ -3,7 +3,7 @@
 import ./emissions { Emissions }
 import ./evidence { Assessment }
 import ./inventory { Inventory }
-import ./misstatements { Examined }
+import ./misstatements { Direction, Examined }
 import ./sampling { Interval, Pick }
 
 // In grams.
@@ -29,6 +29,8 @@ pub data Report {
 pub data Outcome { pick: Pick, claimed: Emissions, assessment: Assessment }
 
 pub fn compile(laid: Inventory, interval: Interval, outcomes: [Outcome], now: Moment) -> Report {
+  claim is_report_of(result, laid, interval, outcomes) and result.issued_at == now
+
   small_lines_claim = laid.lines.sum(line => if line.claimed < interval { line.claimed } else { 0 })
   Report {
     large: tally(outcomes.filter(outcome => outcome.pick is :sampled(:large))),
@@ -43,6 +45,8 @@ pub fn compile(laid: Inventory, interval: Interval, outcomes: [Outcome], now: Mo
 }
 
 fn tally(outcomes: [Outcome]) -> Tally {
+  claim is_tally_of(result, outcomes)
+
   Tally {
     examined: outcomes.size,
     errors: outcomes.count(outcome => outcome.assessment.is_error()),
@@ -60,6 +64,8 @@ fn amounts(outcomes: [Outcome]) -> List<Examined> {
 }
 
 fn known_in(outcomes: [Outcome]) -> Misstatement {
+  claim is_known_in(result, outcomes)
+
   lines = amounts(outcomes)
   Misstatement {
     overstated: misstatements.known(lines, :overstated),
@@ -68,9 +74,95 @@ fn known_in(outcomes: [Outcome]) -> Misstatement {
 }
 
 fn projected_from(outcomes: [Outcome], interval: Interval) -> Misstatement {
+  claim is_projected_from(result, outcomes, interval)
+
   lines = amounts(outcomes)
+  prove every direction: Direction {
+    every i, outcome in outcomes {
+      if outcome.pick is :sampled(_) {
+        lines[i].projected(interval, direction) == grams_projected(outcome, interval, direction)
+      }
+    }
+  }
+
   Misstatement {
     overstated: misstatements.projected(lines, interval, :overstated),
     understated: misstatements.projected(lines, interval, :understated),
+  }
+}
+
+// What each figure has to be. These definitions share no arithmetic with the code that they check.
+pub spec fn is_report_of(
+  report: Report,
+  laid: Inventory,
+  interval: Interval,
+  outcomes: [Outcome],
+) -> Bool {
+  opaque
+  is_tally_of(report.large, outcomes.filter(outcome => outcome.pick is :sampled(:large)))
+    and is_tally_of(report.random, outcomes.filter(outcome => outcome.pick is :sampled(:random)))
+    and is_tally_of(report.extra, outcomes.filter(outcome => outcome.pick is :extra(_)))
+    and is_known_in(report.known, outcomes)
+    and is_projected_from(report.projected, outcomes, interval)
+    and report.small_lines_claim.units
+      == laid.lines.filter(line => line.claimed < interval).sum(line => line.claimed.units)
+    and report.lines_claiming_nothing == laid.lines.count(line => line.claimed == 0)
+}
+
+spec fn is_tally_of(counts: Tally, outcomes: [Outcome]) -> Bool {
+  counts.examined == outcomes.size
+    and counts.errors == outcomes.count(outcome => not outcome.assessment.faults.is_empty())
+    and counts.missing_evidence
+      == outcomes.count(outcome => outcome.assessment.faults.has(:missing_evidence))
+    and is_known_in(counts.known, outcomes)
+}
+
+spec fn is_known_in(known: Misstatement, outcomes: [Outcome]) -> Bool {
+  known.overstated == outcomes.sum(outcome => grams_wrong(outcome, :overstated))
+    and known.understated == outcomes.sum(outcome => grams_wrong(outcome, :understated))
+}
+
+spec fn is_projected_from(
+  projected: Misstatement,
+  outcomes: [Outcome],
+  interval: Interval,
+) -> Bool {
+  projected.overstated
+      == in_sample(outcomes).sum(outcome => grams_projected(outcome, interval, :overstated))
+    and projected.understated
+      == in_sample(outcomes).sum(outcome => grams_projected(outcome, interval, :understated))
+}
+
+spec fn in_sample(outcomes: [Outcome]) -> [Outcome] {
+  outcomes.filter(outcome => outcome.pick is :sampled(_))
+}
+
+spec fn grams_wrong(outcome: Outcome, direction: Direction) -> Int {
+  excess = outcome.claimed.units - outcome.assessment.supported.units
+  max(if direction is :overstated { excess } else { -excess }, 0)
+}
+
+// A random line's share in error is applied to one interval, and half a gram rounds up.
+spec fn grams_projected(outcome: Outcome, interval: Interval, direction: Direction) -> Int {
+  (wrong, claimed) = (grams_wrong(outcome, direction), outcome.claimed.units)
+  if outcome.pick is :sampled(:random) and claimed > 0 {
+    (2 * wrong * interval.units + claimed) / (2 * claimed)
+  } else {
+    wrong
+  }
+}
+
+// However many extra lines there are, and whatever is found in them, the projection is the same.
+pub proof fn extra_lines_never_move_the_projection(
+  laid: Inventory,
+  interval: Interval,
+  outcomes: [Outcome],
+  others: [Outcome],
+  now: Moment,
+) {
+  require in_sample(outcomes) == in_sample(others)
+  claim if compile(laid, interval, outcomes, now) returns one
+      and compile(laid, interval, others, now) returns other {
+    one.projected == other.projected
   }
 }

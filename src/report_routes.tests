@@ -1,6 +1,8 @@
 import tasks
 import server/scenarios { power_loss, start }
-import ./fixtures { entry, seen }
+import ./evidence { Seen }
+import ./fixtures { entry, period, seen }
+import ./inventory { Entry }
 import ./scenes { drawn_audit, is_refused, picked, record, with_server }
 
 expect [0, 5, -5, -1_250].map(grams => kilograms(grams).json())
@@ -54,6 +56,45 @@ test "the partner receives the known and projected misstatements" with scenarios
     start([])
     expect pat.get("/audits").text_at("items.0.stage") == "reported"
     expect pat.get("{audit}/report").body == issued.body
+  })
+}
+
+test "an error that changes no kilograms widens testing, and is counted in the report"
+    with scenarios {
+  with_server(() => {
+    (ann, pat, audit) = drawn_audit([entry(100), entry(0)])
+    wrong = each(
+      Seen { ..seen(100), unit: "gallon" },
+      Seen { ..seen(100), period: period("2026-04-01", "2026-04-30") },
+      Seen { ..seen(50), factor: 2 },
+    )
+    expect record(ann, audit, 1, :seen(wrong)).int_at("extra_lines.0.number") == 2
+    _ = record(ann, audit, 2, :seen(seen(0)))
+    _ = ann.post("{audit}/report", "")
+
+    received = pat.get("{audit}/report")
+    expect received.int_at("large.errors") == 1 and received.int_at("large.missing_evidence") == 0
+    expect received.int_at("extra.examined") == 1 and received.int_at("extra.errors") == 0
+    for total in ["known", "projected"] { expect received.json_at(total) == amounts(0, 0) }
+  })
+}
+
+test "a line of exactly the interval isn't among the small lines, and one a gram less is"
+    with scenarios {
+  with_server(() => {
+    (ann, pat, audit) = drawn_audit([
+      entry(100),
+      Entry { ..entry(0), quantity: 99.999 },
+      Entry { ..entry(0), quantity: 0.001 },
+    ])
+    for number in 1..=3 { _ = record(ann, audit, number, :missing) }
+    _ = ann.post("{audit}/report", "")
+
+    received = pat.get("{audit}/report")
+    expect received.json_at("small_lines_claim_kg") == "100.000"
+    expect received.int_at("lines_claiming_nothing") == 0
+    for reason in ["large", "random", "extra"] { expect received.int_at("{reason}.examined") == 1 }
+    expect received.json_at("projected") == amounts(200, 0)
   })
 }
 
