@@ -2,6 +2,9 @@
 // can read whole inventories and Private rows.
 part of state
 
+// Any text that code can hold. A proof's own texts have no limit, so they can't be a table's keys.
+pub type AuditId = Text where it.size <= 1 << 48
+
 pub proof fn new_state_is_valid() {
   claim State {}.samples_are_exact() and State {}.findings_are_numbered()
 }
@@ -9,15 +12,16 @@ pub proof fn new_state_is_valid() {
 // The sampled lines are just those that the recorded plan selects from the stored inventory.
 spec fn State.samples_are_exact(self) -> Bool {
   every id: Text {
-    every index: Size { @sampled_as(id, index) == @planned_as(id, index) }
+    (@samples.row(id) is none or @inventory_of(id) is not none)
+      and every index: Size { @sampled_as(id, index) == @planned_as(id, index) }
   }
 }
 
-spec fn State.sampled_as(self, id: Text, index: Size) -> Selection? {
+spec fn State.sampled_as(self, id: AuditId, index: Size) -> Selection? {
   if @picks.row((id, index)) is some(:sampled(selection)) { selection } else { none }
 }
 
-spec fn State.planned_as(self, id: Text, index: Size) -> Selection? {
+spec fn State.planned_as(self, id: AuditId, index: Size) -> Selection? {
   (try @sample_of(id)).plan.selection(try @line_at(id, index))
 }
 
@@ -73,22 +77,86 @@ spec fn is_new_error(before: State, after: State, key: FindingKey) -> Bool {
     and finding.assessment.is_error()
 }
 
-spec fn State.audit_of(self, id: Text) -> Audit? {
+// A new report's figures come from the stored inventory, interval, picks and latest findings.
+spec fn reports_are_true(before: State, after: State) -> Bool {
+  every id: Text {
+    if before.reports.row(id) is none and after.reports.row(id) is not none {
+      after.report_of(id) is some(issued) and before.is_true_report(id, issued)
+    }
+  }
+}
+
+pub spec fn State.is_true_report(self, id: AuditId, issued: Report) -> Bool {
+  opaque
+  @inventory_of(id) is some(laid)
+    and @sample_of(id) is some(sample)
+    and any outcomes: List<Outcome> {
+      @are_outcomes(id, laid, outcomes)
+        and report.is_report_of(issued, laid, sample.plan.interval, outcomes)
+    }
+}
+
+// There's one outcome for each pick, in order.
+pub spec fn State.are_outcomes(self, id: AuditId, laid: Inventory, outcomes: [Outcome]) -> Bool {
+  opaque
+  any keys: List<(Text, Size)> {
+    @are_pick_keys(id, keys)
+      and outcomes.size == keys.size
+      and every i, key in keys { @is_outcome(key, laid, outcomes[i]) }
+  }
+}
+
+pub spec fn State.are_pick_keys(self, id: AuditId, keys: [(Text, Size)]) -> Bool {
+  keys.all_distinct(key => key) and every key: (Text, Size) {
+    keys.has(key) == (key.0 == id and @picks.row(key) is not none)
+  }
+}
+
+pub spec fn State.is_outcome(self, key: (Text, Size), laid: Inventory, outcome: Outcome) -> Bool {
+  (id, index) = key
+  @picks.row(key) == outcome.pick
+    and laid.lines.get(index)?.claimed == outcome.claimed
+    and @latest_finding(id, index)?.assessment == outcome.assessment
+}
+
+// No report is issued while a stored line of at least the interval has no finding.
+spec fn reports_cover_large_lines(before: State, after: State) -> Bool {
+  every id: Text {
+    every index: Size {
+      if before.reports.row(id) is none
+          and after.reports.row(id) is not none
+          and before.line_at(id, index) is some(line) {
+        before.sample_of(id) is some(sample)
+          and (line.claimed < sample.plan.interval or before.latest_finding(id, index) is not none)
+      }
+    }
+  }
+}
+
+spec fn State.audit_of(self, id: AuditId) -> Audit? {
   (try @audits.row(id)).read(private_rows.read_as(id))
 }
 
-pub spec fn State.inventory_of(self, id: Text) -> Frozen<Inventory>? {
+pub spec fn State.inventory_of(self, id: AuditId) -> Frozen<Inventory>? {
   (try @inventories.row(id)).read(private_rows.read_as(id))
 }
 
-pub spec fn State.line_at(self, id: Text, index: Size) -> Line? {
+pub spec fn State.line_at(self, id: AuditId, index: Size) -> Line? {
   (try @inventory_of(id)).lines.get(index)
 }
 
-pub spec fn State.sample_of(self, id: Text) -> Sample? {
+pub spec fn State.sample_of(self, id: AuditId) -> Sample? {
   (try @samples.row(id)).read(private_rows.read_as(id))
 }
 
 pub spec fn State.finding_at(self, key: FindingKey) -> Finding? {
   (try @findings.row(key)).read(private_rows.read_as(key.0))
+}
+
+pub spec fn State.latest_finding(self, id: AuditId, index: Size) -> Finding? {
+  @finding_at((id, index, try Size.of(@findings.count_in(:under((id, index))))))
+}
+
+spec fn State.report_of(self, id: AuditId) -> Report? {
+  (try @reports.row(id)).read(private_rows.read_as(id))
 }

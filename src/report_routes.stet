@@ -8,7 +8,7 @@ import ./access { Viewer }
 import ./audits { AuditView }
 import ./emissions { Emissions }
 import ./inventory { Inventory }
-import ./report { Misstatement, Outcome, Tally }
+import ./report { Misstatement, Outcome, Report, Tally }
 import ./sample_routes { SampleView }
 import ./state { State, database }
 
@@ -21,25 +21,43 @@ fn issue(caller: SignedIn<Text>, request: Request, id: Str) -> Response {
   database.write(request, caller, (state, tx) => {
     auditor = access.auditor_for(state, tx, id)
     state.check_stage(id, :testing)
-    laid = auditor.inventory(state)
-    sample = auditor.sample(state) else panic("an audit in testing has a sample")
-    issued = report.compile(laid, sample.plan.interval, outcomes(state, auditor, laid), tx.now)
-    state.reports.insert(id, Private(id, issued))
+    state.reports.insert(id, Private(id, compile(state, auditor, tx.now)))
     Created(view(state, auditor)).respond()
   })
 }
 
+fn compile(state: State, viewer: Viewer, now: Moment) -> Report {
+  claim if succeeds and state.inventory_of(viewer.audit_id()) is not none {
+    state.is_true_report(viewer.audit_id(), result)
+  }
+
+  laid = viewer.inventory(state)
+  sample = viewer.sample(state) else panic("an audit in testing has a sample")
+  report.compile(laid, sample.plan.interval, outcomes(state, viewer, laid), now)
+}
+
 // Fails unless every picked line has been examined.
 fn outcomes(state: State, viewer: Viewer, laid: Inventory) -> List<Outcome> {
+  claim if succeeds { state.are_outcomes(viewer.audit_id(), laid, result) }
+  claim succeeds == every index: Size {
+    state.picks.row((viewer.audit_id(), index)) is none
+      or state.latest_finding(viewer.audit_id(), index) is not none
+  }
+
+  keys = state.picks.keys_in(:under(viewer.audit_id()))
+  prove state.are_pick_keys(viewer.audit_id(), keys)
   var found = List<Outcome>()
-  for row in state.picks.all().under(viewer.audit_id()) {
-    (_, index) = row.key()
+  for done, key in keys {
+    invariant found.size == done
+    invariant every i in 0..done { state.is_outcome(keys[i], laid, found[i]) }
+
+    (_, index) = key
     finding = viewer.latest_finding(state, index) else fail error.conflict(
       "Line {inventory.number_of(index)} hasn't been examined.",
       code: "unexamined",
     )
     found.push(Outcome {
-      pick: row.value(),
+      pick: state.picks.get(key) else panic("its key was just listed"),
       claimed: laid.lines[index].claimed,
       assessment: finding.assessment,
     })

@@ -8,7 +8,7 @@ import server/store
 import ./evidence { Assessment, Evidence }
 import ./inventory { Inventory, Line }
 import ./period { Period }
-import ./report { Report }
+import ./report { Outcome, Report }
 import ./sampling { Pick, Plan, Selection }
 import ./widening
 
@@ -271,6 +271,8 @@ pub State is saved_state.Stored {
       proved require assesses_findings(before, after)
       proved require only_errors_widen(before, after)
       proved require every_error_widens(before, after)
+      proved require if before.samples_are_exact() { reports_are_true(before, after) }
+      proved require if before.samples_are_exact() { reports_cover_large_lines(before, after) }
     }
   }
 }
