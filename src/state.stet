@@ -247,7 +247,10 @@ pub State is saved_state.Stored {
       tx.keeps_rule("a report and its findings are final", keeps_reports(before, after))
     proved require kept_reports
 
-    tx.guard_rule("an audit's terms and people never change", keeps_terms(before, after))
+    kept_terms =
+      tx.keeps_rule("an audit's terms and people never change", keeps_terms(before, after))
+    proved require kept_terms
+
     tx.guard_rule(
       "a report waits until every pick is examined",
       reports_are_complete(before, after),

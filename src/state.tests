@@ -1,5 +1,5 @@
-// These tests break each rule in `State.rules` on purpose. The routes never do, so nothing else
-// would notice if a rule were weakened.
+// These tests break each rule that `State.rules` checks, on purpose. The routes never do, so
+// nothing else would notice if a rule were weakened.
 import ./fixtures
 
 // Returns the rule that refuses this edit by `user_id`, or none if it's allowed.
@@ -92,6 +92,8 @@ test "only its auditor draws a sample" {
 test "a sample is drawn once, and its audit and inventory then stay" {
   rule = "a sample is drawn once, and its audit and inventory then stay"
   expect refusal(drawn(), "ann", state => state.samples.remove("a")) == rule
+  redrawn = Sample { plan: Plan { interval: 10, start: 7 }, drawn_at: Moment.epoch() }
+  expect refusal(drawn(), "ann", state => state.samples.put("a", Private("a", redrawn))) == rule
   expect refusal(drawn(), "ann", state => load(edit state, [1])) == rule
   expect refusal(drawn(), "ann", state => state.discard_audit("a")) == rule
 }
@@ -123,8 +125,18 @@ test "only its auditor records findings, and only on picked lines" {
 test "no finding is changed or lost, and a line has at most 100" {
   var found = drawn()
   find_missing(edit found, 0)
-  expect refusal(found, "ann", state => state.findings.remove(("a", 0, 1)))
-    == "findings are on picked lines, and are never changed or lost"
+  rule = "findings are on picked lines, and are never changed or lost"
+  expect refusal(found, "ann", state => state.findings.remove(("a", 0, 1))) == rule
+  assessment = Assessment { faults: [], supported: 10 }
+  clean = Finding {
+    evidence: :seen(fixtures.seen(10)),
+    note: "",
+    assessment,
+    recorded_at: Moment.epoch(),
+  }
+
+  expect refusal(found, "ann", state => state.findings.put(("a", 0, 1), Private("a", clean)))
+    == rule
   expect refusal(found, "ann", state => find_missing(edit state, 0, 99)) is none
   expect refusal(found, "ann", state => find_missing(edit state, 0, 100))
     == "This line has too many findings."
@@ -147,5 +159,7 @@ test "a report comes from its auditor once every pick is examined, and is final"
   issue(edit audit)
   final = "a report and its findings are final"
   expect refusal(audit, "ann", state => state.reports.remove("a")) == final
+  other = report.compile(fixtures.inventory_of([1]), 10, [], Moment.epoch())
+  expect refusal(audit, "ann", state => state.reports.put("a", Private("a", other))) == final
   expect refusal(audit, "ann", state => find_missing(edit state, 0)) == final
 }
