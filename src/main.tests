@@ -1,10 +1,13 @@
 // Tests of the whole server. The searches here find each route by themselves.
+import json
 import server/access_test { Customer }
 import server/request_search
-import server/scenarios { TestClient, anonymous }
+import server/scenarios { Reply, TestClient, anonymous }
 import server/two_worlds
-import ./evidence { Seen }
+import ./emissions { Kg }
+import ./evidence { Evidence, Seen }
 import ./fixtures
+import ./model { Model, ModelLine, Showing }
 import ./scenes { draw, load, log_in, record, sign_up, terms, with_server }
 
 fn loaded_audit(auditor: TestClient, name: Str) -> Text {
@@ -68,3 +71,64 @@ test "nobody outside an audit can tell that it found an error" with scenarios {
     )
   })
 }
+
+type Lines = List<ModelLine> where it.size <= 12
+type Findings = List<(u8, Showing)> where it.size <= 12
+
+test "an audit agrees with a plain model, from the draw to the partner's report" (
+  drawn: Lines,
+  findings: Findings,
+  rest: [Showing; 3],
+) with scenarios {
+  set_time_limit(120s)
+  with_server(() => {
+    // These add up to the interval, so every audit has a random line and some that aren't picked.
+    lines = drawn + [7, 13, 20, 30, 30].map(kg => ModelLine { kg: u8(kg), fuel: :diesel })
+    (ann, pat, audit) =
+      scenes.drawn_audit(lines.map(line => fixtures.entry(line.kg, line.fuel.name)))
+    var plain = Model(lines, 100, grams_at(pat.get("{audit}/sample"), "start_kg"))
+
+    // Any line may be tried, or corrected. Then the auditor works through those that are left.
+    for (choice, shown) in findings {
+      number = Int(choice) % lines.size + 1
+      status = record(ann, audit, number, evidence_for(lines[number - 1], shown)).status()
+      expect status == if plain.record(number, shown) { 201 } else { 404 }
+    }
+
+    while plain.unexamined().last() is some(number) {
+      expect scenes.is_refused(ann.post("{audit}/report", ""), 409, "unexamined")
+      shown = rest[number % 3]
+      expect record(ann, audit, number, evidence_for(lines[number - 1], shown)).status() == 201
+      _ = plain.record(number, shown)
+    }
+
+    for reason in ["large", "random", "extra"] {
+      expect scenes.picked(pat, audit, reason) == plain.picked(reason)
+    }
+
+    expect ann.post("{audit}/report", "").status() == 201
+    expect_report(pat.get("{audit}/report"), plain)
+  })
+}
+
+fn evidence_for(line: ModelLine, shown: Showing) -> Evidence {
+  match shown {
+    :agrees => :seen(fixtures.seen(line.kg))
+    :missing => :missing
+    :wrong_unit => :seen(Seen { ..fixtures.seen(line.kg), unit: "gallon" })
+    :quantity(litres) => :seen(fixtures.seen(litres))
+  }
+}
+
+fn expect_report(received: Reply, plain: Model) {
+  for path, count in plain.counts() { expect received.int_at(path) == count }
+  for path, grams in plain.totals() {
+    expect grams_at(received, "{path}.overstated_kg") == grams.sum(part => max(part, 0))
+    expect grams_at(received, "{path}.understated_kg") == grams.sum(part => max(-part, 0))
+    expect grams_at(received, "{path}.net_kg") == grams.sum()
+  }
+
+  expect grams_at(received, "small_lines_claim_kg") == plain.small_lines_kg() * 1_000
+}
+
+fn grams_at(reply: Reply, path: Str) -> Int { json.decode<Kg>(reply.json_at(path)).units }
