@@ -72,6 +72,26 @@ test "nobody outside an audit can tell that it found an error" with scenarios {
   })
 }
 
+// A refusal for being at the wrong stage would give these away.
+test "nobody outside an audit can tell that it was drawn, or reported" with scenarios {
+  set_time_limit(5m)
+  is_drawn = each(false, true)
+  two_worlds.run(with_server, worlds => {
+    (ann, _) = (sign_up("ann"), sign_up("pat"))
+    audit = scenes.open_audit(ann)
+    _ = load(ann, audit, [fixtures.entry(100)])
+    if is_drawn {
+      _ = draw(ann, audit, 100)
+      _ = record(ann, audit, 1, :missing)
+    }
+
+    outsider = set_up_customer("bo").people[0]
+    _ = worlds.secretly(owner: ann, outsiders: [outsider], () => {
+      if is_drawn { ann.post("{audit}/report", "") } else { draw(ann, audit, 100) }
+    })
+  })
+}
+
 type Lines = List<ModelLine> where it.size <= 12
 type Findings = List<(u8, Showing)> where it.size <= 12
 
