@@ -96,7 +96,7 @@ pub spec fn State.is_true_report(self, id: AuditId, issued: Report) -> Bool {
     }
 }
 
-// There's one outcome for each pick, in order.
+// There's exactly one outcome for each pick.
 pub spec fn State.are_outcomes(self, id: AuditId, laid: Inventory, outcomes: [Outcome]) -> Bool {
   opaque
   any keys: List<(Text, Size)> {
@@ -141,15 +141,15 @@ pub spec fn State.inventory_of(self, id: AuditId) -> Frozen<Inventory>? {
   (try @inventories.row(id)).read(private_rows.read_as(id))
 }
 
-pub spec fn State.line_at(self, id: AuditId, index: Size) -> Line? {
+spec fn State.line_at(self, id: AuditId, index: Size) -> Line? {
   (try @inventory_of(id)).lines.get(index)
 }
 
-pub spec fn State.sample_of(self, id: AuditId) -> Sample? {
+spec fn State.sample_of(self, id: AuditId) -> Sample? {
   (try @samples.row(id)).read(private_rows.read_as(id))
 }
 
-pub spec fn State.finding_at(self, key: FindingKey) -> Finding? {
+spec fn State.finding_at(self, key: FindingKey) -> Finding? {
   (try @findings.row(key)).read(private_rows.read_as(key.0))
 }
 

@@ -24,10 +24,6 @@ pub fn extra_lines(laid: Inventory, cause: Size, picked: Set<Size>) -> List<Size
 
   var similar = List<Size>()
   for index, line in laid.lines {
-    invariant every seen: Size {
-      similar.count(other => other == seen) <= if seen < index { 1 } else { 0 }
-    }
-
     invariant every seen in similar { seen < index }
     invariant every j in 0..similar.size {
       every i in 0..j { similar[i] < similar[j] }
