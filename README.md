@@ -91,32 +91,57 @@ Only the auditor writes. A list has `items` and `next`, which you pass back as `
 
 ## What's proved
 
+**The sample**
+
 - The lines lie end to end, each claiming its quantity times its factor to the nearest gram.
-- A line is selected exactly when one of the points `start + k × interval` falls on it, and the draw
-  saves every such line. A line at least as large as the interval always is selected, and a smaller
-  one is from as many of the possible starts as it has grams.
-- Missing evidence is assessed as an error that supports nothing. No line is assessed as misstated
-  without counting as an error.
-- The extra lines chosen for an error are in its group and aren't picked yet. There are three,
-  unless fewer are left.
-- The projection leaves out extra lines, takes a large line's misstatement as it is, and applies a
-  random line's share to one interval.
+- The draw's start is one random number of grams under the interval, saved as it comes. That the
+  random numbers themselves are even is only tested.
+- The stored sample is exactly the stored lines that a point `start + k × interval` falls on. A line
+  at least as large as the interval is always in it, and a smaller one is from as many of the
+  possible starts as it has grams.
+
+**Findings and extra lines**
+
+- Each saved finding is assessed from its evidence, its stored line and the audit's period. Missing
+  evidence is an error that supports nothing. A document has a fault for each of quantity, unit,
+  period and factor that differs, or for reaching outside the reporting period, and is otherwise no
+  error. It supports its quantity times its factor, for the share of its days in that period.
+- An error is saved along with its extra lines, once for each line, and nothing else adds any. They
+  are the three largest unpicked lines of the same activity, or all that are left. Which spellings
+  count as the same activity is only tested.
+
+**The report**
+
+- No report is saved until every pick has a finding, including every stored line that's at least as
+  large as the interval. Once they all do, it isn't refused as unexamined.
+- Its counts and known totals take each picked line once, by its latest finding.
+- Its projection takes a large line's misstatement as it is, and applies a random line's share to
+  one interval. Extra lines never move it. These proofs end at the saved report, and writing that as
+  JSON is only tested.
+
+**The record**
+
 - No route changes or drops a draw, its inventory, a pick, a finding or a report, or adds a line to
-  the sample after the draw. Only an audit's auditor changes its inventory, sample, findings or
-  report. These are also checked on every write.
+  the sample after the draw. An audit's terms and people never change. Only its auditor changes its
+  inventory, sample, findings or report. These are also checked on every write.
 - An audit's inventory, sample, findings and report are read only for its auditor or its partner.
+  That doesn't cover which lines are picked, or whether those rows exist.
 
-## What's checked on every write
+The proofs take the store and sign-in to work as their library says. Those about the stored sample
+and the report are for data that only this server has written, starting from an empty folder.
 
-A report is issued only once every pick has a finding. An audit's terms and people never change.
+## What's only checked, on every write
+
+A line has at most 100 findings, and an auditor at most 1,000 audits.
 
 ## What's only tested
 
-- That the start is spread over the whole interval, and that the projection averages to the true
-  misstatement over all starts.
-- Which of quantity, unit, period and factor is at fault, and how many kilograms a document supports.
-- Grouping lines by activity, taking the largest first, and that each error widens testing once.
-- That the routes give the proved functions the right lines and the latest findings, and that the
-  report shows their answers.
-- Reading CSV and JSON, hiding the list of picks from outsiders, races, crashes, and an inventory of
-  50,000 lines.
+- That valid requests are accepted, that what's saved is the CSV or JSON that was sent, and that
+  replies show what's saved. Generated audits are compared with a plain model, from the draw to the
+  report that the partner reads.
+- That each gram of the interval is as likely a start as any other, on simulated random numbers, and
+  that the projection averages to the true misstatement over all starts.
+- Which spellings count as the same activity.
+- That outsiders can't see the picks, or tell that an audit was drawn, found an error or was
+  reported.
+- Races, crashes, and an inventory of 50,000 lines.
