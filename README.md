@@ -113,7 +113,7 @@ Only the auditor writes. A list has `items` and `next`, which you pass back as `
 **The report**
 
 - No report is saved until every pick has a finding, including every stored line that's at least as
-  large as the interval. Once they all do, it isn't refused as unexamined.
+  large as the interval. That's also checked when it's saved, by counting them.
 - Its counts and known totals take each picked line once, by its latest finding.
 - Its projection takes a large line's misstatement as it is, and applies a random line's share to
   one interval. Extra lines never move it. These proofs end at the saved report, and writing that as

@@ -118,6 +118,7 @@ pub fn State.draw_sample(edit self, id: Str, laid: Inventory, sample: Sample) {
   }
 
   claim only_adds_selected(old @picks, @picks, id, laid, sample.plan)
+  claim @sample_of(id) == sample
 
   @samples.insert(id, Private(id, sample))
   for chosen in sampling.draw(laid, sample.plan) {
