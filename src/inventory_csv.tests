@@ -29,6 +29,22 @@ test "a bad file is refused, with the line at fault" {
   expect refusal([0xff]) == "400 The file has to be in UTF-8."
 }
 
+test "a file is read only if it has every column, however few rows it has" {
+  is_kept = List.filled_by(7, _ => each(true, false))
+  (names, cells) = (only_cells(header, is_kept), only_cells(row, is_kept))
+  said = refusal(names + cells.repeat(each(0, 1)))
+  expect if is_kept.has(false) { said.starts_with("400") } else { said == "accepted" }
+}
+
+fn only_cells(line: Str, is_kept: [Bool]) -> Text {
+  var kept = List<Text>()
+  for column, cell in line.trim().split(',').list() {
+    if is_kept[column] { kept.push(cell) }
+  }
+
+  kept.join(",") + "\n"
+}
+
 test "a file has at most 50,000 lines" {
   expect entries_in(header + row.repeat(50_000)).size == 50_000
   expect refusal(header + row.repeat(50_001)) == "400 An inventory has at most 50000 lines."
