@@ -36,6 +36,7 @@ pub fn entries_in(file: [u8]) -> List<Entry> {
 fn read_rows(text: Str) -> List<Entry> {
   var reader = csv.named_reader(text, ',', max_cells: max_columns), entries = List<Entry>()
   reader.rename_columns(name => name.trim().lower_ascii())
+  check_header(reader.names)
   while reader.next() {
     inventory.check_size(entries.size + 1)
     Row { document, activity, quantity, unit, from, to, factor } =
@@ -48,4 +49,11 @@ fn read_rows(text: Str) -> List<Entry> {
   }
 
   entries
+}
+
+// Decoding a row checks this too, but a file may have no rows.
+fn check_header(names: [Text]) {
+  for column in csv.column_names<Row>() {
+    _ = error.check_field(column, names.find(column), "there's no column with this name")
+  }
 }
