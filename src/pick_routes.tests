@@ -56,6 +56,14 @@ test "a finding needs the auditor, a picked line and all four facts" with scenar
   })
 }
 
+test "a no-break space after a line's unit is no error, and adds no lines" with scenarios {
+  with_server(() => {
+    (ann, _, audit) = drawn_audit([Entry { ..entry(100), unit: "litre\u{a0}" }, entry(0)])
+    recorded = scenes.record(ann, audit, 1, :seen(seen(100)))
+    expect recorded.json_at("finding.faults") == "[]" and recorded.int_at("extra_lines.size") == 0
+  })
+}
+
 // Whatever the start, the sample is lines 1 and 2, since the others claim nothing. Line 3 is the
 // only one that isn't diesel.
 fn two_large_lines() -> List<Entry> {
