@@ -1,5 +1,6 @@
 // Compares a line with what the auditor found in the client's evidence.
 import json { Json }
+import unicode
 import ./emissions { Document, Emissions, Factor, Kg, Quantity, Unit }
 import ./inventory { Line }
 import ./period { Period }
@@ -71,7 +72,7 @@ spec fn confirms(seen: Seen, line: Line, reporting: Period) -> Bool {
 }
 
 spec fn confirms_unit(seen: Seen, line: Line) -> Bool {
-  seen.unit.trim().equals_no_case_ascii(line.entry.unit.trim())
+  unicode.trim(seen.unit).equals_no_case_ascii(unicode.trim(line.entry.unit))
 }
 
 spec fn confirms_period(seen: Seen, line: Line, reporting: Period) -> Bool {
@@ -86,7 +87,10 @@ fn faults_in(line: Line, seen: Seen, reporting: Period) -> List<Fault> {
 
   var faults = List<Fault>()
   if seen.quantity != claimed.quantity { faults.push(:quantity) }
-  if not seen.unit.trim().equals_no_case_ascii(claimed.unit.trim()) { faults.push(:unit) }
+  if not unicode.trim(seen.unit).equals_no_case_ascii(unicode.trim(claimed.unit)) {
+    faults.push(:unit)
+  }
+
   if seen.period != claimed.period or not is_in_period { faults.push(:period) }
   if seen.factor != claimed.factor { faults.push(:factor) }
   faults

@@ -6,8 +6,8 @@ fn assessed(evidence: Evidence) -> Assessment? {
   assess(inventory_of([100]).lines[0], evidence, year())
 }
 
-test "evidence that agrees is no error, however its unit is capitalized" {
-  agrees = Seen { ..seen(100), unit: each("litre", " Litre ") }
+test "evidence that agrees is no error, however its unit is capitalized or padded" {
+  agrees = Seen { ..seen(100), unit: each("litre", " Litre ", "\u{3000}litre\u{a0}") }
   expect assessed(:seen(agrees)) == Assessment { faults: [], supported: 100 }
 }
 
