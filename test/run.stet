@@ -2,34 +2,12 @@
 // starts in an empty folder, with the program's path in PROGRAM and its address in URL.
 import exec
 import json { Json }
-import settings
 import unix
 import web
+import ./served { missing, open_audit, put, sign_up, start }
 
 const lines = 50_000
 
-data Login is Json { name: Text, password: Text }
-
-// Starts the server, and waits until it says that it's ready.
-fn start() -> exec.Child {
-  program = settings.program("PROGRAM") else panic("PROGRAM isn't set")
-  options = exec.Start { output: :pipe, error: :inherit, overrides: exec.any_environment() }
-  :started(server) = exec.start(program, options) else panic("the server didn't start")
-  if Exec.stream(server, :output)?.next() is none { panic("the server didn't start") }
-  server
-}
-
-fn sign_up(name: Str) -> web.Client {
-  url = settings.url("URL") else panic("URL isn't set")
-  var api = web.Client { site: web.site(url) }
-  login = Login { name, password: "a long password" }
-  token = api.post_json<Joined>("/join", json.encode(login)).token
-  api.auth = web.bearer_from_secret(copy token, url)
-  api
-}
-
-data Joined is Json { token: Text }
-data Audit is Json { id: Text }
 data Sample is Json { picked: Int }
 data Line is Json { number: Int }
 data Pick is Json { line: Line }
@@ -55,15 +33,6 @@ fn largest_json() -> Text {
   `{"lines":[` + List.filled(lines, line).join(",") + "]}"
 }
 
-fn open_audit(api: web.Client) -> Text {
-  terms = `{"client":"Acme","period":{"from":"2026-01-01","to":"2026-12-31"},"partner":"pat"}`
-  api.post_json<Audit>("/audits", terms).id
-}
-
-fn put(content_type: Str, body: Str) -> web.Request {
-  web.Request { method: "PUT", body: :bytes(content_type, body.bytes) }
-}
-
 // An interval of one gram picks every line.
 fn draw_every_line(api: web.Client) {
   id = open_audit(api)
@@ -75,8 +44,6 @@ fn draw_every_line(api: web.Client) {
   errors = api.get_json<Picks>("/audits/{id}/picks?show=errors")
   if errors.items.map(pick => pick.line.number) != [lines] { panic("the error isn't listed") }
 }
-
-const missing = `{"evidence":{"status":"missing"}}`
 
 // Takes a sample of 100 lines to its report, with the first one's evidence missing.
 fn audit_a_sample(api: web.Client) -> Text {

@@ -1,0 +1,45 @@
+// Helpers for the scripts that run the built server.
+import exec
+import json { Json }
+import settings
+import web
+
+data Login is Json { name: Text, password: Text }
+
+// Starts the server, and waits until it says that it's ready.
+pub fn start(take variables: List<exec.EnvVar> = []) -> exec.Child {
+  program = settings.program("PROGRAM") else panic("PROGRAM isn't set")
+  options = exec.Start {
+    output: :pipe,
+    error: :inherit,
+    settings: variables,
+    overrides: exec.any_environment(),
+  }
+
+  :started(server) = exec.start(program, options) else panic("the server didn't start")
+  if Exec.stream(server, :output)?.next() is none { panic("the server didn't start") }
+  server
+}
+
+pub fn sign_up(name: Str) -> web.Client {
+  url = settings.url("URL") else panic("URL isn't set")
+  var api = web.Client { site: web.site(url) }
+  login = Login { name, password: "a long password" }
+  token = api.post_json<Joined>("/join", json.encode(login)).token
+  api.auth = web.bearer_from_secret(copy token, url)
+  api
+}
+
+data Joined is Json { token: Text }
+data Audit is Json { id: Text }
+
+pub fn open_audit(api: web.Client) -> Text {
+  terms = `{"client":"Acme","period":{"from":"2026-01-01","to":"2026-12-31"},"partner":"pat"}`
+  api.post_json<Audit>("/audits", terms).id
+}
+
+pub fn put(content_type: Str, body: Str) -> web.Request {
+  web.Request { method: "PUT", body: :bytes(content_type, body.bytes) }
+}
+
+pub const missing = `{"evidence":{"status":"missing"}}`
