@@ -33,13 +33,17 @@ pub fn sign_up(name: Str) -> web.Client {
 data Joined is Json { token: Text }
 data Audit is Json { id: Text }
 
-pub fn open_audit(api: web.Client) -> Text {
-  terms = `{"client":"Acme","period":{"from":"2026-01-01","to":"2026-12-31"},"partner":"pat"}`
-  api.post_json<Audit>("/audits", terms).id
-}
+pub const terms =
+  `{"client":"Acme","period":{"from":"2026-01-01","to":"2026-12-31"},"partner":"pat"}`
+
+pub fn open_audit(api: web.Client) -> Text { api.post_json<Audit>("/audits", terms).id }
 
 pub fn put(content_type: Str, body: Str) -> web.Request {
   web.Request { method: "PUT", body: :bytes(content_type, body.bytes) }
+}
+
+pub fn post(body: Str) -> web.Request {
+  web.Request { method: "POST", body: :bytes("application/json", body.bytes) }
 }
 
 pub const missing = `{"evidence":{"status":"missing"}}`
