@@ -43,4 +43,6 @@ SPEC.md leaves these open. Each has the answer that the program gives today.
   replaced, and accounts can't be deleted.
 - An audit can't be discarded after its draw, so a partner sees every draw that names them.
 - Limits: 50,000 lines and 32 MiB in an inventory, a billion tonnes in an inventory or a finding,
-  100 findings on a line, and 1,000 audits for an auditor.
+  and 100 findings on a line.
+- An auditor has at most 1,000 audits, with 500,000 lines and 100,000 findings among them. A write
+  that would add more gets 409, even partway through an audit.

@@ -132,7 +132,8 @@ and the report are for data that only this server has written, starting from an 
 
 ## What's only checked, on every write
 
-A line has at most 100 findings, and an auditor at most 1,000 audits.
+A line has at most 100 findings, and an auditor at most 1,000 audits, 500,000 lines and 100,000
+findings.
 
 ## What's only tested
 
@@ -145,3 +146,4 @@ A line has at most 100 findings, and an auditor at most 1,000 audits.
 - That outsiders can't see the picks, or tell that an audit was drawn, found an error or was
   reported.
 - Races, crashes, and an inventory of 50,000 lines.
+- That all that one member can store leaves room for others on a server with 2 GB.

@@ -42,6 +42,14 @@ pub SeatIndexes is store.Indexes<(Text, Text), Role> {
   }
 }
 
+pub data InventoryIndexes { lines: store.Index<Text> }
+
+pub InventoryIndexes is store.Indexes<Text, Private<Frozen<Inventory>>> {
+  fn add_keys(edit self, audit: Text, stored: Private<Frozen<Inventory>>) {
+    @lines.add_amount(audit, stored.read_for_index(@lines).lines.size)
+  }
+}
+
 pub data PickIndexes { cause: store.Index<(Text, Size)> }
 
 pub PickIndexes is store.Indexes<(Text, Size), Pick> {
@@ -70,7 +78,8 @@ pub type State {
   // By member and audit.
   pub seats: store.Table<(Text, Text), Role, store.InMemory, SeatIndexes> = store.Table(),
   // An inventory is one row, since it's only ever replaced whole.
-  pub inventories: store.Table<Text, Private<Frozen<Inventory>>> = store.Table(),
+  pub inventories: store.Table<Text, Private<Frozen<Inventory>>, store.InMemory, InventoryIndexes> =
+    store.Table(),
   pub samples: store.Table<Text, Private<Sample>> = store.Table(),
   // By audit and line's index. A row isn't Private, since it says little more than its key does.
   pub picks: Picks = store.Table(),
@@ -269,6 +278,20 @@ pub State is saved_state.Stored {
       message: "You have too many audits.",
     )
 
+    // Every row is in memory and a drawn audit is never removed, so these two keep one auditor from
+    // filling the server. Picks need no limit, since a line has at most one.
+    tx.guard_rule(
+      "an auditor has at most 500,000 lines",
+      keeps_quota(before, after, 500_000, state => state.line_count(tx.user_id)),
+      message: "Your audits have too many lines in all.",
+    )
+
+    tx.guard_rule(
+      "an auditor has at most 100,000 findings",
+      keeps_quota(before, after, 100_000, state => state.finding_count(tx.user_id)),
+      message: "Your audits have too many findings in all.",
+    )
+
     if not tx.skips_proof {
       proved require if before.samples_are_exact() { after.samples_are_exact() }
       proved require if before.findings_are_numbered() { after.findings_are_numbered() }
@@ -348,4 +371,21 @@ fn reports_are_complete(before: State, after: State) -> Bool {
     before.reports,
     (id, _, _) => after.samples.has(id) and after.unexamined_count(id) == 0,
   )
+}
+
+// An auditor whose rows are older than a limit may be over it, and can still do what adds nothing.
+fn keeps_quota(before: State, after: State, limit: Int, used: fn(State) -> Int) -> Bool {
+  used(after) <= limit or used(after) <= used(before)
+}
+
+fn State.audits_by(self, auditor: Str) -> List<Text> {
+  @seats.all_with_key(it => it.auditor, auditor).keys().map(((_, id)) => id)
+}
+
+fn State.line_count(self, auditor: Str) -> Int {
+  @audits_by(auditor).sum(id => @inventories.sum_by(it => it.lines, id))
+}
+
+fn State.finding_count(self, auditor: Str) -> Int {
+  @audits_by(auditor).sum(id => @findings.count_under(id))
 }

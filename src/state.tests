@@ -64,6 +64,42 @@ test "only its auditor changes an inventory" {
     == "only its auditor changes an audit"
 }
 
+// Opens audits that each have an inventory of 50,000 lines.
+fn open_largest(edit state: State, count: Int, auditor: Str, partner: Str) {
+  laid = Frozen.of(fixtures.inventory_of(List.filled(50_000, 1)))
+  for i in 0..count {
+    id = "{auditor} {i}"
+    state.open_audit(id, audit_of("Acme"), auditor, partner)
+    state.inventories.put(id, Private(id, laid))
+  }
+}
+
+test "an auditor has at most 500,000 lines, apart from those that she's the partner for" {
+  var full = opened()
+  open_largest(edit full, 9, auditor: "ann", partner: "pat")
+  open_largest(edit full, 1, auditor: "eve", partner: "ann")
+  expect refusal(full, "ann", state => load(edit state, List.filled(50_000, 1))) is none
+
+  full.open_audit("b", audit_of("Acme"), "ann", "pat")
+  full.inventories.put("b", Private("b", Frozen.of(fixtures.inventory_of([1]))))
+  expect refusal(full, "ann", state => load(edit state, List.filled(50_000, 1)))
+    == "Your audits have too many lines in all."
+
+  full.discard_audit("b")
+  expect refusal(full, "ann", state => load(edit state, List.filled(50_000, 1))) is none
+}
+
+test "an auditor who already has too many lines can go on, but can't add any" {
+  var over = opened()
+  open_largest(edit over, 11, auditor: "ann", partner: "pat")
+  load(edit over, [10, 5, 5])
+  expect refusal(over, "ann", state => draw(edit state)) is none
+  expect refusal(over, "ann", state => load(edit state, [1, 1, 1])) is none
+  expect refusal(over, "ann", state => state.discard_audit("a")) is none
+  expect refusal(over, "ann", state => load(edit state, [1, 1, 1, 1]))
+    == "Your audits have too many lines in all."
+}
+
 test "a discarded audit leaves nothing behind" {
   var state = opened()
   load(edit state, [1])
@@ -140,6 +176,18 @@ test "no finding is changed or lost, and a line has at most 100" {
   expect refusal(found, "ann", state => find_missing(edit state, 0, 99)) is none
   expect refusal(found, "ann", state => find_missing(edit state, 0, 100))
     == "This line has too many findings."
+}
+
+test "an auditor has at most 100,000 findings, across her audits" {
+  var full = drawn()
+  find_missing(edit full, 0)
+  finding = full.findings.get(("a", 0, 1)) else panic("it was just added")
+  full.open_audit("b", audit_of("Acme"), "ann", "pat")
+  for index in 0..99_998 { full.findings.insert(("b", index, 1), finding) }
+
+  expect refusal(full, "ann", state => find_missing(edit state, 1)) is none
+  expect refusal(full, "ann", state => find_missing(edit state, 1, times: 2))
+    == "Your audits have too many findings in all."
 }
 
 fn issue(edit state: State) {
