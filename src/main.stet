@@ -44,6 +44,9 @@ fn main() {
 
   http_config = http.Config {
     max_body: 65_536,
+    // Any write may have to help the store rewrite its journal, which it does a row at a time. The
+    // largest inventory is a row that can take longer than the usual 250 ms.
+    cpu: 2s,
     logged_params: ["id"],  // The log shows each write's :id, so it mustn't be a secret.
   }
 
