@@ -4,7 +4,7 @@ import exec
 import json { RawJson }
 import tasks
 import web
-import ./served { missing, open_audit, post, put, sign_up, start, terms }
+import /test/served { missing, open_audit, post, put, sign_up, start, terms }
 
 // A limit of her own is a 409. A full server gives a 5xx.
 fn is_saved(api: web.Client, path: Url, request: web.Request) -> Bool {
