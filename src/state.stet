@@ -261,6 +261,15 @@ pub State is saved_state.Stored {
       tx.keeps_rule("an audit's terms and people never change", keeps_terms(before, after))
     proved require kept_terms
 
+    kept_opener = tx.keeps_rule(
+      "an audit's only auditor is the member who opens it",
+      after.seats.all_changes(
+        before.seats,
+        ((member, _), _, now) => now != :auditor or member == tx.user_id,
+      ),
+    )
+    proved require kept_opener
+
     tx.guard_rule(
       "a report waits until every pick is examined",
       reports_are_complete(before, after),

@@ -44,6 +44,13 @@ test "only its auditor opens or discards an audit" {
     == rule
 }
 
+test "an audit's only auditor is the member who opens it" {
+  expect refusal(State {}, "ann", state => {
+    state.open_audit("a", audit_of("Acme"), "ann", "pat")
+    state.seats.put(("pat", "a"), :auditor)
+  }) == "an audit's only auditor is the member who opens it"
+}
+
 fn open_more(edit state: State, count: Int) {
   for i in 0..count { state.open_audit("{i}", audit_of("Acme"), "ann", "pat") }
 }
