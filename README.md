@@ -10,7 +10,8 @@ kilograms of CO2e in place of money.
     tmp/main
 
 It listens on `HOST` and `PORT` (127.0.0.1 and 8080), and keeps its data in the folder `DATA` (data).
-Anyone who can reach it can sign up.
+Anyone who can reach it can sign up. All of its data is also in memory, where one account can take up
+to about 1.2 GB, so keep it where only people you trust can reach it.
 
 ## An audit, from start to finish
 
@@ -122,10 +123,12 @@ Only the auditor writes. A list has `items` and `next`, which you pass back as `
 **The record**
 
 - No route changes or drops a draw, its inventory, a pick, a finding or a report, or adds a line to
-  the sample after the draw. An audit's terms and people never change. Only its auditor changes its
-  inventory, sample, findings or report. These are also checked on every write.
+  the sample after the draw. An audit's terms and people never change. Only its auditor, who is the
+  member that opened it, changes its inventory, sample, findings or report. These are also checked
+  on every write.
 - An audit's inventory, sample, findings and report are read only for its auditor or its partner.
-  That doesn't cover which lines are picked, or whether those rows exist.
+  That doesn't cover how many lines there are, which are picked, or whether those rows exist. That
+  the partner is the member whom the auditor named is only tested.
 
 The proofs take the store and sign-in to work as their library says. Those about the stored sample
 and the report are for data that only this server has written, starting from an empty folder.
@@ -142,8 +145,8 @@ findings.
   report that the partner reads.
 - That each gram of the interval is as likely a start as any other, on simulated random numbers, and
   that the projection averages to the true misstatement over all starts.
-- Which spellings count as the same activity.
+- Which spellings count as the same activity, or the same unit.
 - That outsiders can't see the picks, or tell that an audit was drawn, found an error or was
   reported.
 - Races, crashes, and an inventory of 50,000 lines.
-- That all that one member can store leaves room for others on a server with 2 GB.
+- That one member can't fill a server with 2 GB. That's slow/greedy.stet, which is run by hand.

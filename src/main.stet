@@ -22,6 +22,14 @@ import ./state { database }
 // in access.stet.
 claim never uses private_rows.read_as except [access.viewer_for, access.auditor_for]
 
+// Any code can search an index, so only an inventory's count of lines may go in one.
+claim never uses private_rows.Private.read_for_index except [state.InventoryIndexes.add_keys]
+
+// No route draws a sample from a start that was chosen.
+claim before state.State.draw_sample(_, _, _, sample) {
+  any sample_routes.random_plan returned plan { plan == sample.plan }
+}
+
 fn add_routes(edit router: http.Router<Text>) {
   accounts.add_routes(edit router)
   audits.add_routes(edit router)

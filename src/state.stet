@@ -156,6 +156,7 @@ spec fn only_adds_selected(
 
 pub fn State.add_finding(edit self, id: Str, index: Size, take finding: Finding) {
   claim if (old self).findings_are_numbered() { @findings_are_numbered() }
+  claim @latest_finding(id, index) == finding
 
   revision = @findings.count_under((id, index)) + 1
   @findings.insert((id, index, revision), Private(id, finding))
