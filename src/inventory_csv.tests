@@ -13,6 +13,21 @@ test "columns may come in any order and case, among others" {
   expect entries_in(file) == [fixtures.entry(5)]
 }
 
+test "a spreadsheet's export is read, with its byte-order mark, quotes and unnamed columns" {
+  file = "\u{feff}Document,Activity,Quantity,Unit,From,To,Factor,,\r\n"
+    + "\"Bill \"\"17\"\",\nLyon\",Gaz réseau,1200.50,m³,2026-01-01,2026-03-31,1.5E-05,,\r\n"
+  expect entries_in(file) == [
+    Entry {
+      document: "Bill \"17\",\nLyon",
+      activity: "Gaz réseau",
+      quantity: 1_200.5,
+      unit: "m³",
+      period: fixtures.period("2026-01-01", "2026-03-31"),
+      factor: 0.000015,
+    },
+  ]
+}
+
 test "a bad file is refused, with the line at fault" {
   for (good, bad) in [
     (",5,", ",-5,"),
