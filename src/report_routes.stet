@@ -31,6 +31,13 @@ fn compile(state: State, viewer: Viewer, now: Moment) -> Report {
     state.is_true_report(viewer.audit_id(), result)
   }
 
+  claim if succeeds {
+    every index: Size {
+      state.picks.row((viewer.audit_id(), index)) is none
+        or state.latest_finding(viewer.audit_id(), index) is not none
+    }
+  }
+
   laid = viewer.inventory(state)
   sample = viewer.sample(state) else panic("an audit in testing has a sample")
   report.compile(laid, sample.plan.interval, outcomes(state, viewer, laid), now)
