@@ -13,6 +13,21 @@ SPEC.md leaves these open. Each has the answer that the program gives today.
    those lines claim. The report gives what they claim beside it.
 4. **What about lines that claim nothing, or less?** A line of 0 kg can't be hit by the sample, so
    the report counts such lines. A negative line, such as a credit note, is refused.
+5. **Who may have an account?** Anyone who can reach the server. Each account's storage is limited,
+   but a few accounts can still fill the memory for good, which stops everyone's writes. A stranger
+   can also fill a partner's list with audits that name them. The alternative is an invitation.
+6. **Should a report mention other draws for the same client?** It doesn't. An auditor can open the
+   same audit again and again, and report only the draw that misses a bad line. The partner sees the
+   others only in their list of audits. The report could count them, or a second could need consent.
+7. **Does case count in a unit?** No, so that `KWH` agrees with `kWh`. But then `Mg` agrees with
+   `mg`, and `ML` with `mL`, and such a mix-up shows only through the quantity or the factor. If case
+   counted, an auditor who typed a unit differently from the client would record an error.
+8. **Must the evidence be the document that the line names?** No. Its name is recorded but not
+   compared, so another document can clear a missing one, and one invoice can support two lines.
+   Either could be made a fault.
+9. **Are the limits for an auditor enough, and may old audits be removed?** The limits, listed last
+   below, are for the life of an account, since a drawn audit is never removed. An auditor who
+   reaches the one on findings can't finish an audit that needs more.
 
 ## What must always hold
 1. Every kilogram has the same chance of being picked, and anyone can redo the picks from the
@@ -29,8 +44,11 @@ SPEC.md leaves these open. Each has the answer that the program gives today.
   with the audit's `claimed_kg` before the draw.
 - Quantities and kilograms have up to 3 decimal places, and factors 8. An input with more is refused.
 - Lines are laid in the order given, and numbered from 1. One bad line refuses the whole inventory.
-- Activities are the same if they differ only in case or in spaces around them. So are units, for
-  ASCII letters. Of two similar lines of the same size, the earlier is picked first.
+- A CSV needs a header with all seven columns, even if it has no rows. Other columns are ignored, but
+  no two may have the same name.
+- Activities are the same if they differ only in case or in spaces around them. So are units, but
+  there the case of a letter outside ASCII counts. Of two similar lines of the same size, the earlier
+  is picked first.
 - The start is a whole number of grams, from 0 to just under the interval. A point on a boundary
   belongs to the line that begins there. The interval can't be more than the inventory claims.
 - Any difference in quantity, unit, period or factor is an error, even if the kilograms agree.
