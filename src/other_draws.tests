@@ -1,20 +1,13 @@
 // Tests of the other draws that a report lists.
-import json { Json }
+import json
 import server/scenarios { Reply, TestClient }
 import ./fixtures { entry, seen }
-import ./scenes { draw, load, picked, record, sign_up, with_server }
-
-// An item of `other_draws`, as a client reads it.
-data Listed is Json { id: Text, drawn_at: Moment, errors: Int }
-
-fn listed_in(report: Reply) -> List<Listed> {
-  json.decode_strict<List<Listed>>(report.json_at("other_draws"))
-}
+import ./scenes { OtherDraw, draw, load, other_draws_in, picked, record, sign_up, with_server }
 
 // The item that should stand for the audit at this path.
-fn listing(reader: TestClient, audit: Str, errors: Int) -> Listed {
+fn listing(reader: TestClient, audit: Str, errors: Int) -> OtherDraw {
   drawn_at = json.decode<Moment>(reader.get("{audit}/sample").json_at("drawn_at"))
-  Listed { id: audit.trim_prefix("/audits/"), drawn_at, errors }
+  OtherDraw { id: audit.trim_prefix("/audits/"), drawn_at, errors }
 }
 
 // Draws one of two lines of 500 kg, and returns the audit's path.
@@ -39,7 +32,7 @@ test "a report tells the partner about a draw that was left with missing evidenc
     b = drawn(ann)
     issued = issue_clean(ann, b)
     for total in ["known", "projected"] { expect issued.json_at("{total}.net_kg") == "0.000" }
-    expect listed_in(issued) == [listing(ann, a, errors: 1)]
+    expect other_draws_in(issued) == [listing(ann, a, errors: 1)]
     expect pat.get("{b}/report").body == issued.body
   })
 }

@@ -1,9 +1,11 @@
 // Helpers for the tests that run the real server on a simulated network, disk and clock.
-import json
+import json { Json }
 import server/scenarios { Reply, TestClient, anonymous, as_user }
 import ./evidence { Evidence }
+import ./fixtures
 import ./inventory { Entry }
 import ./main
+import ./period { Period }
 
 pub fn with_server(scene: fn()) { scenarios.run(main.main, scene) }
 
@@ -16,9 +18,8 @@ pub fn log_in(name: Str) -> TestClient {
     .with_login(anonymous().post("/login", "name={name}&password={name}+password", :form))
 }
 
-pub fn terms(client: Str, partner: Str) -> Text {
-  year = json.object().put("from", "2026-01-01").put("to", "2026-12-31")
-  json.object().put("client", client).object("period", year).put("partner", partner).finish()
+pub fn terms(client: Str, partner: Str, period: Period = fixtures.year()) -> Text {
+  json.object().put("client", client).put("period", period).put("partner", partner).finish()
 }
 
 pub fn is_refused(reply: Reply, status: Int, code: Str) -> Bool {
@@ -62,4 +63,11 @@ pub fn drawn_audit(entries: List<Entry>) -> (TestClient, TestClient, Text) {
   _ = load(ann, audit, entries)
   expect draw(ann, audit, 100).status() == 201
   (ann, pat, audit)
+}
+
+// An item of a report's `other_draws`, as a client reads it.
+pub data OtherDraw is Json { id: Text, drawn_at: Moment, errors: Int }
+
+pub fn other_draws_in(report: Reply) -> List<OtherDraw> {
+  json.decode_strict<List<OtherDraw>>(report.json_at("other_draws"))
 }

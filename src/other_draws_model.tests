@@ -1,0 +1,157 @@
+// Compares the other draws in each report with a plain model, which is written from NOTES.md. Each
+// choice has only a few values, so that audits often share one.
+import json
+import server/scenarios { TestClient, move_clock, power_loss, start }
+import ./evidence { Seen }
+import ./fixtures { entry, seen }
+import ./inventory { Entry }
+import ./period { Period }
+import ./scenes { OtherDraw, load, other_draws_in, record, sign_up, with_server }
+
+// Audits are only listed for each other if they have the same people, so most have these.
+table People    | auditor: Str | partner: Str {
+  usual         | "ann"        | "pat"
+  usual_too     | "ann"        | "pat"
+  usual_again   | "ann"        | "pat"
+  other_partner | "ann"        | "sam"
+  other_auditor | "sam"        | "pat"
+  swapped       | "pat"        | "ann"
+}
+
+table Client | spelling: Str        | company: Int {
+  plain      | "Café"               | 1
+  shouted    | " CAFE\u{301}\u{a0}" | 1
+  longer     | "Café Ltd"           | 2
+  unaccented | "Cafe"               | 3
+}
+
+type Day = Int where 1 <= it <= 3
+data Terms { people: People, client: Client, days: (Day, Day), has_gram_more: Bool }
+
+fn Terms.covers(self, day: Int) -> Bool { min(@days.0, @days.1) <= day <= max(@days.0, @days.1) }
+
+fn Terms.is_like(self, other: Terms) -> Bool {
+  (@people.auditor, @people.partner) == (other.people.auditor, other.people.partner)
+    and [1, 2, 3].any(day => @covers(day) and other.covers(day))
+    and (@client.company == other.client.company or @has_gram_more == other.has_gram_more)
+}
+
+type Shown = agrees | missing | wrong_unit
+
+// One audit on the server, with all that the model knows about it.
+type Attempt {
+  terms: Terms,
+  auditor: TestClient,
+  partner: TestClient,
+  id: Text,
+  drawn_at: Moment? = none,
+  // Whether each examined line's latest finding is an error, by its number.
+  is_error: Map<Int, Bool> = Map(),
+  report: Text? = none,
+}
+
+// An interval of 100 kg picks the first line and one other, and an error adds the rest.
+fn Attempt.lines(self) -> List<Entry> {
+  [Entry { ..entry(0), quantity: if @terms.has_gram_more { 100.001 } else { 100 } }]
+    + [entry(50), entry(50)]
+}
+
+fn Attempt.new(terms: Terms, members: Map<Text, TestClient>) -> Attempt {
+  (auditor, partner) = (members[terms.people.auditor], members[terms.people.partner])
+  (first, last) = (min(terms.days.0, terms.days.1), max(terms.days.0, terms.days.1))
+  period = fixtures.period("2026-03-0{first}", "2026-03-0{last}")
+  opened =
+    auditor.post("/audits", scenes.terms(terms.client.spelling, terms.people.partner, period))
+  attempt = Attempt { terms, auditor, partner, id: opened.text_at("id") }
+  lines = attempt.lines().map(line => Entry { ..line, period })
+  expect load(auditor, attempt.path(), lines).status() == 200
+  attempt
+}
+
+fn Attempt.path(self) -> Text { "/audits/{@id}" }
+
+fn Attempt.draw(edit self) {
+  if @drawn_at is not none { return }
+  @drawn_at = json.decode<Moment>(scenes.draw(@auditor, @path(), 100).json_at("drawn_at"))
+}
+
+// The server refuses a finding on a line that isn't picked, or after the report.
+fn Attempt.examine(edit self, number: Int, shown: Shown) {
+  period = json.decode<Period>(@auditor.get(@path()).json_at("period"))
+  right = Seen { ..seen(0), quantity: @lines()[number - 1].quantity, period }
+  recorded = record(@auditor, @path(), number, match shown {
+    :agrees => :seen(right)
+    :missing => :missing
+    :wrong_unit => :seen(Seen { ..right, unit: "gallon" })
+  })
+
+  if recorded.status() == 201 { @is_error[number] = shown is not :agrees }
+}
+
+fn expected_for(attempts: [Attempt], reported: Attempt) -> List<OtherDraw> {
+  attempts
+    .filter(other => other.id != reported.id and other.terms.is_like(reported.terms))
+    .filter_map(other => OtherDraw {
+      id: other.id,
+      drawn_at: try other.drawn_at,
+      errors: other.is_error.count((_, is_error) => is_error),
+    })
+    .sorted_by(item => item.id[..])
+    .sorted_by(item => item.drawn_at)
+}
+
+fn issue(edit attempts: List<Attempt>, index: Size) {
+  if attempts[index].report is not none { return }
+  for number in 1..=3 {
+    if not attempts[index].is_error.has(number) { attempts[index].examine(number, :agrees) }
+  }
+
+  attempt = attempts[index]
+  issued = attempt.auditor.post("{attempt.path()}/report", "")
+  expect other_draws_in(issued) == expected_for(attempts, attempt)
+  for item in other_draws_in(issued) {
+    for reader in [attempt.auditor, attempt.partner] {
+      expect reader.get("/audits/{item.id}").status() == 200
+    }
+  }
+
+  attempts[index].report = issued.body
+}
+
+type Which = Int where 0 <= it < 6
+type Number = Int where 1 <= it <= 3
+
+// The store's clock stands still through a short step back, so that draws tie, and follows a longer
+// one.
+type Step = draw | examine(Number, Shown) | issue | stop_clock | turn_clock_back
+type Steps = List<(Which, Step)> where it.size <= 20
+
+test "each report lists the draws that a plain model does, and then never changes" (
+  audits: [Terms; 6],
+  steps: Steps,
+) with scenarios {
+  set_time_limit(120s)
+  with_server(() => {
+    var members = Map<Text, TestClient>(), attempts = List<Attempt>()
+    for name in ["ann", "pat", "sam"] { members[name] = sign_up(name) }
+    for terms in audits { attempts.push(Attempt(terms, members)) }
+
+    // Each step begins by drawing its audit, and every audit is reported in the end.
+    for (index, step) in steps + List.filled_by(6, i => (Which(5 - i), Step.issue)) {
+      attempts[index].draw()
+      match step {
+        :draw => {}
+        :examine(number, shown) => attempts[index].examine(number, shown)
+        :issue => issue(edit attempts, index)
+        :stop_clock => move_clock(-30s)
+        :turn_clock_back => move_clock(-2m)
+      }
+    }
+
+    power_loss()
+    start([])
+    for attempt in attempts {
+      expect attempt.partner.get("{attempt.path()}/report").body == attempt.report
+    }
+  })
+}
