@@ -133,6 +133,83 @@ spec fn reports_cover_large_lines(before: State, after: State) -> Bool {
   }
 }
 
+// A new report lists the other draws as they stood when it was issued.
+spec fn reports_list_other_draws(before: State, after: State) -> Bool {
+  every id: Text {
+    if before.reports.row(id) is none and after.reports.row(id) is not none {
+      after.report_of(id)?.other_draws is some(listed) and before.are_other_draws(id, listed)
+    }
+  }
+}
+
+// Each is listed once, with the earliest draw first and a tie going by id, and nothing else is.
+pub spec fn State.are_other_draws(self, id: AuditId, listed: [OtherDraw]) -> Bool {
+  every item in listed { @is_other_draw(id, item.id) and @describes_draw(item) }
+    and every other: Text {
+      if @is_other_draw(id, other) {
+        any item in listed { item.id == other }
+      }
+    }
+    and every j in 0..listed.size {
+      every i in 0..j {
+        listed[i].drawn_at < listed[j].drawn_at
+          or (listed[i].drawn_at == listed[j].drawn_at and listed[i].id < listed[j].id)
+      }
+    }
+}
+
+pub spec fn State.is_other_draw(self, id: AuditId, other: AuditId) -> Bool {
+  other != id
+    and @sample_of(other) is not none
+    and @seats_match(id, other)
+    and @audit_of(id) is some(ours)
+    and @audit_of(other) is some(theirs)
+    and max(ours.period.from.day_number(), theirs.period.from.day_number())
+      <= min(ours.period.to.day_number(), theirs.period.to.day_number())
+    and (unicode.name_key(ours.client) == unicode.name_key(theirs.client)
+      or @inventory_of(id)?.total == @inventory_of(other)?.total)
+}
+
+// This audit's auditor is the other's auditor, and its partner is the other's partner.
+pub spec fn State.seats_match(self, id: AuditId, other: AuditId) -> Bool {
+  every member: Text {
+    @seats.row((member, id)) is none or @seats.row((member, other)) == @seats.row((member, id))
+  }
+}
+
+pub spec fn State.describes_draw(self, item: OtherDraw) -> Bool {
+  @sample_of(item.id)?.drawn_at == item.drawn_at and @is_error_count(item.id, item.errors)
+}
+
+// This many of the audit's lines have an error as their latest finding.
+pub spec fn State.is_error_count(self, id: AuditId, count: Int) -> Bool {
+  opaque
+  any keys: List<FindingKey> {
+    keys.size == count
+      and keys.all_distinct(key => key)
+      and every key: FindingKey { keys.has(key) == (key.0 == id and @is_latest_error(key)) }
+  }
+}
+
+pub spec fn State.is_latest_error(self, key: FindingKey) -> Bool {
+  key.2 == @findings.count_in(:under((key.0, key.1)))
+    and @finding_at(key) is some(finding)
+    and not finding.assessment.faults.is_empty()
+}
+
+// Whoever can read a new report can also see each audit that it mentions.
+spec fn reports_keep_secrets(before: State, after: State) -> Bool {
+  every id: Text {
+    if before.reports.row(id) is none and after.report_of(id)?.other_draws is some(listed) {
+      every item in listed {
+        every member: Text {
+          after.seats.row((member, id)) is none or after.seats.row((member, item.id)) is not none
+        }
+      }
+    }
+  }
+}
+
 spec fn State.audit_of(self, id: AuditId) -> Audit? {
   (try @audits.row(id)).read(private_rows.read_as(id))
 }

@@ -12,6 +12,10 @@ pub data Misstatement { overstated: i128, understated: i128 }
 // What was found in the lines that were picked for one reason.
 pub data Tally { examined: Size, errors: Size, missing_evidence: Size, known: Misstatement }
 
+// Another audit that may be a second try at the same one. `errors` counts its picked lines whose
+// latest finding is an error.
+pub data OtherDraw { id: Text, drawn_at: Moment, errors: Size }
+
 pub data Report {
   large: Tally,
   random: Tally,
@@ -23,6 +27,8 @@ pub data Report {
   // No point can fall on these, so the projection says nothing about them.
   lines_claiming_nothing: Size,
   issued_at: Moment,
+  // It's none in a report from before these were looked for.
+  other_draws: List<OtherDraw>? = none,
 }
 
 // A picked line, with the assessment in its latest finding.

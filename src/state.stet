@@ -2,13 +2,14 @@
 part invariants
 
 import error
+import unicode
 import server/private_rows { Private }
 import server/saved_state { Tx }
 import server/store
 import ./evidence { Assessment, Evidence }
 import ./inventory { Inventory, Line }
 import ./period { Period }
-import ./report { Outcome, Report }
+import ./report { OtherDraw, Outcome, Report }
 import ./sampling { Pick, Plan, Selection }
 import ./widening
 
@@ -310,6 +311,8 @@ pub State is saved_state.Stored {
       proved require every_error_widens(before, after)
       proved require if before.samples_are_exact() { reports_are_true(before, after) }
       proved require if before.samples_are_exact() { reports_cover_large_lines(before, after) }
+      proved require if before.samples_are_exact() { reports_list_other_draws(before, after) }
+      proved require if before.samples_are_exact() { reports_keep_secrets(before, after) }
     }
   }
 }
