@@ -16,16 +16,13 @@ SPEC.md leaves these open. Each has the answer that the program gives today.
 5. **Who may have an account?** Anyone who can reach the server. Each account's storage is limited,
    but a few accounts can still fill the memory for good, which stops everyone's writes. A stranger
    can also fill a partner's list with audits that name them. The alternative is an invitation.
-6. **Should a report mention other draws for the same client?** It doesn't. An auditor can open the
-   same audit again and again, and report only the draw that misses a bad line. The partner sees the
-   others only in their list of audits. The report could count them, or a second could need consent.
-7. **Does case count in a unit?** No, so that `KWH` agrees with `kWh`. But then `Mg` agrees with
+6. **Does case count in a unit?** No, so that `KWH` agrees with `kWh`. But then `Mg` agrees with
    `mg`, and `ML` with `mL`, and such a mix-up shows only through the quantity or the factor. If case
    counted, an auditor who typed a unit differently from the client would record an error.
-8. **Must the evidence be the document that the line names?** No. Its name is recorded but not
+7. **Must the evidence be the document that the line names?** No. Its name is recorded but not
    compared, so another document can clear a missing one, and one invoice can support two lines.
    Either could be made a fault.
-9. **Are the limits for an auditor enough, and may old audits be removed?** The limits, listed last
+8. **Are the limits for an auditor enough, and may old audits be removed?** The limits, listed last
    below, are for the life of an account, since a drawn audit is never removed. An auditor who
    reaches the one on findings can't finish an audit that needs more.
 
@@ -38,6 +35,8 @@ SPEC.md leaves these open. Each has the answer that the program gives today.
 5. An error widens testing among similar lines, and those extra lines never move the projection.
 6. No finding is ever lost, and a report never changes once the partner has it.
 7. Only an audit's auditor can change it, and only they and its partner can see it.
+8. A newly issued report lists every other draw that meets README.md's rule, each once, and no others.
+9. A report tells nobody anything about an audit that they can't see.
 
 ## Other rules
 - A line claims its quantity times its factor. A total of the client's own isn't read, so compare it
@@ -49,6 +48,7 @@ SPEC.md leaves these open. Each has the answer that the program gives today.
 - Activities are the same if they differ only in case or in spaces around them. So are units, but
   there the case of a letter outside ASCII counts. Of two similar lines of the same size, the earlier
   is picked first.
+- Clients' names are compared as activities are, so an accent counts, but not how it was typed.
 - The start is a whole number of grams, from 0 to just under the interval. A point on a boundary
   belongs to the line that begins there. The interval can't be more than the inventory claims.
 - Any difference in quantity, unit, period or factor is an error, even if the kilograms agree.

@@ -68,6 +68,26 @@ The report has two totals, each as overstated, understated and net. **Don't add 
   share in error is applied to one interval, and an extra line counts for nothing. Here the net is
   400 + 1,000 = 1,400 kg. It's a best estimate, with no allowance for sampling risk.
 
+## Other draws
+
+An auditor may start an audit again, as when a client restates its inventory. But she could also do
+that until a draw misses a bad line, so the report's `other_draws` tells the partner about the other
+tries. It lists every other audit for which all of these are true when the report is issued:
+
+- Its sample has been drawn, before or after this one's, whether or not it has a report.
+- It has the same auditor and the same partner.
+- Its reporting period shares at least one day with this one's.
+- Its client's name is the same, apart from case and spaces around it, or its inventory claims exactly
+  the same kilograms.
+
+Each item has that audit's `id`, its sample's `drawn_at`, and `errors`, which is how many of its picked
+lines, of any kind, have an error as their latest finding. The earliest draw comes first, and a tie
+goes by `id`. The list is fixed when the report is issued, and changes none of its figures. It's empty
+if there were none, and `null` in a report from before the service looked for them.
+
+**The list misses** a draw from another account, for another partner or period, or with both another
+name and another total.
+
 ## Routes
 
 | Route | What it does |
@@ -117,8 +137,13 @@ Only the auditor writes. A list has `items` and `next`, which you pass back as `
   large as the interval. That's also checked when it's saved, by counting them.
 - Its counts and known totals take each picked line once, by its latest finding.
 - Its projection takes a large line's misstatement as it is, and applies a random line's share to
-  one interval. Extra lines never move it. These proofs end at the saved report, and writing that as
-  JSON is only tested.
+  one interval. Extra lines never move it.
+- A new report lists exactly the other draws that are described above, each once and in order, with
+  the time of its draw and its count of errors. Which spellings count as the same name is only
+  tested.
+- Whoever can read a report when it's issued can also see each audit that it lists.
+
+These proofs end at the saved report, and writing that as JSON is only tested.
 
 **The record**
 
@@ -142,10 +167,10 @@ findings.
 
 - That valid requests are accepted, that what's saved is the CSV or JSON that was sent, and that
   replies show what's saved. Generated audits are compared with a plain model, from the draw to the
-  report that the partner reads.
+  report that the partner reads, and so are the other draws in the reports of several audits.
 - That each gram of the interval is as likely a start as any other, on simulated random numbers, and
   that the projection averages to the true misstatement over all starts.
-- Which spellings count as the same activity, or the same unit.
+- Which spellings count as the same activity, client or unit.
 - That outsiders can't see the picks, or tell that an audit was drawn, found an error or was
   reported.
 - Races, crashes, and an inventory of 50,000 lines.

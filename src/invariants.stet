@@ -144,6 +144,7 @@ spec fn reports_list_other_draws(before: State, after: State) -> Bool {
 
 // Each is listed once, with the earliest draw first and a tie going by id, and nothing else is.
 pub spec fn State.are_other_draws(self, id: AuditId, listed: [OtherDraw]) -> Bool {
+  opaque
   every item in listed { @is_other_draw(id, item.id) and @describes_draw(item) }
     and every other: Text {
       if @is_other_draw(id, other) {
@@ -162,12 +163,25 @@ pub spec fn State.is_other_draw(self, id: AuditId, other: AuditId) -> Bool {
   other != id
     and @sample_of(other) is not none
     and @seats_match(id, other)
-    and @audit_of(id) is some(ours)
+    and @subjects_match(id, other)
+}
+
+// Their periods share a day, and they have the same client's name or claim the same kilograms.
+pub spec fn State.subjects_match(self, id: AuditId, other: AuditId) -> Bool {
+  opaque
+  @audit_of(id) is some(ours)
     and @audit_of(other) is some(theirs)
     and max(ours.period.from.day_number(), theirs.period.from.day_number())
       <= min(ours.period.to.day_number(), theirs.period.to.day_number())
-    and (unicode.name_key(ours.client) == unicode.name_key(theirs.client)
-      or @inventory_of(id)?.total == @inventory_of(other)?.total)
+    and (names_match(ours.client, theirs.client)
+      or (@inventory_of(id)?.total else 0) == (@inventory_of(other)?.total else 0))
+}
+
+// A rule's calls have to return, and the prover doesn't know that `name_key` does.
+spec fn names_match(one: ClientName, other: ClientName) -> Bool {
+  if unicode.name_key(one) returns key and unicode.name_key(other) returns other_key {
+    key == other_key
+  }
 }
 
 // This audit's auditor is the other's auditor, and its partner is the other's partner.
@@ -201,11 +215,16 @@ pub spec fn State.is_latest_error(self, key: FindingKey) -> Bool {
 spec fn reports_keep_secrets(before: State, after: State) -> Bool {
   every id: Text {
     if before.reports.row(id) is none and after.report_of(id)?.other_draws is some(listed) {
-      every item in listed {
-        every member: Text {
-          after.seats.row((member, id)) is none or after.seats.row((member, item.id)) is not none
-        }
-      }
+      before.readers_can_see(id, listed)
+    }
+  }
+}
+
+pub spec fn State.readers_can_see(self, id: AuditId, listed: [OtherDraw]) -> Bool {
+  opaque
+  every item in listed {
+    every member: Text {
+      @seats.row((member, id)) is none or @seats.row((member, item.id)) is not none
     }
   }
 }

@@ -2,12 +2,12 @@
 import json
 import server/scenarios { Reply, TestClient }
 import ./fixtures { entry, seen }
-import ./scenes { OtherDraw, draw, load, other_draws_in, picked, record, sign_up, with_server }
+import ./scenes { ListedDraw, draw, load, other_draws_in, picked, record, sign_up, with_server }
 
 // The item that should stand for the audit at this path.
-fn listing(reader: TestClient, audit: Str, errors: Int) -> OtherDraw {
+fn listing(reader: TestClient, audit: Str, errors: Int) -> ListedDraw {
   drawn_at = json.decode<Moment>(reader.get("{audit}/sample").json_at("drawn_at"))
-  OtherDraw { id: audit.trim_prefix("/audits/"), drawn_at, errors }
+  ListedDraw { id: audit.trim_prefix("/audits/"), drawn_at, errors }
 }
 
 // Draws one of two lines of 500 kg, and returns the audit's path.

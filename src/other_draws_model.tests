@@ -6,7 +6,7 @@ import ./evidence { Seen }
 import ./fixtures { entry, seen }
 import ./inventory { Entry }
 import ./period { Period }
-import ./scenes { OtherDraw, load, other_draws_in, record, sign_up, with_server }
+import ./scenes { ListedDraw, load, other_draws_in, record, sign_up, with_server }
 
 // Audits are only listed for each other if they have the same people, so most have these.
 table People    | auditor: Str | partner: Str {
@@ -88,10 +88,10 @@ fn Attempt.examine(edit self, number: Int, shown: Shown) {
   if recorded.status() == 201 { @is_error[number] = shown is not :agrees }
 }
 
-fn expected_for(attempts: [Attempt], reported: Attempt) -> List<OtherDraw> {
+fn expected_for(attempts: [Attempt], reported: Attempt) -> List<ListedDraw> {
   attempts
     .filter(other => other.id != reported.id and other.terms.is_like(reported.terms))
-    .filter_map(other => OtherDraw {
+    .filter_map(other => ListedDraw {
       id: other.id,
       drawn_at: try other.drawn_at,
       errors: other.is_error.count((_, is_error) => is_error),

@@ -34,8 +34,15 @@ pub data Report {
 // A picked line, with the assessment in its latest finding.
 pub data Outcome { pick: Pick, claimed: Emissions, assessment: Assessment }
 
-pub fn compile(laid: Inventory, interval: Interval, outcomes: [Outcome], now: Moment) -> Report {
+pub fn compile(
+  laid: Inventory,
+  interval: Interval,
+  outcomes: [Outcome],
+  take other_draws: List<OtherDraw>,
+  now: Moment,
+) -> Report {
   claim is_report_of(result, laid, interval, outcomes) and result.issued_at == now
+  claim result.other_draws == some(other_draws)
 
   small_lines_claim = laid.lines.sum(line => if line.claimed < interval { line.claimed } else { 0 })
   Report {
@@ -47,6 +54,7 @@ pub fn compile(laid: Inventory, interval: Interval, outcomes: [Outcome], now: Mo
     small_lines_claim,
     lines_claiming_nothing: laid.lines.count(line => line.claimed == 0),
     issued_at: now,
+    other_draws,
   }
 }
 
@@ -164,11 +172,12 @@ pub proof fn extra_lines_never_move_the_projection(
   interval: Interval,
   outcomes: [Outcome],
   others: [Outcome],
+  draws: List<OtherDraw>,
   now: Moment,
 ) {
   require in_sample(outcomes) == in_sample(others)
-  claim if compile(laid, interval, outcomes, now) returns one
-      and compile(laid, interval, others, now) returns other {
+  claim if compile(laid, interval, outcomes, draws, now) returns one
+      and compile(laid, interval, others, draws, now) returns other {
     one.projected == other.projected
   }
 }

@@ -2,13 +2,14 @@
 import error
 import json { Json, RawJson }
 import server/http { Created, Reply, Request, Response, SignedIn }
-import server/private_rows { Private }
+import server/saved_state { Tx }
 import server/verbs { Verbs }
 import ./access { Viewer }
 import ./audits { AuditView }
 import ./emissions { Emissions }
 import ./inventory { Inventory }
-import ./report { Misstatement, Outcome, Report, Tally }
+import ./other_draws
+import ./report { Misstatement, OtherDraw, Outcome, Report, Tally }
 import ./sample_routes { SampleView }
 import ./state { State, database }
 
@@ -21,14 +22,20 @@ fn issue(caller: SignedIn<Text>, request: Request, id: Str) -> Response {
   database.write(request, caller, (state, tx) => {
     auditor = access.auditor_for(state, tx, id)
     state.check_stage(id, :testing)
-    state.reports.insert(id, Private(id, compile(state, auditor, tx.now)))
+    state.add_report(id, compile(state, tx, auditor))
     Created(view(state, auditor)).respond()
   })
 }
 
-fn compile(state: State, viewer: Viewer, now: Moment) -> Report {
+fn compile(state: State, tx: Tx, viewer: Viewer) -> Report {
   claim if succeeds and state.inventory_of(viewer.audit_id()) is not none {
     state.is_true_report(viewer.audit_id(), result)
+  }
+
+  claim if succeeds and state.role(tx.user_id, viewer.audit_id()) == :auditor {
+    result.other_draws is some(listed)
+      and state.are_other_draws(viewer.audit_id(), listed)
+      and state.readers_can_see(viewer.audit_id(), listed)
   }
 
   claim if succeeds {
@@ -40,7 +47,8 @@ fn compile(state: State, viewer: Viewer, now: Moment) -> Report {
 
   laid = viewer.inventory(state)
   sample = viewer.sample(state) else panic("an audit in testing has a sample")
-  report.compile(laid, sample.plan.interval, outcomes(state, viewer, laid), now)
+  examined = outcomes(state, viewer, laid)
+  report.compile(laid, sample.plan.interval, examined, other_draws.find(state, tx, viewer), tx.now)
 }
 
 // Fails unless every picked line has been examined.
@@ -87,7 +95,9 @@ data TallyView is Json {
   known: MisstatementView,
 }
 
-data ReportView is Json {
+data OtherDrawView is Json { id: Text, drawn_at: Moment, errors: Int }
+
+data ReportView {
   known: MisstatementView,
   projected: MisstatementView,
   large: TallyView,
@@ -95,10 +105,13 @@ data ReportView is Json {
   extra: TallyView,
   small_lines_claim_kg: Emissions,
   lines_claiming_nothing: Int,
+  other_draws: List<OtherDrawView>?,
   issued_at: Moment,
   audit: AuditView,
   sample: SampleView,
 }
+
+ReportView is Json { writes_null = true }
 
 fn view(state: State, viewer: Viewer) -> ReportView {
   issued = error.found(viewer.report(state))
@@ -110,10 +123,16 @@ fn view(state: State, viewer: Viewer) -> ReportView {
     extra: tally_view(issued.extra),
     small_lines_claim_kg: issued.small_lines_claim,
     lines_claiming_nothing: issued.lines_claiming_nothing,
+    other_draws: issued.other_draws.map(draws => draws.map(other_draw_view)),
     issued_at: issued.issued_at,
     audit: audits.view(state, viewer),
     sample: sample_routes.view(state, viewer),
   }
+}
+
+fn other_draw_view(draw: OtherDraw) -> OtherDrawView {
+  OtherDraw { id, drawn_at, errors } = draw
+  OtherDrawView { id, drawn_at, errors }
 }
 
 fn tally_view(tally: Tally) -> TallyView {

@@ -66,8 +66,8 @@ pub fn drawn_audit(entries: List<Entry>) -> (TestClient, TestClient, Text) {
 }
 
 // An item of a report's `other_draws`, as a client reads it.
-pub data OtherDraw is Json { id: Text, drawn_at: Moment, errors: Int }
+pub data ListedDraw is Json { id: Text, drawn_at: Moment, errors: Int }
 
-pub fn other_draws_in(report: Reply) -> List<OtherDraw> {
-  json.decode_strict<List<OtherDraw>>(report.json_at("other_draws"))
+pub fn other_draws_in(report: Reply) -> List<ListedDraw> {
+  json.decode_strict<List<ListedDraw>>(report.json_at("other_draws"))
 }

@@ -95,6 +95,17 @@ pub const database = saved_state.Database<State>.new()
 
 pub fn State.role(self, member: Str, audit: Str) -> Role? { @seats.get((member, audit)) }
 
+// Whether this audit's auditor and partner have the same roles in the other. They can then both see
+// it, so this one's report may mention it.
+pub fn State.has_same_people(self, id: Str, other: Str) -> Bool {
+  claim result == @seats_match(id, other)
+
+  @seats
+    .all_with_key(it => it.audit, id)
+    .keys()
+    .all(((member, _)) => @role(member, other) == @role(member, id))
+}
+
 pub fn State.stage(self, id: Str) -> Stage {
   if @reports.has(id) { :reported } else if @samples.has(id) { :testing } else { :planning }
 }
@@ -221,6 +232,19 @@ spec fn is_widened(picks: Picks, id: Text, laid: Inventory, cause: Size, extra: 
     }
 }
 
+pub fn State.add_report(edit self, id: Str, take issued: Report) {
+  claim if (old self).is_true_report(id, issued) { reports_are_true(old self, self) }
+  claim if issued.other_draws is some(listed) and (old self).are_other_draws(id, listed) {
+    reports_list_other_draws(old self, self)
+  }
+
+  claim if issued.other_draws is some(listed) and (old self).readers_can_see(id, listed) {
+    reports_keep_secrets(old self, self)
+  }
+
+  @reports.insert(id, Private(id, issued))
+}
+
 pub fn State.unexamined_count(self, id: Str) -> Int {
   @picks.count_under(id) - @findings.count_by(it => it.first_in_audit, id)
 }
@@ -311,8 +335,8 @@ pub State is saved_state.Stored {
       proved require every_error_widens(before, after)
       proved require if before.samples_are_exact() { reports_are_true(before, after) }
       proved require if before.samples_are_exact() { reports_cover_large_lines(before, after) }
-      proved require if before.samples_are_exact() { reports_list_other_draws(before, after) }
-      proved require if before.samples_are_exact() { reports_keep_secrets(before, after) }
+      proved require reports_list_other_draws(before, after)
+      proved require reports_keep_secrets(before, after)
     }
   }
 }
@@ -391,7 +415,10 @@ fn keeps_quota(before: State, after: State, limit: Int, used: fn(State) -> Int) 
   used(after) <= limit or used(after) <= used(before)
 }
 
-fn State.audits_by(self, auditor: Str) -> List<Text> {
+pub fn State.audits_by(self, auditor: Str) -> List<Text> {
+  claim result.all_distinct(id => id)
+  claim every id: Text { result.has(id) == (@seats.row((auditor, id)) == :auditor) }
+
   @seats.all_with_key(it => it.auditor, auditor).keys().map(((_, id)) => id)
 }
 
