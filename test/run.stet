@@ -4,14 +4,11 @@ import exec
 import json { Json }
 import unix
 import web
-import ./served { missing, open_audit, put, sign_up, start }
+import ./served { Picks, missing, open_audit, put, sign_up, start }
 
 const lines = 50_000
 
 data Sample is Json { picked: Int }
-data Line is Json { number: Int }
-data Pick is Json { line: Line }
-data Picks is Json { items: List<Pick> }
 data Misstatement is Json { net_kg: json.RawJson }
 data Report is Json { projected: Misstatement }
 

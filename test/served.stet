@@ -21,11 +21,14 @@ pub fn start(take variables: List<exec.EnvVar> = []) -> exec.Child {
   server
 }
 
-pub fn sign_up(name: Str) -> web.Client {
+pub fn sign_up(name: Str) -> web.Client { client_from("/join", name) }
+pub fn log_in(name: Str) -> web.Client { client_from("/login", name) }
+
+fn client_from(path: Url, name: Str) -> web.Client {
   url = settings.url("URL") else panic("URL isn't set")
   var api = web.Client { site: web.site(url) }
   login = Login { name, password: "a long password" }
-  token = api.post_json<Joined>("/join", json.encode(login)).token
+  token = api.post_json<Joined>(path, json.encode(login)).token
   api.auth = web.bearer_from_secret(copy token, url)
   api
 }
@@ -47,3 +50,16 @@ pub fn post(body: Str) -> web.Request {
 }
 
 pub const missing = `{"evidence":{"status":"missing"}}`
+
+pub data OtherDraw is Json { id: Text, errors: Int }
+data Issued is Json { other_draws: List<OtherDraw> }
+pub data Line is Json { number: Int }
+pub data Pick is Json { line: Line }
+pub data Picks is Json { items: List<Pick> }
+
+// Records the only pick's evidence as missing, issues the report and returns its other draws.
+pub fn report_missing(api: web.Client, id: Str) -> List<OtherDraw> {
+  number = api.get_json<Picks>("/audits/{id}/picks").items[0].line.number
+  _ = api.post_json<json.RawJson>("/audits/{id}/picks/{number}/findings", missing)
+  api.post_json<Issued>("/audits/{id}/report", "\{}").other_draws
+}
