@@ -11,7 +11,7 @@ kilograms of CO2e in place of money.
 
 It listens on `HOST` and `PORT` (127.0.0.1 and 8080), and keeps its data in the folder `DATA` (data).
 Anyone who can reach it can sign up. All of its data is also in memory, where one account can take up
-to about 1.2 GB, so keep it where only people you trust can reach it.
+to about 1.3 GB, so keep it where only people you trust can reach it.
 
 ## An audit, from start to finish
 
@@ -173,5 +173,6 @@ findings.
 - Which spellings count as the same activity, client or unit.
 - That outsiders can't see the picks, or tell that an audit was drawn, found an error or was
   reported.
-- Races, crashes, and an inventory of 50,000 lines.
+- Races, crashes, an inventory of 50,000 lines, and a report that lists 999 other draws.
+- That a report from before there were other draws reads as it did.
 - That one member can't fill a server with 2 GB. That's slow/greedy.stet, which is run by hand.

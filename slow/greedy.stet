@@ -4,7 +4,7 @@ import exec
 import json { RawJson }
 import tasks
 import web
-import /test/served { missing, open_audit, post, put, sign_up, start, terms }
+import /test/served { missing, open_audit, post, put, report_missing, sign_up, start, terms }
 
 // A limit of her own is a 409. A full server gives a 5xx.
 fn is_saved(api: web.Client, path: Url, request: web.Request) -> Bool {
@@ -47,15 +47,27 @@ fn fill_with_findings(api: web.Client, id: Str, number: Int) -> Bool {
   has_any
 }
 
+// She keeps back a line and a finding for each of her last audits, so that their reports can list
+// all of her draws. Those come last, since each write takes longer once she has many audits.
 fn store_everything(api: web.Client) {
-  id = drawn_audit(api, 50_000) else panic("the largest inventory was refused")
+  id = drawn_audit(api, 49_000) else panic("a large inventory was refused")
   while drawn_audit(api, 50_000) is not none {}
 
   _ = tasks.map_index(32, task => {
-    var number = task + 1
-    while fill_with_findings(api, id, number) { number += 32 }
+    for number in task + 1..=990 by 32 { _ = fill_with_findings(api, id, number) }
   })
 
+  var small = List<Text>()
+  for _ in 0..989 {
+    small.push(drawn_audit(api, 1) else panic("one line was refused"))
+  }
+
+  for audit in small {
+    if report_missing(api, audit).size != 998 { panic("a report doesn't list every other draw") }
+  }
+
+  var number = 991
+  while fill_with_findings(api, id, number) { number += 1 }
   while is_saved(api, "/audits", post(terms)) {}
 }
 

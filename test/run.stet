@@ -1,10 +1,11 @@
-// Takes the largest allowed inventory through the built server, on real sockets and files. It
-// starts in an empty folder, with the program's path in PROGRAM and its address in URL.
+// Takes the largest allowed inventory, and the most audits, through the built server, on real
+// sockets and files. It starts in an empty folder, with the program's path in PROGRAM and its
+// address in URL.
 import exec
 import json { Json }
 import unix
 import web
-import ./served { Picks, missing, open_audit, put, sign_up, start }
+import ./served { OtherDraw, Picks, missing, open_audit, put, report_missing, sign_up, start }
 
 const lines = 50_000
 
@@ -13,9 +14,9 @@ data Misstatement is Json { net_kg: json.RawJson }
 data Report is Json { projected: Misstatement }
 
 // Every line claims 10 kg, and has the longest texts that are allowed.
-fn largest_csv() -> Text {
+fn csv_of(count: Size) -> Text {
   row = "{"d".repeat(200)},{"a".repeat(100)},10,{"u".repeat(40)},2026-01-01,2026-01-31,1\n"
-  "document,activity,quantity,unit,from,to,factor\n" + row.repeat(lines)
+  "document,activity,quantity,unit,from,to,factor\n" + row.repeat(count)
 }
 
 fn largest_json() -> Text {
@@ -45,7 +46,7 @@ fn draw_every_line(api: web.Client) {
 // Takes a sample of 100 lines to its report, with the first one's evidence missing.
 fn audit_a_sample(api: web.Client) -> Text {
   id = open_audit(api)
-  _ = api.request("/audits/{id}/inventory.csv", put("text/csv", largest_csv()))
+  _ = api.request("/audits/{id}/inventory.csv", put("text/csv", csv_of(lines)))
   _ = api.post_json<Sample>("/audits/{id}/sample", `{"interval_kg":5000}`)
   first = api.get_json<Picks>("/audits/{id}/picks").items[0].line.number
   _ = api.post_json<json.RawJson>("/audits/{id}/picks/{first}/findings", missing)
@@ -65,11 +66,28 @@ fn audit_a_sample(api: web.Client) -> Text {
   id
 }
 
+// An auditor may have 1,000 audits, and the report of the last lists all of the others.
+fn draw_most_audits(api: web.Client) {
+  var ids = List<Text>()
+  for _ in 0..1_000 {
+    id = open_audit(api)
+    _ = api.request("/audits/{id}/inventory.csv", put("text/csv", csv_of(1)))
+    _ = api.post_json<Sample>("/audits/{id}/sample", `{"interval_kg":10}`)
+    ids.push(id)
+  }
+
+  last = ids.pop() else panic("there are 1,000")
+  if report_missing(api, last) != ids.map(id => OtherDraw { id, errors: 0 }) {
+    panic("the report doesn't list the other 999 draws")
+  }
+}
+
 fn main() {
   var server = start()
   (auditor, partner) = (sign_up("ann"), sign_up("pat"))
   draw_every_line(auditor)
   id = audit_a_sample(auditor)
+  draw_most_audits(sign_up("sam"))
 
   // The report is really on the disk.
   _ = exec.stop(server, :kill, 0s)
