@@ -1,30 +1,7 @@
 # Notes
 
 ## Open questions
-SPEC.md leaves these open. Each has the answer that the program gives today.
-
-1. **Which lines are similar, and how far does testing widen?** Lines with the same `activity`. An
-   error adds the three largest of them that aren't picked yet.
-2. **Does an error in an extra line widen testing again?** Yes, since SPEC.md makes no exception.
-   So a factor that's wrong on every diesel line leads the auditor through every diesel line.
-3. **Should a projection be capped at what the lines claim?** It isn't. Each random line stands for
-   a whole interval, which is right on average over all starts. But where most evidence is missing,
-   or the small lines add up to only a few intervals, the projected overstatement can be more than
-   those lines claim. The report gives what they claim beside it.
-4. **What about lines that claim nothing, or less?** A line of 0 kg can't be hit by the sample, so
-   the report counts such lines. A negative line, such as a credit note, is refused.
-5. **Who may have an account?** Anyone who can reach the server. Each account's storage is limited,
-   but a few accounts can still fill the memory for good, which stops everyone's writes. A stranger
-   can also fill a partner's list with audits that name them. The alternative is an invitation.
-6. **Does case count in a unit?** No, so that `KWH` agrees with `kWh`. But then `Mg` agrees with
-   `mg`, and `ML` with `mL`, and such a mix-up shows only through the quantity or the factor. If case
-   counted, an auditor who typed a unit differently from the client would record an error.
-7. **Must the evidence be the document that the line names?** No. Its name is recorded but not
-   compared, so another document can clear a missing one, and one invoice can support two lines.
-   Either could be made a fault.
-8. **Are the limits for an auditor enough, and may old audits be removed?** The limits, listed last
-   below, are for the life of an account, since a drawn audit is never removed. An auditor who
-   reaches the one on findings can't finish an audit that needs more.
+None.
 
 ## What must always hold
 1. Every kilogram has the same chance of being picked, and anyone can redo the picks from the
@@ -42,25 +19,34 @@ SPEC.md leaves these open. Each has the answer that the program gives today.
 - A line claims its quantity times its factor. A total of the client's own isn't read, so compare it
   with the audit's `claimed_kg` before the draw.
 - Quantities and kilograms have up to 3 decimal places, and factors 8. An input with more is refused.
+- A line of 0 kg can't be hit by the sample, so the report counts such lines. A negative line, such
+  as a credit note, is refused.
 - Lines are laid in the order given, and numbered from 1. One bad line refuses the whole inventory.
 - A CSV needs a header with all seven columns, even if it has no rows. Other columns are ignored, but
   no two may have the same name.
-- Activities are the same if they differ only in case or in spaces around them. So are units, but
-  there the case of a letter outside ASCII counts. Of two similar lines of the same size, the earlier
-  is picked first.
+- Lines are similar if they have the same activity. An error adds the three largest similar lines
+  that aren't picked yet, also when it's in an extra line. Of two of the same size, the earlier is
+  picked first.
+- Activities are the same if they differ only in case or in spaces around them. So are units, even
+  `Mg` and `mg`, but there the case of a letter outside ASCII counts.
 - Clients' names are compared as activities are, so an accent counts, but not how it was typed.
 - The start is a whole number of grams, from 0 to just under the interval. A point on a boundary
   belongs to the line that begins there. The interval can't be more than the inventory claims.
 - Any difference in quantity, unit, period or factor is an error, even if the kilograms agree.
+- The auditor judges which document is evidence for a line, so its name is recorded but not compared.
 - Units aren't converted. A finding's factor is for the finding's own unit. Where the client rightly
   converted a document or split it between lines, record it as converted or split.
 - Evidence that reaches outside the reporting period is a period error, and supports only the share
   of its days that are inside.
 - A line's latest finding is the one that counts. Its extra lines stay if the error is corrected.
+- The projection isn't capped, so it can be more than the small lines claim. The report gives what
+  they claim beside it.
+- Anyone who can reach the server may sign up, since it's for a firm's private network.
 - The partner is another member, and can follow the audit from the start. Neither of them can be
   replaced, and accounts can't be deleted.
 - An audit can't be discarded after its draw, so a partner sees every draw that names them.
 - Limits: 50,000 lines and 32 MiB in an inventory, a billion tonnes in an inventory or a finding,
   and 100 findings on a line.
 - An auditor has at most 1,000 audits, with 500,000 lines and 100,000 findings among them. A write
-  that would add more gets 409, even partway through an audit.
+  that would add more gets 409, even partway through an audit. These limits are for the life of an
+  account, since a drawn audit is never removed.

@@ -10,8 +10,9 @@ kilograms of CO2e in place of money.
     tmp/main
 
 It listens on `HOST` and `PORT` (127.0.0.1 and 8080), and keeps its data in the folder `DATA` (data).
-Anyone who can reach it can sign up. All of its data is also in memory, where one account can take up
-to about 1.3 GB, so keep it where only people you trust can reach it.
+It's for a firm's private network. Anyone who can reach it can sign up. All of its data is also in
+memory, where one account can take up to about 1.3 GB, so keep it where only people you trust can
+reach it.
 
 ## An audit, from start to finish
 
