@@ -78,13 +78,14 @@ tries. It lists every other audit for which all of these are true when the repor
 - Its sample has been drawn, before or after this one's, whether or not it has a report.
 - It has the same auditor and the same partner.
 - Its reporting period shares at least one day with this one's.
-- Its client's name is the same, apart from case and spaces around it, or its inventory claims exactly
-  the same kilograms.
+- Its client's name is the same, apart from case and spaces around it, or its inventory claims
+  exactly the same kilograms.
 
-Each item has that audit's `id`, its sample's `drawn_at`, and `errors`, which is how many of its picked
-lines, of any kind, have an error as their latest finding. The earliest draw comes first, and a tie
-goes by `id`. The list is fixed when the report is issued, and changes none of its figures. It's empty
-if there were none, and `null` in a report from before the service looked for them.
+Each item has that audit's `id`, its sample's `drawn_at`, and `errors`, which is how many of its
+picked lines, of any kind, have an error as their latest finding. A pick that was never examined
+isn't counted, so 0 doesn't mean that a draw was clean. The earliest draw comes first, and a tie
+goes by `id`. The list is fixed when the report is issued, and changes none of its figures. It's
+empty if there were none, and `null` in a report from before the service looked for them.
 
 **The list misses** a draw from another account, for another partner or period, or with both another
 name and another total.
