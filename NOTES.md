@@ -9,11 +9,16 @@ None.
 2. A line at least as large as the interval is always examined before the partner gets a report.
 3. A sample is drawn once. After that nobody changes the inventory, or drops or swaps a pick.
 4. Missing evidence counts as an error for the line's whole claim, and never earns a substitute.
-5. An error widens testing among similar lines, and those extra lines never move the projection.
+5. An error widens testing among similar lines, unless it's in an extra line whose evidence was seen
+   and is misstated by less than `trivial_kg`. Extra lines never move the projection.
 6. No finding is ever lost, and a report never changes once the partner has it.
 7. Only an audit's auditor can change it, and only they and its partner can see it.
 8. A newly issued report lists every other draw that meets README.md's rule, each once, and no others.
 9. A report tells nobody anything about an audit that they can't see.
+10. A report never says `acceptable` while a limit or a known misstatement, in either direction, is
+    above materiality.
+11. A limit is never below its projection, and extra lines never move it.
+12. A draw's terms are fixed at the draw, and its interval follows from them.
 
 ## Other rules
 - A line claims its quantity times its factor. A total of the client's own isn't read, so compare it
@@ -32,6 +37,11 @@ None.
 - Clients' names are compared as activities are, so an accent counts, but not how it was typed.
 - The start is a whole number of grams, from 0 to just under the interval. A point on a boundary
   belongs to the line that begins there. The interval can't be more than the inventory claims.
+- A draw's terms stand beside `interval_kg` in its sample, and are left out if it has none. A term
+  that's sent as `null`, or empty in a query, is a bad one.
+- Bad terms get their 400 before any 403, 404 or 409, as other bad input does.
+- A plan only tries terms, so `interval_kg` gets 400 there even alone. Like any query, it ignores a
+  parameter that it doesn't know.
 - Any difference in quantity, unit, period or factor is an error, even if the kilograms agree.
 - The auditor judges which document is evidence for a line, so its name is recorded but not compared.
 - Units aren't converted. A finding's factor is for the finding's own unit. Where the client rightly
@@ -39,6 +49,9 @@ None.
 - Evidence that reaches outside the reporting period is a period error, and supports only the share
   of its days that are inside.
 - A line's latest finding is the one that counts. Its extra lines stay if the error is corrected.
+- Each finding is judged trivial or not by itself, so a second trivial error on a line adds no lines
+  either. An error that changes no kilograms, such as a wrong unit, can be trivial too.
+- The limits use the interval that was drawn, also when it was lowered to the inventory's claim.
 - The projection isn't capped, so it can be more than the small lines claim. The report gives what
   they claim beside it.
 - Anyone who can reach the server may sign up, since it's for a firm's private network.
