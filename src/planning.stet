@@ -1,0 +1,22 @@
+// Works out a sample's interval from what the partner has to be sure of.
+import ./confidence { Confidence, expansion, reliability }
+import ./emissions { Emissions, Kg }
+import ./sampling { Interval }
+
+// The largest misstatement that the partner can accept.
+pub type Materiality = Emissions where it > 0
+
+pub data Terms {
+  materiality: Materiality,
+  confidence: Confidence,
+  // The misstatement that the auditor expects.
+  expected: Emissions,
+  // An extra line that's wrong by less than this needn't widen testing again.
+  trivial: Emissions,
+} where 10 * trivial.units <= materiality.units
+
+// The interval, unless the inventory claims less than this. Returns none if it's under one gram.
+pub fn Terms.widest_interval(self) -> Interval? {
+  room = 100 * @materiality.units - expansion(@confidence) * @expected.units
+  Interval.of(Kg.units(room.floor_div(reliability(@confidence, 0))))
+}
