@@ -20,3 +20,9 @@ pub fn Terms.widest_interval(self) -> Interval? {
   room = 100 * @materiality.units - expansion(@confidence) * @expected.units
   Interval.of(Kg.units(room.floor_div(reliability(@confidence, 0))))
 }
+
+// An interval above what the inventory claims might pick nothing, so it's lowered to that claim.
+// Returns none if that leaves less than one gram.
+pub fn Terms.interval_for(self, claimed: Emissions) -> Interval? {
+  Interval.of(min(try @widest_interval(), claimed))
+}

@@ -4,7 +4,9 @@ import json { Json }
 import server/http { Created, Reply, Request, Response, SignedIn }
 import server/verbs { Verbs }
 import ./access { Viewer }
+import ./confidence { Confidence }
 import ./emissions { Emissions, Kg }
+import ./planning { Materiality, Terms }
 import ./sampling { Interval, Plan }
 import ./state { Sample, State, database }
 
@@ -13,20 +15,28 @@ pub fn add_routes(edit router: http.Router<Text>) {
   router.read("GET /audits/:id/sample", show)
 }
 
-// `picked` counts lines, including extra ones.
+// `picked` counts lines, including extra ones. A draw that has no terms leaves them out.
 pub data SampleView is Json {
   interval_kg: Emissions,
   start_kg: Emissions,
+  materiality_kg: Materiality?,
+  confidence: Confidence?,
+  expected_kg: Emissions?,
+  trivial_kg: Emissions?,
   drawn_at: Moment,
   picked: Int,
   unexamined: Int,
 }
 
 pub fn view(state: State, viewer: Viewer) -> SampleView {
-  Sample { plan, drawn_at } = error.found(viewer.sample(state))
+  Sample { plan, drawn_at, terms } = error.found(viewer.sample(state))
   SampleView {
     interval_kg: plan.interval,
     start_kg: plan.start,
+    materiality_kg: terms?.materiality,
+    confidence: terms?.confidence,
+    expected_kg: terms?.expected,
+    trivial_kg: terms?.trivial,
     drawn_at,
     picked: state.picks.count_under(viewer.audit_id()),
     unexamined: state.unexamined_count(viewer.audit_id()),
@@ -34,31 +44,101 @@ pub fn view(state: State, viewer: Viewer) -> SampleView {
 }
 
 // It has no start, since an auditor who chose that would be choosing the lines.
-data NewSample is Json { interval_kg: Interval }
+data NewSample {
+  interval_kg: Interval?,
+  materiality_kg: Materiality?,
+  confidence: Confidence?,
+  expected_kg: Emissions?,
+  trivial_kg: Emissions?,
+}
+
+NewSample is Json { null_is_none = false }
+
+// What a draw's interval comes from.
+type Basis = interval(Interval) | terms(Terms)
+
+fn NewSample.basis(self) -> Basis {
+  claim if succeeds {
+    match result {
+      :interval(interval) => @interval_kg == interval
+      :terms(terms) => @interval_kg is none
+        and @materiality_kg == terms.materiality
+        and @confidence == terms.confidence
+        and (@expected_kg else 0) == terms.expected
+        and (@trivial_kg else 0) == terms.trivial
+    }
+  }
+
+  interval = @interval_kg else return :terms(@terms())
+  error.check(
+    (@materiality_kg, @confidence, @expected_kg, @trivial_kg) is (none, none, none, none),
+    "Give an interval or the terms, but not both.",
+    code: "interval_with_terms",
+  )
+
+  :interval(interval)
+}
+
+fn NewSample.terms(self) -> Terms {
+  materiality = error.check_field("materiality_kg", @materiality_kg, "is needed")
+  level = error.check_field("confidence", @confidence, "is needed")
+  trivial = @trivial_kg else 0
+  error.check(
+    10 * trivial.units <= materiality.units,
+    "What's trivial is at most a tenth of materiality.",
+    code: "trivial_too_large",
+  )
+
+  terms = Terms { materiality, confidence: level, expected: @expected_kg else 0, trivial }
+  error.check(
+    terms.widest_interval() is not none,
+    "These terms give an interval of under one gram.",
+    code: "interval_too_small",
+  )
+
+  terms
+}
+
+fn Basis.interval_for(self, claimed: Emissions) -> Interval {
+  match self {
+    :interval(interval) if interval <= claimed => interval
+    :terms(terms) if terms.interval_for(claimed) is some(interval) => interval
+    else => fail error.conflict(
+      "The interval is more than the inventory claims, so it might pick nothing.",
+      code: "interval_too_large",
+    )
+  }
+}
 
 fn draw(caller: SignedIn<Text>, request: Request, id: Str, new: NewSample) -> Response {
+  basis = new.basis()
   database.write(request, caller, (state, tx) => {
-    // It saves the first plan that it draws, for the interval that was asked for.
+    // It saves the first plan that it draws, for the interval or the terms that were asked for.
     claim random_plan.calls.size <= 1
     claim before State.draw_sample(_, _, _, sample) {
-      any random_plan(interval) returned plan {
-        interval == new.interval_kg and plan == sample.plan
+      basis.is_kept_by(sample) and any random_plan(interval) returned plan {
+        interval == plan.interval and plan == sample.plan
       }
     }
 
     auditor = access.auditor_for(state, tx, id)
     state.check_stage(id, :planning)
     laid = auditor.inventory(state)
-    if new.interval_kg > laid.total {
-      fail error.conflict(
-        "The interval is more than the inventory claims, so it might pick nothing.",
-        code: "interval_too_large",
-      )
-    }
+    state.draw_sample(id, laid, Sample {
+      plan: random_plan(basis.interval_for(laid.total)),
+      drawn_at: tx.now,
+      terms: if basis is :terms(terms) { terms } else { none },
+    })
 
-    state.draw_sample(id, laid, Sample { plan: random_plan(new.interval_kg), drawn_at: tx.now })
     Created(view(state, auditor)).respond()
   })
+}
+
+spec fn Basis.is_kept_by(self, sample: Sample) -> Bool {
+  match self {
+    :interval(interval) => sample.terms is none and sample.plan.interval == interval
+    :terms(terms) => sample.terms == terms
+  }
 }
 
 fn random_plan(interval: Interval) -> Plan {

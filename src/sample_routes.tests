@@ -1,7 +1,10 @@
 import tasks
 import server/scenarios { kill, start }
 import ./fixtures { entry }
-import ./scenes { is_refused, load, open_audit, picked, sign_up, with_server }
+import ./scenes {
+  is_refused, load, open_audit, open_loaded, picked, sign_up, usual_lines, usual_terms,
+  usual_terms_with, with_server,
+}
 
 test "the picks follow from the recorded start, and outlast a crash" with scenarios {
   with_server(() => {
@@ -92,5 +95,80 @@ test "when two draws race with a new inventory, one sample is drawn from the one
 
     expect statuses[1..].sorted() == [201, 409]
     expect picked(ann, audit, "large") == [if statuses[0] == 200 { 2 } else { 1 }]
+  })
+}
+
+const term_names: List<Text> = ["materiality_kg", "confidence", "expected_kg", "trivial_kg"]
+
+test "a draw by terms works out its interval, shows the terms and keeps them" with scenarios {
+  with_server(() => {
+    (ann, pat) = (sign_up("ann"), sign_up("pat"))
+    audit = open_loaded(ann, usual_lines())
+    drawn = ann.post("{audit}/sample", usual_terms)
+    expect drawn.int_at("picked") == 11 and drawn.json_at("interval_kg") == "1000.000"
+    expect term_names.map(name => drawn.json_at(name)) == ["4600.000", "95", "1000.000", "0.000"]
+
+    again = ann.post("{audit}/sample", usual_terms_with(`"trivial_kg":1`))
+    expect is_refused(again, 409, "already_drawn")
+    kill()
+    start([])
+    expect pat.get("{audit}/sample").body == drawn.body
+  })
+}
+
+test "a draw by interval shows no terms" with scenarios {
+  with_server(() => {
+    (_, pat, audit) = scenes.drawn_audit([entry(100)])
+    for name in term_names { expect not pat.get("{audit}/sample").contains(name) }
+  })
+}
+
+test "an interval from terms is lowered to the inventory's claim, unless that's nothing"
+    with scenarios {
+  with_server(() => {
+    (ann, _) = (sign_up("ann"), sign_up("pat"))
+    audit = open_audit(ann)
+    expect is_refused(ann.post("{audit}/sample", usual_terms), 409, "interval_too_large")
+    _ = load(ann, audit, [entry(0)])
+    expect is_refused(ann.post("{audit}/sample", usual_terms), 409, "interval_too_large")
+
+    _ = load(ann, audit, [entry(3), entry(4)])
+    drawn = ann.post("{audit}/sample", usual_terms)
+    expect drawn.json_at("interval_kg") == "7.000" and drawn.int_at("picked") == 1
+  })
+}
+
+fn bad_terms() -> List<Text> {
+  [
+    `{}`,
+    `{"materiality_kg":4600}`,
+    `{"confidence":95}`,
+    usual_terms.replace("95", "80"),
+    usual_terms.replace("95", "92"),
+    usual_terms.replace("4600", "0"),
+    usual_terms.replace("4600", "4600.0001"),
+    usual_terms.replace("4600", "1000000000000.001"),
+    usual_terms.replace("1000", "2875"),
+    usual_terms.replace("1000", "-0.001"),
+    usual_terms.replace("1000", "null"),
+    usual_terms_with(`"trivial_kg":460.001`),
+    usual_terms_with(`"trivial_kg":-0.001`),
+    usual_terms_with(`"interval_kg":1000`),
+    `{"interval_kg":1000,"materiality_kg":4600}`,
+    `{"interval_kg":1000,"confidence":95}`,
+    `{"interval_kg":1000,"expected_kg":0}`,
+    `{"interval_kg":1000,"trivial_kg":0}`,
+  ]
+}
+
+test "bad terms draw nothing" with scenarios {
+  with_server(() => {
+    (ann, _) = (sign_up("ann"), sign_up("pat"))
+    audit = open_loaded(ann, usual_lines())
+    for terms in bad_terms() { expect ann.post("{audit}/sample", terms).status() == 400 }
+    expect ann.get(audit).text_at("stage") == "planning"
+
+    drawn = ann.post("{audit}/sample", usual_terms_with(`"trivial_kg":460`))
+    expect drawn.status() == 201 and drawn.json_at("trivial_kg") == "460.000"
   })
 }

@@ -39,6 +39,22 @@ pub fn draw(auditor: TestClient, audit: Str, interval_kg: Int) -> Reply {
   auditor.post("{audit}/sample", json.object().put("interval_kg", interval_kg).finish())
 }
 
+// These terms give an interval of 1,000 kg.
+pub const usual_terms = `{"materiality_kg":4600,"confidence":95,"expected_kg":1000}`
+
+pub fn usual_terms_with(member: Str) -> Text { usual_terms.replace("}", ",{member}}") }
+
+// One line of 2,000 kg and then twenty of 500 kg, of which no two are similar.
+pub fn usual_lines() -> List<Entry> {
+  List.filled_by(21, index => fixtures.entry(if index == 0 { 2_000 } else { 500 }, "fuel {index}"))
+}
+
+pub fn open_loaded(auditor: TestClient, entries: List<Entry>) -> Text {
+  audit = open_audit(auditor)
+  expect load(auditor, audit, entries).status() == 200
+  audit
+}
+
 // The numbers of the lines that were picked for this reason.
 pub fn picked(client: TestClient, audit: Str, reason: Str) -> List<Int> {
   picks = client.get("{audit}/picks")

@@ -9,6 +9,7 @@ import server/store
 import ./evidence { Assessment, Evidence }
 import ./inventory { Inventory, Line }
 import ./period { Period }
+import ./planning { Terms }
 import ./report { OtherDraw, Outcome, Report }
 import ./sampling { Pick, Plan, Selection }
 import ./widening
@@ -24,7 +25,8 @@ pub data Audit {
   opened_at: Moment,
 }
 
-pub data Sample { plan: Plan, drawn_at: Moment }
+// It has no terms if the auditor gave the interval herself.
+pub data Sample { plan: Plan, drawn_at: Moment, terms: Terms? = none }
 
 pub type Note = Text where it.size <= 2_000
 pub data Finding { evidence: Evidence, note: Note, assessment: Assessment, recorded_at: Moment }
