@@ -16,11 +16,13 @@ fn loaded_audit(auditor: TestClient, name: Str) -> Text {
   audit
 }
 
+fn plan_of(audit: Str) -> Text { "{audit}/plan?materiality_kg=30&confidence=95" }
+
 // A customer is an auditor and a partner, with an audit at each stage.
 fn set_up_customer(name: Str) -> Customer {
   (auditor, partner, spare) = (sign_up(name), sign_up("{name}-partner"), log_in(name))
   reported = loaded_audit(auditor, name)
-  _ = draw(auditor, reported, 10)
+  _ = auditor.post("{reported}/sample", `{"materiality_kg":30,"confidence":95,"trivial_kg":1}`)
   for number in 1..=5 {
     _ = record(auditor, reported, number, :seen(Seen {
       ..fixtures.seen(10),
@@ -45,16 +47,25 @@ fn set_up_customer(name: Str) -> Customer {
   }
 }
 
+// The tests of two worlds can't have this in their scenes. They'd try every combination of words in
+// the plan's three inputs, which is too many to finish, so they ask for it by `also_get`.
+fn set_up_with_plan(name: Str) -> Customer {
+  customer = set_up_customer(name)
+  auditor = customer.people[0]
+  _ = auditor.get(plan_of("/audits/{auditor.get("/audits").text_at("items.0.id")}"))
+  customer
+}
+
 test "no sequence of requests breaks a rule" (seed: request_search.Seed) with scenarios {
   set_time_limit(120s)
-  request_search.run(with_server, seed, set_up_customer)
+  request_search.run(with_server, seed, set_up_with_plan)
 }
 
 test "each route keeps audits apart" with scenarios {
   set_time_limit(5m)
 
   // An auditor may name any member as the partner, which shares only the auditor's own audit.
-  access_test.run(with_server, set_up_customer, [:shared_input("POST /audits", "partner")])
+  access_test.run(with_server, set_up_with_plan, [:shared_input("POST /audits", "partner")])
 }
 
 // Ann records the finding in only one of two worlds, and the outsiders then try every route in
@@ -69,6 +80,7 @@ test "nobody outside an audit can tell that it found an error" with scenarios {
       outsiders: [outsider, anonymous()],
       () => record(ann, audit, 1, :missing),
     )
+    worlds.also_get([plan_of(audit)])
   })
 }
 
@@ -89,6 +101,8 @@ test "nobody outside an audit can tell that it was drawn, or reported" with scen
     _ = worlds.secretly(owner: ann, outsiders: [outsider], () => {
       if is_drawn { ann.post("{audit}/report", "") } else { draw(ann, audit, 100) }
     })
+
+    worlds.also_get([plan_of(audit)])
   })
 }
 

@@ -1,6 +1,7 @@
 // Works out a sample's interval from what the partner has to be sure of.
 import ./confidence { Confidence, expansion, reliability }
 import ./emissions { Emissions, Kg }
+import ./inventory { Inventory }
 import ./sampling { Interval }
 
 // The largest misstatement that the partner can accept.
@@ -25,4 +26,14 @@ pub fn Terms.widest_interval(self) -> Interval? {
 // Returns none if that leaves less than one gram.
 pub fn Terms.interval_for(self, claimed: Emissions) -> Interval? {
   Interval.of(min(try @widest_interval(), claimed))
+}
+
+// How many lines a draw would pick. `random` is an estimate, since the count depends on the start.
+pub data Workload { large: Size, random: Size }
+
+pub fn workload(laid: Inventory, interval: Interval) -> Workload {
+  Workload {
+    large: laid.lines.count(line => line.claimed >= interval),
+    random: sampling.small_lines_claim(laid, interval).units.ceil_div(interval.units),
+  }
 }

@@ -44,7 +44,7 @@ pub fn compile(
   claim is_report_of(result, laid, interval, outcomes) and result.issued_at == now
   claim result.other_draws == some(other_draws)
 
-  small_lines_claim = laid.lines.sum(line => if line.claimed < interval { line.claimed } else { 0 })
+  small_lines_claim = sampling.small_lines_claim(laid, interval)
   Report {
     large: tally(outcomes.filter(outcome => outcome.pick is :sampled(:large))),
     random: tally(outcomes.filter(outcome => outcome.pick is :sampled(:random))),

@@ -1,4 +1,4 @@
-// The routes that draw an audit's sample, and show how it was drawn.
+// The routes that plan and draw an audit's sample, and show how it was drawn.
 import error
 import json { Json }
 import server/http { Created, Reply, Request, Response, SignedIn }
@@ -6,11 +6,12 @@ import server/verbs { Verbs }
 import ./access { Viewer }
 import ./confidence { Confidence }
 import ./emissions { Emissions, Kg }
-import ./planning { Materiality, Terms }
+import ./planning { Materiality, Terms, Workload }
 import ./sampling { Interval, Plan }
 import ./state { Sample, State, database }
 
 pub fn add_routes(edit router: http.Router<Text>) {
+  router.read("GET /audits/:id/plan", preview)
   router.write("POST /audits/:id/sample", draw)
   router.read("GET /audits/:id/sample", show)
 }
@@ -108,6 +109,30 @@ fn Basis.interval_for(self, claimed: Emissions) -> Interval {
       code: "interval_too_large",
     )
   }
+}
+
+// It reads `interval_kg` only to refuse it as a draw does, since a query ignores unknown names.
+data PlanQuery {
+  interval_kg: Interval?,
+  materiality_kg: Materiality,
+  confidence: Confidence,
+  expected_kg: Emissions?,
+  trivial_kg: Emissions?,
+}
+
+PlanQuery is http.Query { null_is_none = false }
+
+data Preview is Json { interval_kg: Interval, large: Int, random: Int }
+
+fn preview(caller: SignedIn<Text>, request: Request, id: Str, query: PlanQuery) -> Preview {
+  PlanQuery { interval_kg, materiality_kg, confidence, expected_kg, trivial_kg } = query
+  basis = NewSample { interval_kg, materiality_kg, confidence, expected_kg, trivial_kg }.basis()
+  database.read(request, state => {
+    laid = access.viewer_for(state, caller, id).inventory(state)
+    interval = basis.interval_for(laid.total)
+    Workload { large, random } = planning.workload(laid, interval)
+    Preview { interval_kg: interval, large, random }
+  })
 }
 
 fn draw(caller: SignedIn<Text>, request: Request, id: Str, new: NewSample) -> Response {

@@ -1,5 +1,5 @@
 import tasks
-import server/scenarios { kill, start }
+import server/scenarios { TestClient, kill, start }
 import ./fixtures { entry }
 import ./scenes {
   is_refused, load, open_audit, open_loaded, picked, sign_up, usual_lines, usual_terms,
@@ -128,8 +128,8 @@ test "an interval from terms is lowered to the inventory's claim, unless that's 
   with_server(() => {
     (ann, _) = (sign_up("ann"), sign_up("pat"))
     audit = open_audit(ann)
-    expect is_refused(ann.post("{audit}/sample", usual_terms), 409, "interval_too_large")
-    _ = load(ann, audit, [entry(0)])
+    if each(false, true) { _ = load(ann, audit, [entry(0)]) }
+    expect is_refused(try_terms(ann, audit, usual_terms), 409, "interval_too_large")
     expect is_refused(ann.post("{audit}/sample", usual_terms), 409, "interval_too_large")
 
     _ = load(ann, audit, [entry(3), entry(4)])
@@ -161,14 +161,63 @@ fn bad_terms() -> List<Text> {
   ]
 }
 
-test "bad terms draw nothing" with scenarios {
+test "a draw and a plan both refuse bad terms, and nothing is drawn" with scenarios {
   with_server(() => {
     (ann, _) = (sign_up("ann"), sign_up("pat"))
     audit = open_loaded(ann, usual_lines())
-    for terms in bad_terms() { expect ann.post("{audit}/sample", terms).status() == 400 }
+    for terms in bad_terms() {
+      expect ann.post("{audit}/sample", terms).status() == 400
+      expect try_terms(ann, audit, terms).status() == 400
+    }
+
+    expect try_terms(ann, audit, `{"interval_kg":1000}`).status() == 400
     expect ann.get(audit).text_at("stage") == "planning"
 
     drawn = ann.post("{audit}/sample", usual_terms_with(`"trivial_kg":460`))
     expect drawn.status() == 201 and drawn.json_at("trivial_kg") == "460.000"
+  })
+}
+
+// Asks for the plan, with a draw's JSON rewritten as a query.
+fn try_terms(client: TestClient, audit: Str, terms: Str) -> scenarios.Reply {
+  query = terms[1..terms.size - 1].replace(`"`, "").replace(":", "=").replace(",", "&")
+  client.get("{audit}/plan?{query.replace("null", "")}")
+}
+
+const usual_plan = `{"interval_kg":1000.000,"large":1,"random":10}`
+
+test "the auditor and the partner can try terms, which draws nothing" with scenarios {
+  with_server(() => {
+    (ann, pat) = (sign_up("ann"), sign_up("pat"))
+    audit = open_loaded(ann, usual_lines())
+    expect try_terms(sign_up("eve"), audit, usual_terms).status() == 404
+    for (terms, plan) in [
+      (usual_terms, usual_plan),
+      (`{"materiality_kg":3000,"confidence":90}`, `{"interval_kg":1298.701,"large":1,"random":8}`),
+      (`{"materiality_kg":1500,"confidence":95}`, `{"interval_kg":500.000,"large":21,"random":0}`),
+      (
+        `{"materiality_kg":100000,"confidence":99}`,
+        `{"interval_kg":12000.000,"large":0,"random":1}`,
+      ),
+    ] {
+      for client in [ann, pat] { expect try_terms(client, audit, terms).body == plan }
+    }
+
+    expect ann.get(audit).text_at("stage") == "planning"
+  })
+}
+
+test "terms can be tried after the draw and the report, and change neither" with scenarios {
+  with_server(() => {
+    (ann, pat) = (sign_up("ann"), sign_up("pat"))
+    audit = open_loaded(ann, usual_lines())
+    drawn = ann.post("{audit}/sample", `{"materiality_kg":1500,"confidence":95}`)
+    expect try_terms(pat, audit, usual_terms).body == usual_plan
+    expect pat.get("{audit}/sample").body == drawn.body
+
+    for number in 1..=21 { _ = scenes.record(ann, audit, number, :missing) }
+    issued = ann.post("{audit}/report", "")
+    expect issued.status() == 201 and try_terms(ann, audit, usual_terms).body == usual_plan
+    expect pat.get("{audit}/report").body == issued.body
   })
 }

@@ -84,3 +84,11 @@ pub fn draw(laid: Inventory, plan: Plan) -> List<Selected> {
 
   sample
 }
+
+// What all of the lines under the interval claim. The random ones stand for these.
+pub fn small_lines_claim(laid: Inventory, interval: Interval) -> Emissions {
+  claim result.units
+    == laid.lines.filter(line => line.claimed < interval).sum(line => line.claimed.units)
+
+  laid.lines.sum(line => if line.claimed < interval { line.claimed } else { 0 })
+}
