@@ -1,7 +1,7 @@
 // Values for the tests of pure functions.
 import time
 import ./emissions { Quantity }
-import ./evidence { Seen }
+import ./evidence { Evidence, Seen }
 import ./inventory { Activity, Entry, Inventory }
 import ./period { Period }
 
@@ -33,3 +33,5 @@ pub fn seen(kg: Int) -> Seen {
   Entry { document, quantity, unit, period: covered, factor, .. } = entry(kg)
   Seen { document, quantity, unit, period: covered, factor }
 }
+
+pub fn supporting(kg: Quantity) -> Evidence { :seen(Seen { ..seen(0), quantity: kg }) }

@@ -45,13 +45,14 @@ spec fn assesses_findings(before: State, after: State) -> Bool {
   }
 }
 
-// A new extra line comes with a new error in a similar line, which had added none before.
+// A new extra line comes with a new error that isn't trivial, in a similar line which had added
+// none before.
 spec fn only_errors_widen(before: State, after: State) -> Bool {
   every id: Text {
     every index: Size {
       if before.picks.row((id, index)) is none
           and after.picks.row((id, index)) is some(:extra(cause)) {
-        any revision: Int { is_new_error(before, after, (id, cause, revision)) }
+        any revision: Int { calls_for_widening(before, after, (id, cause, revision)) }
           and not has_extra(before.picks, id, cause)
           and before.inventory_of(id) is some(laid)
           and widening.is_similar(laid, cause, index)
@@ -60,21 +61,35 @@ spec fn only_errors_widen(before: State, after: State) -> Bool {
   }
 }
 
-// An error is saved along with its extra lines, unless an earlier error in that line added them.
+// An error is saved along with its extra lines, unless it's trivial or an earlier error in that
+// line added them.
 spec fn every_error_widens(before: State, after: State) -> Bool {
   every key: FindingKey {
     (id, cause, _) = key
-    if is_new_error(before, after, key) and not has_extra(before.picks, id, cause) {
+    if calls_for_widening(before, after, key) and not has_extra(before.picks, id, cause) {
       before.inventory_of(id) is some(laid)
         and any extra: List<Size> { is_widened(after.picks, id, laid, cause, extra) }
     }
   }
 }
 
-spec fn is_new_error(before: State, after: State, key: FindingKey) -> Bool {
+spec fn calls_for_widening(before: State, after: State, key: FindingKey) -> Bool {
   before.findings.row(key) is none
     and after.finding_at(key) is some(finding)
     and finding.assessment.is_error()
+    and not before.is_trivial(key.0, key.1, finding)
+}
+
+// It's in an extra line, whose evidence was seen and is within the draw's trivial amount either
+// way.
+spec fn State.is_trivial(self, id: AuditId, index: Size, finding: Finding) -> Bool {
+  @picks.row((id, index)) is some(:extra(_))
+    and finding.evidence is :seen(_)
+    and @sample_of(id)?.terms is some(terms)
+    and @line_at(id, index) is some(line)
+    and -terms.trivial.units
+      < line.claimed.units - finding.assessment.supported.units
+      < terms.trivial.units
 }
 
 // A new report's figures come from the stored inventory, interval, picks and latest findings.

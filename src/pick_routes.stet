@@ -12,6 +12,7 @@ import ./inventory_routes { LineView, line_view }
 import ./paging { Page, PageQuery, PageSize }
 import ./sampling { Pick }
 import ./state { Finding, Note, State, database }
+import ./widening
 
 pub fn add_routes(edit router: http.Router<Text>) {
   router.read("GET /audits/:id/picks", list)
@@ -113,7 +114,11 @@ fn record(
 
     finding = Finding { evidence: new.evidence, note: new.note, assessment, recorded_at: tx.now }
     state.add_finding(id, index, finding)
-    extra = if assessment.is_error() { state.widen(id, laid, index) } else { [] }
+
+    pick = state.picks.get((id, index)) else panic("it was just found")
+    sample = auditor.sample(state) else panic("an audit in testing has a sample")
+    widens = widening.is_needed(pick, laid.lines[index].claimed, assessment, sample.terms)
+    extra = if widens { state.widen(id, laid, index) } else { [] }
     Created(Recorded {
       finding: finding_view(laid.lines[index], finding),
       extra_lines: extra.map(added => line_view(laid, added)),

@@ -1,7 +1,7 @@
 import tasks
 import server/scenarios
 import ./evidence { Seen }
-import ./fixtures { entry, seen }
+import ./fixtures { entry, seen, supporting }
 import ./inventory { Entry }
 import ./scenes { drawn_audit, is_refused, picked, with_server }
 
@@ -121,5 +121,66 @@ test "whatever fails, an error is saved with its extra lines, and a retry saves 
 
     expect scenes.record(retrying, audit, 1, :missing).int_at("extra_lines.size") == 3
     expect ann.get("{audit}/picks/1/findings").int_at("items.size") == 1
+  })
+}
+
+fn lines_added(recorded: scenarios.Reply) -> Int { recorded.int_at("extra_lines.size") }
+
+fn ten_is_trivial() -> Text { scenes.usual_terms_with(`"trivial_kg":10`) }
+
+test "a trivial error in an extra line adds no lines, but is still an error" with scenarios {
+  with_server(() => {
+    (ann, pat, audit) = scenes.planned_audit(scenes.diesel_lines(), ten_is_trivial())
+    random = picked(ann, audit, "random")[0]
+    expect lines_added(scenes.record(ann, audit, random, supporting(499))) == 3
+
+    extra = picked(ann, audit, "extra")
+    expect lines_added(scenes.record(ann, audit, extra[0], supporting(490.001))) == 0
+    expect lines_added(scenes.record(ann, audit, extra[1], supporting(490.001))) == 0
+    expect pat.get("{audit}/picks?show=errors").int_at("items.size") == 3
+    expect lines_added(scenes.record(ann, audit, extra[2], supporting(510))) == 3
+    expect lines_added(scenes.record(ann, audit, extra[0], :missing)) == 3
+
+    issued = scenes.finish(ann, audit)
+    expect issued.int_at("extra.examined") == 9 and issued.int_at("extra.errors") == 3
+    expect issued.json_at("known.overstated_kg") == "510.999"
+    expect issued.json_at("known.understated_kg") == "10.000"
+  })
+}
+
+test "each finding on an extra line is trivial or not by itself" with scenarios {
+  with_server(() => {
+    (ann, _, audit) = scenes.planned_audit(scenes.diesel_lines(), ten_is_trivial())
+    _ = scenes.record(ann, audit, picked(ann, audit, "random")[0], :missing)
+    extra = picked(ann, audit, "extra")[0]
+    wrong_unit = Evidence.seen(Seen { ..seen(500), unit: "gallon" })
+    for trivial in [supporting(509.999), supporting(490.001), wrong_unit] {
+      expect lines_added(scenes.record(ann, audit, extra, trivial)) == 0
+    }
+
+    expect lines_added(scenes.record(ann, audit, extra, supporting(490))) == 3
+    expect lines_added(scenes.record(ann, audit, extra, :missing)) == 0
+  })
+}
+
+test "a large line's error is never trivial, nor is missing evidence" with scenarios {
+  with_server(() => {
+    (ann, _, audit) =
+      scenes.planned_audit([entry(2_000)] + List.filled(9, entry(1)), ten_is_trivial())
+    expect lines_added(scenes.record(ann, audit, 1, supporting(1_999.999))) == 3
+    expect lines_added(scenes.record(ann, audit, picked(ann, audit, "extra")[0], :missing)) == 3
+  })
+}
+
+test "nothing is trivial unless the draw says so" with scenarios {
+  with_server(() => {
+    body = each(scenes.usual_terms, `{"interval_kg":1000}`)
+    (ann, _, audit) = scenes.planned_audit(scenes.diesel_lines(), body)
+    _ = scenes.record(ann, audit, picked(ann, audit, "random")[0], :missing)
+    extra = picked(ann, audit, "extra")[0]
+    expect lines_added(scenes.record(ann, audit, extra, :seen(Seen {
+      ..seen(500),
+      unit: "gallon",
+    }))) == 3
   })
 }

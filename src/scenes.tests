@@ -1,6 +1,7 @@
 // Helpers for the tests that run the real server on a simulated network, disk and clock.
 import json { Json }
 import server/scenarios { Reply, TestClient, anonymous, as_user }
+import ./emissions { Quantity }
 import ./evidence { Evidence }
 import ./fixtures
 import ./inventory { Entry }
@@ -49,6 +50,11 @@ pub fn usual_lines() -> List<Entry> {
   List.filled_by(21, index => fixtures.entry(if index == 0 { 2_000 } else { 500 }, "fuel {index}"))
 }
 
+// The same, but the twenty are all diesel.
+pub fn diesel_lines() -> List<Entry> {
+  [fixtures.entry(2_000, "gas")] + List.filled(20, fixtures.entry(500))
+}
+
 pub fn open_loaded(auditor: TestClient, entries: List<Entry>) -> Text {
   audit = open_audit(auditor)
   expect load(auditor, audit, entries).status() == 200
@@ -79,6 +85,28 @@ pub fn drawn_audit(entries: List<Entry>) -> (TestClient, TestClient, Text) {
   _ = load(ann, audit, entries)
   expect draw(ann, audit, 100).status() == 201
   (ann, pat, audit)
+}
+
+// The same, but drawn by these terms.
+pub fn planned_audit(
+  entries: List<Entry>,
+  body: Str = usual_terms,
+) -> (TestClient, TestClient, Text) {
+  (ann, pat) = (sign_up("ann"), sign_up("pat"))
+  audit = open_loaded(ann, entries)
+  expect ann.post("{audit}/sample", body).status() == 201
+  (ann, pat, audit)
+}
+
+// Records evidence that agrees for each pick that has no finding, and issues the report.
+pub fn finish(auditor: TestClient, audit: Str) -> Reply {
+  left = auditor.get("{audit}/picks?show=unexamined")
+  for i in 0..left.int_at("items.size") {
+    agrees = fixtures.supporting(json.decode<Quantity>(left.json_at("items.{i}.line.quantity")))
+    _ = record(auditor, audit, left.int_at("items.{i}.line.number"), agrees)
+  }
+
+  auditor.post("{audit}/report", "")
 }
 
 // An item of a report's `other_draws`, as a client reads it.

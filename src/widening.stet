@@ -1,7 +1,21 @@
 // Chooses the extra lines to examine after an error.
+import ./emissions { Emissions }
+import ./evidence { Assessment }
 import ./inventory { Inventory }
+import ./planning { Terms }
+import ./sampling { Pick }
 
 const extra_lines_per_error = 3
+
+// Every error widens testing, except a trivial one in an extra line. A draw with no terms has no
+// trivial errors.
+pub fn is_needed(pick: Pick, claimed: Emissions, found: Assessment, terms: Terms?) -> Bool {
+  is_trivial = pick is :extra(_)
+    and not found.faults.has(:missing_evidence)
+    and terms is some(agreed)
+    and (claimed - found.supported).abs() < agreed.trivial
+  found.is_error() and not is_trivial
+}
 
 // Returns the indexes of the largest lines that are similar to the one at `cause` and aren't picked
 // yet. Of two equal lines, the earlier comes first.
