@@ -17,6 +17,14 @@ pub fn reliability(level: Confidence, errors: Int) -> Int {
   reliabilities(level)[errors]
 }
 
+// What the error of this rank adds to R, counting from 1. Those after the tenth add the same as it.
+pub fn multiplier(level: Confidence, rank: Int) -> Int {
+  require rank >= 1
+
+  errors = min(rank, 10)
+  reliability(level, errors) - reliability(level, errors - 1)
+}
+
 table reliabilities(level: Confidence) -> [Int; 11] {
   90 => [231, 389, 533, 669, 800, 928, 1_054, 1_178, 1_300, 1_421, 1_541]
   95 => [300, 475, 630, 776, 916, 1_052, 1_185, 1_315, 1_444, 1_571, 1_697]

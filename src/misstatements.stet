@@ -12,6 +12,9 @@ pub data Examined { pick: Pick, claimed: Emissions, supported: Emissions }
 // The two are kept apart, so that errors which cancel out can still be seen.
 pub type Direction = overstated | understated
 
+// In grams.
+pub data Misstatement { overstated: i128, understated: i128 }
+
 // By how many grams the line is wrong in that direction.
 fn Examined.misstated(self, direction: Direction) -> Int {
   claim (result != 0)

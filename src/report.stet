@@ -3,11 +3,8 @@
 import ./emissions { Emissions }
 import ./evidence { Assessment }
 import ./inventory { Inventory }
-import ./misstatements { Direction, Examined }
+import ./misstatements { Direction, Examined, Misstatement }
 import ./sampling { Interval, Pick }
-
-// In grams.
-pub data Misstatement { overstated: i128, understated: i128 }
 
 // What was found in the lines that were picked for one reason.
 pub data Tally { examined: Size, errors: Size, missing_evidence: Size, known: Misstatement }

@@ -8,8 +8,9 @@ import ./access { Viewer }
 import ./audits { AuditView }
 import ./emissions { Emissions }
 import ./inventory { Inventory }
+import ./misstatements { Misstatement }
 import ./other_draws
-import ./report { Misstatement, OtherDraw, Outcome, Report, Tally }
+import ./report { OtherDraw, Outcome, Report, Tally }
 import ./sample_routes { SampleView }
 import ./state { State, database }
 
