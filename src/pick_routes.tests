@@ -145,6 +145,7 @@ test "a trivial error in an extra line adds no lines, but is still an error" wit
     expect issued.int_at("extra.examined") == 9 and issued.int_at("extra.errors") == 3
     expect issued.json_at("known.overstated_kg") == "510.999"
     expect issued.json_at("known.understated_kg") == "10.000"
+    scenes.expect_conclusion(issued, 3_003.5, 3_000, "acceptable")
   })
 }
 

@@ -1,9 +1,12 @@
 // The figures that a partner receives. They're saved when the report is issued, so that a later
 // release can't change them.
+import ./conclusion { Conclusion }
+import ./confidence { Confidence }
 import ./emissions { Emissions }
 import ./evidence { Assessment }
 import ./inventory { Inventory }
 import ./misstatements { Direction, Examined, Misstatement }
+import ./planning { Terms }
 import ./sampling { Interval, Pick }
 
 // What was found in the lines that were picked for one reason.
@@ -26,6 +29,8 @@ pub data Report {
   issued_at: Moment,
   // It's none in a report from before these were looked for.
   other_draws: List<OtherDraw>? = none,
+  // It's none if the draw has no terms.
+  conclusion: Conclusion? = none,
 }
 
 // A picked line, with the assessment in its latest finding.
@@ -34,6 +39,7 @@ pub data Outcome { pick: Pick, claimed: Emissions, assessment: Assessment }
 pub fn compile(
   laid: Inventory,
   interval: Interval,
+  terms: Terms?,
   outcomes: [Outcome],
   take other_draws: List<OtherDraw>,
   now: Moment,
@@ -42,16 +48,32 @@ pub fn compile(
   claim result.other_draws == some(other_draws)
 
   small_lines_claim = sampling.small_lines_claim(laid, interval)
+  (known, projected) = (known_in(outcomes), projected_from(outcomes, interval))
+  concluded = terms.map(agreed => {
+    upper_limit = Misstatement {
+      overstated: limit_from(outcomes, interval, small_lines_claim, agreed.confidence, :overstated),
+      understated: limit_from(
+        outcomes, interval, small_lines_claim, agreed.confidence, :understated,
+      ),
+    }
+
+    Conclusion {
+      upper_limit,
+      verdict: conclusion.verdict(agreed.materiality, known, projected, upper_limit),
+    }
+  })
+
   Report {
     large: tally(outcomes.filter(outcome => outcome.pick is :sampled(:large))),
     random: tally(outcomes.filter(outcome => outcome.pick is :sampled(:random))),
     extra: tally(outcomes.filter(outcome => outcome.pick is :extra(_))),
-    known: known_in(outcomes),
-    projected: projected_from(outcomes, interval),
+    known,
+    projected,
     small_lines_claim,
     lines_claiming_nothing: laid.lines.count(line => line.claimed == 0),
     issued_at: now,
     other_draws,
+    conclusion: concluded,
   }
 }
 
@@ -100,6 +122,20 @@ fn projected_from(outcomes: [Outcome], interval: Interval) -> Misstatement {
     overstated: misstatements.projected(lines, interval, :overstated),
     understated: misstatements.projected(lines, interval, :understated),
   }
+}
+
+fn limit_from(
+  outcomes: [Outcome],
+  interval: Interval,
+  small_lines_claim: Emissions,
+  level: Confidence,
+  direction: Direction,
+) -> i128 {
+  large = amounts(outcomes.filter(outcome => outcome.pick is :sampled(:large)))
+  random = amounts(outcomes.filter(outcome => outcome.pick is :sampled(:random)))
+  found_in_large = misstatements.known(large, direction)
+  projections = random.map(line => line.projected(interval, direction))
+  conclusion.upper_limit(level, interval, small_lines_claim, found_in_large, projections)
 }
 
 // What each figure has to be. These definitions share no arithmetic with the code that they check.
@@ -167,14 +203,15 @@ spec fn grams_projected(outcome: Outcome, interval: Interval, direction: Directi
 pub proof fn extra_lines_never_move_the_projection(
   laid: Inventory,
   interval: Interval,
+  terms: Terms?,
   outcomes: [Outcome],
   others: [Outcome],
   draws: List<OtherDraw>,
   now: Moment,
 ) {
   require in_sample(outcomes) == in_sample(others)
-  claim if compile(laid, interval, outcomes, draws, now) returns one
-      and compile(laid, interval, others, draws, now) returns other {
+  claim if compile(laid, interval, terms, outcomes, draws, now) returns one
+      and compile(laid, interval, terms, others, draws, now) returns other {
     one.projected == other.projected
   }
 }

@@ -6,6 +6,7 @@ import server/saved_state { Tx }
 import server/verbs { Verbs }
 import ./access { Viewer }
 import ./audits { AuditView }
+import ./conclusion { Conclusion, Verdict }
 import ./emissions { Emissions }
 import ./inventory { Inventory }
 import ./misstatements { Misstatement }
@@ -49,7 +50,8 @@ fn compile(state: State, tx: Tx, viewer: Viewer) -> Report {
   laid = viewer.inventory(state)
   sample = viewer.sample(state) else panic("an audit in testing has a sample")
   examined = outcomes(state, viewer, laid)
-  report.compile(laid, sample.plan.interval, examined, other_draws.find(state, tx, viewer), tx.now)
+  others = other_draws.find(state, tx, viewer)
+  report.compile(laid, sample.plan.interval, sample.terms, examined, others, tx.now)
 }
 
 // Fails unless every picked line has been examined.
@@ -96,11 +98,16 @@ data TallyView is Json {
   known: MisstatementView,
 }
 
+// It has no net, since each direction has a limit of its own.
+data LimitView is Json { overstated_kg: RawJson, understated_kg: RawJson }
+data ConclusionView is Json { upper_limit: LimitView, verdict: Verdict }
+
 data OtherDrawView is Json { id: Text, drawn_at: Moment, errors: Int }
 
 data ReportView {
   known: MisstatementView,
   projected: MisstatementView,
+  conclusion: ConclusionView?,
   large: TallyView,
   random: TallyView,
   extra: TallyView,
@@ -119,6 +126,7 @@ fn view(state: State, viewer: Viewer) -> ReportView {
   ReportView {
     known: misstatement_view(issued.known),
     projected: misstatement_view(issued.projected),
+    conclusion: issued.conclusion.map(conclusion_view),
     large: tally_view(issued.large),
     random: tally_view(issued.random),
     extra: tally_view(issued.extra),
@@ -128,6 +136,17 @@ fn view(state: State, viewer: Viewer) -> ReportView {
     issued_at: issued.issued_at,
     audit: audits.view(state, viewer),
     sample: sample_routes.view(state, viewer),
+  }
+}
+
+fn conclusion_view(concluded: Conclusion) -> ConclusionView {
+  Misstatement { overstated, understated } = concluded.upper_limit
+  ConclusionView {
+    upper_limit: LimitView {
+      overstated_kg: kilograms(overstated),
+      understated_kg: kilograms(understated),
+    },
+    verdict: concluded.verdict,
   }
 }
 

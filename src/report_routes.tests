@@ -1,9 +1,13 @@
 import tasks
 import server/scenarios { power_loss, start }
+import ./emissions { Kg, Thousandths }
 import ./evidence { Seen }
-import ./fixtures { entry, period, seen }
+import ./fixtures { entry, period, seen, supporting }
 import ./inventory { Entry }
-import ./scenes { drawn_audit, is_refused, picked, record, with_server }
+import ./scenes {
+  drawn_audit, expect_conclusion, finish, is_refused, picked, planned_audit, record, usual_lines,
+  with_server,
+}
 
 expect [0, 5, -5, -1_250].map(grams => kilograms(grams).json())
   == ["0.000", "0.005", "-0.005", "-1.250"]
@@ -51,6 +55,7 @@ test "the partner receives the known and projected misstatements" with scenarios
 
     expect issued.json_at("small_lines_claim_kg") == "200.000"
     expect issued.int_at("lines_claiming_nothing") == 1
+    expect issued.json_at("conclusion") == "null" and not issued.contains("materiality_kg")
 
     power_loss()
     start([])
@@ -134,5 +139,87 @@ test "a correction that races with the report is either in it or refused" with s
     expect statuses == [201, 201] or statuses == [409, 201]
     expect pat.get("{audit}/report").json_at("known")
       == amounts(if statuses[0] == 201 { 100 } else { 0 }, 0)
+  })
+}
+
+test "a clean audit is acceptable, and the partner reads the same after a restart" with scenarios {
+  with_server(() => {
+    (ann, pat, audit) = planned_audit(usual_lines())
+    issued = finish(ann, audit)
+    expect_conclusion(issued, 3_000, 3_000, "acceptable")
+    expect issued.json_at("sample.materiality_kg") == "4600.000"
+
+    power_loss()
+    start([])
+    expect pat.get("{audit}/report").body == issued.body
+  })
+}
+
+test "a limit at materiality is acceptable, and a gram more is inconclusive" with scenarios {
+  with_server(() => {
+    (grams, verdict) = each((0, "acceptable"), (1, "inconclusive"))
+    (ann, _, audit) = planned_audit(usual_lines())
+    random = picked(ann, audit, "random")
+    _ = record(ann, audit, 1, supporting(1_585 - Thousandths.units(grams)))
+    for i, kg in [400, 250, 550] { _ = record(ann, audit, random[i], :seen(seen(kg))) }
+    expect_conclusion(finish(ann, audit), 4_600 + Kg.units(grams), 3_175, verdict)
+  })
+}
+
+test "errors in extra lines can be material, though they don't move the limits" with scenarios {
+  with_server(() => {
+    (ann, _, audit) = planned_audit(scenes.diesel_lines())
+    _ = record(ann, audit, picked(ann, audit, "random")[0], supporting(499.999))
+    for i in 0..10 {
+      _ = record(ann, audit, picked(ann, audit, "extra")[i], :missing)
+    }
+
+    issued = finish(ann, audit)
+    expect issued.int_at("extra.missing_evidence") == 10
+    expect issued.json_at("known.overstated_kg") == "5000.001"
+    expect issued.json_at("projected.overstated_kg") == "0.002"
+    expect_conclusion(issued, 3_000.004, 3_000, "material")
+  })
+}
+
+test "a report is issued even if all twelve picks are missing" with scenarios {
+  with_server(() => {
+    (ann, _, audit) = planned_audit(
+      List.filled_by(24, i => entry(500, "fuel {i}")),
+      `{"materiality_kg":2310,"confidence":90}`,
+    )
+    for number in picked(ann, audit, "random") { _ = record(ann, audit, number, :missing) }
+
+    issued = finish(ann, audit)
+    expect issued.status() == 201 and issued.int_at("random.missing_evidence") == 12
+    expect_conclusion(issued, 17_810, 2_310, "material")
+  })
+}
+
+test "when every line is large, the limits are what was found" with scenarios {
+  with_server(() => {
+    (ann, _, audit) = planned_audit(usual_lines(), `{"materiality_kg":1500,"confidence":95}`)
+    expect picked(ann, audit, "large").size == 21
+    _ = record(ann, audit, 1, supporting(1_900))
+    expect_conclusion(finish(ann, audit), 100, 0, "acceptable")
+  })
+}
+
+test "a clean audit's limits are no more than its small lines claim" with scenarios {
+  with_server(() => {
+    (ann, _, audit) = planned_audit(usual_lines()[..3])
+    expect_conclusion(finish(ann, audit), 1_000, 1_000, "acceptable")
+  })
+}
+
+test "errors that cancel out are still material" with scenarios {
+  with_server(() => {
+    (ann, _, audit) = planned_audit([entry(5_000), entry(5_000)])
+    _ = record(ann, audit, 1, :missing)
+    _ = record(ann, audit, 2, supporting(10_000))
+
+    issued = finish(ann, audit)
+    expect issued.json_at("known.net_kg") == "0.000"
+    expect_conclusion(issued, 5_000, 5_000, "material")
   })
 }

@@ -1,7 +1,7 @@
 // Helpers for the tests that run the real server on a simulated network, disk and clock.
 import json { Json }
 import server/scenarios { Reply, TestClient, anonymous, as_user }
-import ./emissions { Quantity }
+import ./emissions { Kg, Quantity }
 import ./evidence { Evidence }
 import ./fixtures
 import ./inventory { Entry }
@@ -107,6 +107,12 @@ pub fn finish(auditor: TestClient, audit: Str) -> Reply {
   }
 
   auditor.post("{audit}/report", "")
+}
+
+pub fn expect_conclusion(report: Reply, overstated: Kg, understated: Kg, verdict: Str) {
+  limit = json.object().put("overstated_kg", overstated).put("understated_kg", understated)
+  expect report.json_at("conclusion")
+    == json.object().object("upper_limit", limit).put("verdict", verdict).finish()
 }
 
 // An item of a report's `other_draws`, as a client reads it.

@@ -200,7 +200,7 @@ test "an auditor has at most 100,000 findings, across her audits" {
 fn issue(edit state: State) {
   state.reports.put(
     "a",
-    Private("a", report.compile(Inventory.empty(), 10, [], [], Moment.epoch())),
+    Private("a", report.compile(Inventory.empty(), 10, none, [], [], Moment.epoch())),
   )
 }
 
@@ -217,7 +217,7 @@ test "a report comes from its auditor once every pick is examined, and is final"
   issue(edit audit)
   final = "a report and its findings are final"
   expect refusal(audit, "ann", state => state.reports.remove("a")) == final
-  other = report.compile(fixtures.inventory_of([1]), 10, [], [], Moment.epoch())
+  other = report.compile(fixtures.inventory_of([1]), 10, none, [], [], Moment.epoch())
   expect refusal(audit, "ann", state => state.reports.put("a", Private("a", other))) == final
   expect refusal(audit, "ann", state => find_missing(edit state, 0)) == final
 }

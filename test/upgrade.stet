@@ -14,7 +14,9 @@ data Audit is Json { id: Text }
 data Audits is Json { items: List<Audit> }
 
 fn check_old_report(api: web.Client, id: Str) {
-  expected = old_report.replace(`"issued_at"`, `"other_draws":null,"issued_at"`)
+  expected = old_report
+    .replace(`"issued_at"`, `"other_draws":null,"issued_at"`)
+    .replace(`"large"`, `"conclusion":null,"large"`)
   if api.get_json<RawJson>("/audits/{id}/report").json() != expected {
     panic("the old report has changed")
   }
