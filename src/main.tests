@@ -7,7 +7,7 @@ import server/two_worlds
 import ./emissions { Kg }
 import ./evidence { Evidence, Seen }
 import ./fixtures
-import ./model { Model, ModelLine, Showing }
+import ./model { Model, ModelLine, ModelTerms, Showing }
 import ./scenes { draw, load, log_in, record, sign_up, terms, with_server }
 
 fn loaded_audit(auditor: TestClient, name: Str) -> Text {
@@ -115,12 +115,39 @@ test "an audit agrees with a plain model, from the draw to the partner's report"
   rest: [Showing; 3],
 ) with scenarios {
   set_time_limit(120s)
+  compare_with_model(drawn, none, findings, rest)
+}
+
+test "so does an audit that's drawn by terms" (
+  drawn: Lines,
+  agreed: ModelTerms,
+  findings: Findings,
+  rest: [Showing; 3],
+) with scenarios {
+  set_time_limit(120s)
+  compare_with_model(drawn, agreed, findings, rest)
+}
+
+// Either way, the interval is 100 kg.
+fn draw_body(agreed: ModelTerms?) -> Text {
+  given = agreed else return `{"interval_kg":100}`
+  json.object()
+    .put("materiality_kg", Kg.units(given.materiality_grams(100)))
+    .put("confidence", given.level.percent)
+    .put("expected_kg", given.expected_kg)
+    .put("trivial_kg", given.trivial_kg)
+    .finish()
+}
+
+fn compare_with_model(drawn: Lines, agreed: ModelTerms?, findings: Findings, rest: [Showing; 3]) {
   with_server(() => {
     // These add up to the interval, so every audit has a random line and some that aren't picked.
     lines = drawn + [7, 13, 20, 30, 30].map(kg => ModelLine { kg: u8(kg), fuel: :diesel })
-    (ann, pat, audit) =
-      scenes.drawn_audit(lines.map(line => fixtures.entry(line.kg, line.fuel.name)))
-    var plain = Model(lines, 100, grams_at(pat.get("{audit}/sample"), "start_kg"))
+    (ann, pat, audit) = scenes.planned_audit(
+      lines.map(line => fixtures.entry(line.kg, line.fuel.name)),
+      draw_body(agreed),
+    )
+    var plain = Model(lines, 100, agreed, grams_at(pat.get("{audit}/sample"), "start_kg"))
 
     // Any line may be tried, or corrected. Then the auditor works through those that are left.
     for (choice, shown) in findings {
@@ -163,6 +190,11 @@ fn expect_report(received: Reply, plain: Model) {
   }
 
   expect grams_at(received, "small_lines_claim_kg") == plain.small_lines_kg() * 1_000
+  if plain.conclusion() is some((over, under, verdict)) {
+    scenes.expect_conclusion(received, Kg.units(over), Kg.units(under), verdict)
+  } else {
+    expect received.json_at("conclusion") == "null"
+  }
 }
 
 fn grams_at(reply: Reply, path: Str) -> Int { json.decode<Kg>(reply.json_at(path)).units }

@@ -87,7 +87,7 @@ pub fn drawn_audit(entries: List<Entry>) -> (TestClient, TestClient, Text) {
   (ann, pat, audit)
 }
 
-// The same, but drawn by these terms.
+// The same, but the draw has this body.
 pub fn planned_audit(
   entries: List<Entry>,
   body: Str = usual_terms,
