@@ -27,7 +27,10 @@ fn load(api: web.Client, id: Str, lines: Size) -> Bool {
 fn drawn_audit(api: web.Client, lines: Size) -> Text? {
   id = open_audit(api)
   if not load(api, id, lines) { return none }
-  _ = api.post_json<RawJson>("/audits/{id}/sample", `{"interval_kg":1}`)
+
+  // These terms give an interval of 1 kg, and take more room than giving that would.
+  body = `{"materiality_kg":4.6,"confidence":95,"expected_kg":1,"trivial_kg":0.46}`
+  _ = api.post_json<RawJson>("/audits/{id}/sample", body)
   id
 }
 

@@ -5,13 +5,14 @@ import exec
 import json { Json }
 import unix
 import web
-import ./served { OtherDraw, Picks, missing, open_audit, put, report_missing, sign_up, start }
+import ./served { OtherDraw, Picks, missing, open_audit, put, report_missing, seen, sign_up, start }
 
 const lines = 50_000
 
 data Sample is Json { picked: Int }
 data Misstatement is Json { net_kg: json.RawJson }
 data Report is Json { projected: Misstatement }
+data Concluded is Json { conclusion: json.RawJson }
 
 // Every line claims 10 kg, and has the longest texts that are allowed.
 fn csv_of(count: Size) -> Text {
@@ -51,19 +52,48 @@ fn audit_a_sample(api: web.Client) -> Text {
   first = api.get_json<Picks>("/audits/{id}/picks").items[0].line.number
   _ = api.post_json<json.RawJson>("/audits/{id}/picks/{first}/findings", missing)
 
-  agrees = `{"evidence":{"status":"seen","document":"bill","quantity":10,"unit":"UNIT","factor":1,`
-    + `"period":{"from":"2026-01-01","to":"2026-01-31"}}}`
   rest = api.get_json<Picks>("/audits/{id}/picks?show=unexamined&limit=1000").items
   if rest.size != 99 + 3 { panic("the error didn't add three lines") }
   for pick in rest {
     _ = api.post_json<json.RawJson>(
       "/audits/{id}/picks/{pick.line.number}/findings",
-      agrees.replace("UNIT", "u".repeat(40)),
+      seen("10", "u".repeat(40)),
     )
   }
 
   _ = api.post_json<Report>("/audits/{id}/report", "\{}")
   id
+}
+
+// Plans a sample of 100 lines, and takes it to its conclusion. Every line is 0.03% out, which
+// without a trivial amount would lead to all 50,000.
+fn audit_by_terms(api: web.Client) {
+  id = open_audit(api)
+  _ = api.request("/audits/{id}/inventory.csv", put("text/csv", csv_of(lines)))
+  plan = api.get_json<json.RawJson>(
+    "/audits/{id}/plan?materiality_kg=15800&confidence=95&expected_kg=500"
+  )
+  if plan.json() != `{"interval_kg":5000.000,"large":0,"random":100}` { panic("the plan is wrong") }
+
+  terms = `{"materiality_kg":15800,"confidence":95,"expected_kg":500,"trivial_kg":1}`
+  _ = api.post_json<Sample>("/audits/{id}/sample", terms)
+  for expected in [100, 300] {
+    left = api.get_json<Picks>("/audits/{id}/picks?show=unexamined&limit=1000").items
+    if left.size != expected { panic("the wrong number of lines is left") }
+    for pick in left {
+      _ = api.post_json<json.RawJson>(
+        "/audits/{id}/picks/{pick.line.number}/findings",
+        seen("9.997", "u".repeat(40)),
+      )
+    }
+  }
+
+  // The first is 15,000 + 1.5 × (16.97 − 3 + 90 × 1.26).
+  limit = `{"overstated_kg":15191.055,"understated_kg":15000.000}`
+  concluded = api.post_json<Concluded>("/audits/{id}/report", "\{}").conclusion
+  if concluded.json() != `{"upper_limit":` + limit + `,"verdict":"acceptable"}` {
+    panic("the conclusion is wrong")
+  }
 }
 
 // An auditor may have 1,000 audits, and the report of the last lists all of the others.
@@ -87,6 +117,7 @@ fn main() {
   (auditor, partner) = (sign_up("ann"), sign_up("pat"))
   draw_every_line(auditor)
   id = audit_a_sample(auditor)
+  audit_by_terms(auditor)
   draw_most_audits(sign_up("sam"))
 
   // The report is really on the disk.

@@ -51,6 +51,13 @@ pub fn post(body: Str) -> web.Request {
 
 pub const missing = `{"evidence":{"status":"missing"}}`
 
+// A finding of a bill for January, whose factor is 1.
+pub fn seen(quantity: Str, unit: Str) -> Text {
+  finding = `{"evidence":{"status":"seen","document":"bill","quantity":QUANTITY,"unit":"UNIT",`
+    + `"factor":1,"period":{"from":"2026-01-01","to":"2026-01-31"}}}`
+  finding.replace("QUANTITY", quantity).replace("UNIT", unit)
+}
+
 pub data OtherDraw is Json { id: Text, errors: Int }
 data Issued is Json { other_draws: List<OtherDraw> }
 pub data Line is Json { number: Int }
