@@ -20,6 +20,7 @@ pub fn reliability(level: Confidence, errors: Int) -> Int {
 // What the error of this rank adds to R, counting from 1. Those after the tenth add the same as it.
 pub fn multiplier(level: Confidence, rank: Int) -> Int {
   require rank >= 1
+  claim result >= 100
 
   errors = min(rank, 10)
   reliability(level, errors) - reliability(level, errors - 1)

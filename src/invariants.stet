@@ -25,6 +25,17 @@ spec fn State.planned_as(self, id: AuditId, index: Size) -> Selection? {
   (try @sample_of(id)).plan.selection(try @line_at(id, index))
 }
 
+// A new sample's interval follows from its terms, if it has any, and the stored inventory.
+spec fn intervals_follow_terms(before: State, after: State) -> Bool {
+  every id: Text {
+    if before.samples.row(id) is none
+        and after.sample_of(id) is some(sample)
+        and sample.terms is some(terms) {
+      after.inventory_of(id) is some(laid) and terms.gives(laid.total, sample.plan.interval)
+    }
+  }
+}
+
 // A line's findings count from 1 with no gaps, so the one whose number is their count is the
 // latest.
 spec fn State.findings_are_numbered(self) -> Bool {
@@ -92,7 +103,8 @@ spec fn State.is_trivial(self, id: AuditId, index: Size, finding: Finding) -> Bo
       < terms.trivial.units
 }
 
-// A new report's figures come from the stored inventory, interval, picks and latest findings.
+// A new report's figures come from the stored inventory, interval, terms, picks and latest
+// findings.
 spec fn reports_are_true(before: State, after: State) -> Bool {
   every id: Text {
     if before.reports.row(id) is none and after.reports.row(id) is not none {
@@ -108,6 +120,7 @@ pub spec fn State.is_true_report(self, id: AuditId, issued: Report) -> Bool {
     and any outcomes: List<Outcome> {
       @are_outcomes(id, laid, outcomes)
         and report.is_report_of(issued, laid, sample.plan.interval, outcomes)
+        and report.is_concluded_from(issued, sample.plan.interval, sample.terms, outcomes)
     }
 }
 
@@ -132,6 +145,20 @@ pub spec fn State.is_outcome(self, key: (Text, Size), laid: Inventory, outcome: 
   @picks.row(key) == outcome.pick
     and laid.lines.get(index)?.claimed == outcome.claimed
     and @latest_finding(id, index)?.assessment == outcome.assessment
+}
+
+// Whatever the rules for a conclusion are, a new report's doesn't mislead the partner.
+spec fn reports_are_prudent(before: State, after: State) -> Bool {
+  every id: Text {
+    if before.reports.row(id) is none and after.report_of(id) is some(issued) {
+      before.is_prudent_report(id, issued)
+    }
+  }
+}
+
+pub spec fn State.is_prudent_report(self, id: AuditId, issued: Report) -> Bool {
+  opaque
+  @sample_of(id) is some(sample) and report.is_prudent(issued, sample.terms)
 }
 
 // No report is issued while a stored line of at least the interval has no finding.

@@ -7,7 +7,7 @@ import ./evidence { Assessment }
 import ./inventory { Inventory }
 import ./misstatements { Direction, Examined, Misstatement }
 import ./planning { Terms }
-import ./sampling { Interval, Pick }
+import ./sampling { Interval, Pick, Selection }
 
 // What was found in the lines that were picked for one reason.
 pub data Tally { examined: Size, errors: Size, missing_evidence: Size, known: Misstatement }
@@ -45,6 +45,8 @@ pub fn compile(
   now: Moment,
 ) -> Report {
   claim is_report_of(result, laid, interval, outcomes) and result.issued_at == now
+  claim is_concluded_from(result, interval, terms, outcomes)
+  claim is_prudent(result, terms)
   claim result.other_draws == some(other_draws)
 
   small_lines_claim = sampling.small_lines_claim(laid, interval)
@@ -131,11 +133,31 @@ fn limit_from(
   level: Confidence,
   direction: Direction,
 ) -> i128 {
-  large = amounts(outcomes.filter(outcome => outcome.pick is :sampled(:large)))
-  random = amounts(outcomes.filter(outcome => outcome.pick is :sampled(:random)))
-  found_in_large = misstatements.known(large, direction)
-  projections = random.map(line => line.projected(interval, direction))
+  claim is_limit_from(result, outcomes, interval, small_lines_claim, level, direction)
+  claim result >= in_sample(outcomes).sum(outcome => grams_projected(outcome, interval, direction))
+
+  large = outcomes.filter(outcome => outcome.pick is :sampled(:large))
+  random = outcomes.filter(outcome => outcome.pick is :sampled(:random))
+  prove identical(large, of_kind(outcomes, :large))
+    and identical(random, of_kind(outcomes, :random))
+  proof sample_has_two_kinds(outcomes, interval, direction)
+
+  found_in_large = misstatements.known(amounts(large), direction)
+  prove found_in_large == large.sum(outcome => grams_wrong(outcome, direction))
+  projections = project_each(random, interval, direction)
   conclusion.upper_limit(level, interval, small_lines_claim, found_in_large, projections)
+}
+
+fn project_each(random: [Outcome], interval: Interval, direction: Direction) -> List<i128> {
+  require every outcome in random { outcome.pick is :sampled(:random) }
+  claim result == random.map(outcome => grams_projected(outcome, interval, direction))
+
+  lines = amounts(random)
+  prove every i, outcome in random {
+    lines[i].projected(interval, direction) == grams_projected(outcome, interval, direction)
+  }
+
+  lines.map(line => line.projected(interval, direction))
 }
 
 // What each figure has to be. These definitions share no arithmetic with the code that they check.
@@ -199,7 +221,77 @@ spec fn grams_projected(outcome: Outcome, interval: Interval, direction: Directi
   }
 }
 
-// However many extra lines there are, and whatever is found in them, the projection is the same.
+pub spec fn is_concluded_from(
+  report: Report,
+  interval: Interval,
+  terms: Terms?,
+  outcomes: [Outcome],
+) -> Bool {
+  opaque
+  agreed = terms else return report.conclusion is none
+  Conclusion { upper_limit: limit, verdict } = report.conclusion else return false
+  (small, level) = (report.small_lines_claim, agreed.confidence)
+  is_material = not (is_within(report.known, agreed) and is_within(report.projected, agreed))
+  is_limit_from(limit.overstated, outcomes, interval, small, level, :overstated)
+    and is_limit_from(limit.understated, outcomes, interval, small, level, :understated)
+    and (verdict is :material) == is_material
+    and (verdict is :acceptable) == (not is_material and is_within(limit, agreed))
+}
+
+spec fn is_limit_from(
+  grams: Int,
+  outcomes: [Outcome],
+  interval: Interval,
+  small_lines_claim: Emissions,
+  level: Confidence,
+  direction: Direction,
+) -> Bool {
+  conclusion.is_limit(
+    grams,
+    level,
+    interval,
+    small_lines_claim,
+    of_kind(outcomes, :large).sum(outcome => grams_wrong(outcome, direction)),
+    of_kind(outcomes, :random).map(outcome => grams_projected(outcome, interval, direction)),
+  )
+}
+
+spec fn of_kind(outcomes: [Outcome], kind: Selection) -> [Outcome] {
+  outcomes.filter(outcome => outcome.pick == :sampled(kind))
+}
+
+proof fn kinds_are_in_sample(outcomes: [Outcome], kind: Selection) {
+  claim identical(of_kind(outcomes, kind), of_kind(in_sample(outcomes), kind))
+
+  if outcomes.size > 0 { kinds_are_in_sample(outcomes[..outcomes.size - 1], kind) }
+}
+
+proof fn sample_has_two_kinds(outcomes: [Outcome], interval: Interval, direction: Direction) {
+  claim in_sample(outcomes).sum(outcome => grams_projected(outcome, interval, direction))
+    == of_kind(outcomes, :large).sum(outcome => grams_wrong(outcome, direction))
+      + of_kind(outcomes, :random)
+        .map(outcome => grams_projected(outcome, interval, direction))
+        .sum()
+}
+
+spec fn is_within(total: Misstatement, terms: Terms) -> Bool {
+  total.overstated <= terms.materiality.units and total.understated <= terms.materiality.units
+}
+
+// A limit is never below its projection, and the partner is never told `acceptable` beside a total
+// that's above materiality.
+pub spec fn is_prudent(report: Report, terms: Terms?) -> Bool {
+  opaque
+  Conclusion { upper_limit: limit, verdict } = report.conclusion else return true
+  limit.overstated >= report.projected.overstated
+    and limit.understated >= report.projected.understated
+    and if verdict is :acceptable {
+      terms is some(agreed) and is_within(limit, agreed) and is_within(report.known, agreed)
+    }
+}
+
+// However many extra lines there are, and whatever is found in them, the projection and the limits
+// are the same.
 pub proof fn extra_lines_never_move_the_projection(
   laid: Inventory,
   interval: Interval,
@@ -213,5 +305,11 @@ pub proof fn extra_lines_never_move_the_projection(
   claim if compile(laid, interval, terms, outcomes, draws, now) returns one
       and compile(laid, interval, terms, others, draws, now) returns other {
     one.projected == other.projected
+      and one.conclusion?.upper_limit == other.conclusion?.upper_limit
+  }
+
+  prove every kind: Selection { of_kind(outcomes, kind) == of_kind(others, kind) } by {
+    kinds_are_in_sample(outcomes, kind)
+    kinds_are_in_sample(others, kind)
   }
 }

@@ -34,6 +34,7 @@ fn compile(state: State, tx: Tx, viewer: Viewer) -> Report {
     state.is_true_report(viewer.audit_id(), result)
   }
 
+  claim if succeeds { state.is_prudent_report(viewer.audit_id(), result) }
   claim if succeeds and state.role(tx.user_id, viewer.audit_id()) == :auditor {
     result.other_draws is some(listed)
       and state.are_other_draws(viewer.audit_id(), listed)

@@ -236,6 +236,7 @@ spec fn is_widened(picks: Picks, id: Text, laid: Inventory, cause: Size, extra: 
 
 pub fn State.add_report(edit self, id: Str, take issued: Report) {
   claim if (old self).is_true_report(id, issued) { reports_are_true(old self, self) }
+  claim if (old self).is_prudent_report(id, issued) { reports_are_prudent(old self, self) }
   claim if issued.other_draws is some(listed) and (old self).are_other_draws(id, listed) {
     reports_list_other_draws(old self, self)
   }
@@ -332,11 +333,13 @@ pub State is saved_state.Stored {
     if not tx.skips_proof {
       proved require if before.samples_are_exact() { after.samples_are_exact() }
       proved require if before.findings_are_numbered() { after.findings_are_numbered() }
+      proved require intervals_follow_terms(before, after)
       proved require assesses_findings(before, after)
       proved require only_errors_widen(before, after)
       proved require every_error_widens(before, after)
       proved require if before.samples_are_exact() { reports_are_true(before, after) }
       proved require if before.samples_are_exact() { reports_cover_large_lines(before, after) }
+      proved require reports_are_prudent(before, after)
       proved require reports_list_other_draws(before, after)
       proved require reports_keep_secrets(before, after)
     }
