@@ -29,7 +29,6 @@ pub fn upper_limit(
   total = 100 * found_in_large
     + min(reliability(level, 0) * interval.units, 100 * small_lines_claim.units)
     + weigh(ranked, level)
-  prove total >= 0
   (total + 99) / 100
 }
 

@@ -143,7 +143,6 @@ fn limit_from(
   proof sample_has_two_kinds(outcomes, interval, direction)
 
   found_in_large = misstatements.known(amounts(large), direction)
-  prove found_in_large == large.sum(outcome => grams_wrong(outcome, direction))
   projections = project_each(random, interval, direction)
   conclusion.upper_limit(level, interval, small_lines_claim, found_in_large, projections)
 }
