@@ -59,17 +59,6 @@ NewSample is Json { null_is_none = false }
 type Basis = interval(Interval) | terms(Terms)
 
 fn NewSample.basis(self) -> Basis {
-  claim if succeeds {
-    match result {
-      :interval(interval) => @interval_kg == interval
-      :terms(terms) => @interval_kg is none
-        and @materiality_kg == terms.materiality
-        and @confidence == terms.confidence
-        and (@expected_kg else 0) == terms.expected
-        and (@trivial_kg else 0) == terms.trivial
-    }
-  }
-
   interval = @interval_kg else return :terms(@terms())
   error.check(
     (@materiality_kg, @confidence, @expected_kg, @trivial_kg) is (none, none, none, none),
@@ -136,16 +125,16 @@ fn preview(caller: SignedIn<Text>, request: Request, id: Str, query: PlanQuery) 
 }
 
 fn draw(caller: SignedIn<Text>, request: Request, id: Str, new: NewSample) -> Response {
-  basis = new.basis()
   database.write(request, caller, (state, tx) => {
     // It saves the first plan that it draws, for the interval or the terms that were asked for.
     claim random_plan.calls.size <= 1
     claim before State.draw_sample(_, _, _, sample) {
-      basis.is_kept_by(sample) and any random_plan(interval) returned plan {
+      new.asks_for(sample) and any random_plan(interval) returned plan {
         interval == plan.interval and plan == sample.plan
       }
     }
 
+    basis = new.basis()
     auditor = access.auditor_for(state, tx, id)
     state.check_stage(id, :planning)
     laid = auditor.inventory(state)
@@ -159,11 +148,13 @@ fn draw(caller: SignedIn<Text>, request: Request, id: Str, new: NewSample) -> Re
   })
 }
 
-spec fn Basis.is_kept_by(self, sample: Sample) -> Bool {
-  match self {
-    :interval(interval) => sample.terms is none and sample.plan.interval == interval
-    :terms(terms) => sample.terms == terms
-  }
+spec fn NewSample.asks_for(self, sample: Sample) -> Bool {
+  terms = sample.terms else return @interval_kg == sample.plan.interval
+  @interval_kg is none
+    and @materiality_kg == terms.materiality
+    and @confidence == terms.confidence
+    and (@expected_kg else 0) == terms.expected
+    and (@trivial_kg else 0) == terms.trivial
 }
 
 fn random_plan(interval: Interval) -> Plan {
