@@ -1,7 +1,9 @@
 # Notes
 
 ## Open questions
-None.
+1. Should a second trivial error on an extra line add lines? The ticket says that every other error
+   widens, "including a later one on that line". That's taken to mean a later one that isn't
+   trivial.
 
 ## What must always hold
 1. Every kilogram has the same chance of being picked, and anyone can redo the picks from the

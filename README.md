@@ -67,7 +67,68 @@ The report has two totals, each as overstated, understated and net. **Don't add 
 - `known` is what was found in every examined line. Here the net is 400 + 500 − 50 = 850 kg.
 - `projected` is the estimate for the whole inventory. A large line counts as found, a random line's
   share in error is applied to one interval, and an extra line counts for nothing. Here the net is
-  400 + 1,000 = 1,400 kg. It's a best estimate, with no allowance for sampling risk.
+  400 + 1,000 = 1,400 kg. It's a best estimate, with no allowance for sampling risk. For a verdict
+  that allows for it, draw by terms.
+
+## Planning against materiality
+
+In place of `interval_kg`, a draw may give these terms. They're then fixed, and its sample shows them.
+
+| Term | What it is |
+|-|-|
+| `materiality_kg` | The largest misstatement that the partner can accept: above 0, and at most a billion tonnes |
+| `confidence` | 90, 95 or 99 |
+| `expected_kg` | The misstatement that the auditor expects, which is 0 if it's left out |
+| `trivial_kg` | At most a tenth of materiality, and 0 if it's left out |
+
+| Confidence | E | R(0) to R(10) |
+|-|-|-|
+| 90 | 1.5 | 2.31 3.89 5.33 6.69 8.00 9.28 10.54 11.78 13.00 14.21 15.41 |
+| 95 | 1.6 | 3.00 4.75 6.30 7.76 9.16 10.52 11.85 13.15 14.44 15.71 16.97 |
+| 99 | 1.9 | 4.61 6.64 8.41 10.05 11.61 13.11 14.58 16.00 17.41 18.79 20.15 |
+
+The interval is (materiality − expected × E) ÷ R(0), rounded down to the gram, or the inventory's
+claim if that's less. Bad terms get 400, as do terms that give under one gram or come with
+`interval_kg`. An inventory that claims nothing gets 409.
+
+A draw is final, so try the terms first. That saves nothing, and works at any stage.
+
+```sh
+curl -s "$audit/plan?materiality_kg=4600&confidence=95&expected_kg=1000" -H "$pat"
+```
+
+It gives `interval_kg`, the number of `large` lines, and an estimate of the `random` ones, which is
+the small lines' claim ÷ the interval, rounded up.
+
+An error in an extra line adds no more lines if its evidence was seen and it's misstated, either way,
+by less than `trivial_kg`. It's still an error everywhere else.
+
+## The conclusion
+
+If the draw had terms, the report's `conclusion` has an `upper_limit` and a `verdict`. Otherwise it's
+`null`. The limit's `overstated_kg` and `understated_kg` each add up these three, from misstatements
+in that direction alone, and are rounded up to the gram:
+
+- What was found in large lines.
+- R(0) × the interval, or the small lines' claim if that's less.
+- The random lines' projections, largest first, with the kth multiplied by R(k) − R(k−1). Those
+  after the tenth use the tenth's multiplier.
+
+| Verdict | When | What it tells the partner |
+|-|-|-|
+| `material` | The `known` or `projected` overstatement or understatement is above materiality | What was found, or the best estimate, is already too much |
+| `inconclusive` | Otherwise, if either limit is above materiality | The sample can't rule out a material misstatement at that confidence |
+| `acceptable` | Otherwise | At that confidence, the listed lines aren't materially misstated, subject to the warnings below |
+
+Nothing is netted, and no verdict stops a report from being issued. An `expected_kg` of 0 leaves no
+room for errors, so even a tiny misstatement in a random line usually makes it `inconclusive`.
+
+Even when the verdict is `acceptable`:
+
+- **The sample can't find omitted sources.** It only picks from the lines that the client listed, so
+  check in some other way that the inventory is complete.
+- **The understated limit can miss a line that claims far too little.** A line is picked for what it
+  claims, so the less it claims the less likely it is to be seen, and one of 0 kg is never sampled.
 
 ## Other draws
 
@@ -101,8 +162,9 @@ name and another total.
 | `PUT /audits/:id/inventory` | Replaces the inventory, until the draw. It takes `{"lines": […]}`, each with `document`, `activity`, `quantity`, `unit`, `period` and `factor` |
 | `PUT /audits/:id/inventory.csv` | The same from CSV, with `from` and `to` in place of `period` |
 | `GET /audits/:id/inventory` | The lines, each with its `number`, `claimed_kg` and `offset_kg` from the beginning |
-| `POST /audits/:id/sample` | Draws the sample, once, from `interval_kg` |
-| `GET /audits/:id/sample` | The interval, the recorded start, and how many picks are unexamined |
+| `GET /audits/:id/plan` | Tries the terms in its query, and saves nothing |
+| `POST /audits/:id/sample` | Draws the sample, once, from `interval_kg` or the terms |
+| `GET /audits/:id/sample` | The interval, the recorded start, any terms, and how many picks are unexamined |
 | `GET /audits/:id/picks` | The lines to examine, each `large`, `random` or `extra`. `show` may be `unexamined` or `errors` |
 | `POST /audits/:id/picks/:number/findings` | Records or corrects a finding, and gives any extra lines |
 | `GET /audits/:id/picks/:number/findings` | Every finding on that line, oldest first |
@@ -117,6 +179,8 @@ Only the auditor writes. A list has `items` and `next`, which you pass back as `
 **The sample**
 
 - The lines lie end to end, each claiming its quantity times its factor to the nearest gram.
+- A draw by terms saves those terms, and the interval that follows from them and the stored
+  inventory's claim.
 - The draw's start is one random number of grams under the interval, saved as it comes. That the
   random numbers themselves are even is only tested.
 - The stored sample is exactly the stored lines that a point `start + k × interval` falls on. A line
@@ -129,9 +193,9 @@ Only the auditor writes. A list has `items` and `next`, which you pass back as `
   evidence is an error that supports nothing. A document has a fault for each of quantity, unit,
   period and factor that differs, or for reaching outside the reporting period, and is otherwise no
   error. It supports its quantity times its factor, for the share of its days in that period.
-- An error is saved along with its extra lines, once for each line, and nothing else adds any. They
-  are the three largest unpicked lines of the same activity, or all that are left. Which spellings
-  count as the same activity is only tested.
+- Every error but a trivial one in an extra line is saved along with its extra lines, once for each
+  line, and nothing else adds any. They are the three largest unpicked lines of the same activity,
+  or all that are left. Which spellings count as the same activity is only tested.
 
 **The report**
 
@@ -140,6 +204,10 @@ Only the auditor writes. A list has `items` and `next`, which you pass back as `
 - Its counts and known totals take each picked line once, by its latest finding.
 - Its projection takes a large line's misstatement as it is, and applies a random line's share to
   one interval. Extra lines never move it.
+- A new report has a conclusion just when its draw has terms, with the limits and the verdict that
+  are described above. That the limits' factors are those in the table is only tested.
+- It never says `acceptable` while a limit or a known misstatement, in either direction, is above
+  materiality. A limit is never below its projection, and extra lines never move it.
 - A new report lists exactly the other draws that are described above, each once and in order, with
   the time of its draw and its count of errors. Which spellings count as the same name is only
   tested.
@@ -149,10 +217,10 @@ These proofs end at the saved report, and writing that as JSON is only tested.
 
 **The record**
 
-- No route changes or drops a draw, its inventory, a pick, a finding or a report, or adds a line to
-  the sample after the draw. An audit's terms and people never change. Only its auditor, who is the
-  member that opened it, changes its inventory, sample, findings or report. These are also checked
-  on every write.
+- No route changes or drops a draw, its terms, its inventory, a pick, a finding or a report, or adds
+  a line to the sample after the draw. An audit's client, period and people never change. Only its
+  auditor, who is the member that opened it, changes its inventory, sample, findings or report.
+  These are also checked on every write.
 - An audit's inventory, sample, findings and report are read only for its auditor or its partner.
   That doesn't cover how many lines there are, which are picked, or whether those rows exist. That
   the partner is the member whom the auditor named is only tested.
@@ -172,9 +240,13 @@ findings.
   report that the partner reads, and so are the other draws in the reports of several audits.
 - That each gram of the interval is as likely a start as any other, on simulated random numbers, and
   that the projection averages to the true misstatement over all starts.
+- The plan's figures, and that a draw and a plan refuse bad terms.
+- That each R is the Poisson limit for its confidence, and that on one inventory with a material
+  error, at most 5% of draws at 95 are called `acceptable`.
 - Which spellings count as the same activity, client or unit.
 - That outsiders can't see the picks, or tell that an audit was drawn, found an error or was
   reported.
 - Races, crashes, an inventory of 50,000 lines, and a report that lists 999 other draws.
-- That a report from before there were other draws reads as it did.
+- That a report from before there were other draws or terms reads as it did, apart from their
+  `null`s, and that a draw from before terms works as it did.
 - That one member can't fill a server with 2 GB. That's slow/greedy.stet, which is run by hand.
