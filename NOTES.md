@@ -1,9 +1,12 @@
 # Notes
 
 ## Open questions
-1. Should a second trivial error on an extra line add lines? The ticket says that every other error
-   widens, "including a later one on that line". That's taken to mean a later one that isn't
-   trivial.
+1. Should a name that's corrected after the report show in that report? The ticket wants the new name
+   wherever the audit is shown, but rule 6 says that a report never changes. The rule is kept: the
+   correction succeeds and shows everywhere else, and the report keeps the name it was issued with.
+2. Should `other_draws` also match on an audit's earlier names? Rule 8 goes by the names when the
+   report is issued, and is kept. So an auditor can keep a draw with another total off the list by
+   renaming it, even if she renames it back afterward, and no record of that is kept.
 
 ## What must always hold
 1. Every kilogram has the same chance of being picked, and anyone can redo the picks from the
@@ -21,6 +24,9 @@
     above materiality.
 11. A limit is never below its projection, and extra lines never move it.
 12. A draw's terms are fixed at the draw, and its interval follows from them.
+13. Only an audit's auditor can correct its client's name.
+14. A correction of the name leaves the audit's period, people, stage, inventory, sample, picks and
+    findings as they were.
 
 ## Other rules
 - A line claims its quantity times its factor. A total of the client's own isn't read, so compare it
@@ -37,6 +43,8 @@
 - Activities are the same if they differ only in case or in spaces around them. So are units, even
   `Mg` and `mg`, but there the case of a letter outside ASCII counts.
 - Clients' names are compared as activities are, so an accent counts, but not how it was typed.
+- A correction of the name is saved as typed, even if it differs only in case or spaces. A bad one
+  gets its 400 before any 403 or 404.
 - The start is a whole number of grams, from 0 to just under the interval. A point on a boundary
   belongs to the line that begins there. The interval can't be more than the inventory claims.
 - A draw's terms stand beside `interval_kg` in its sample, and are left out if it has none. A term
