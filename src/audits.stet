@@ -29,7 +29,7 @@ pub data AuditView is Json {
 }
 
 pub fn view(state: State, viewer: Viewer) -> AuditView {
-  Audit { client, period, auditor, partner, opened_at } = viewer.audit(state)
+  Audit { client, period, auditor, partner, opened_at, .. } = viewer.audit(state)
   laid = viewer.inventory(state)
   AuditView {
     id: viewer.audit_id(),

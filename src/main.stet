@@ -19,8 +19,12 @@ import ./sample_routes
 import ./state { database }
 
 // An audit's rows can only be read for its auditor or its partner. That takes this claim and those
-// in access.stet.
-claim never uses private_rows.read_as except [access.viewer_for, access.auditor_for]
+// in access.stet. The rules also read an audit, to see what a correction has changed.
+claim never uses private_rows.read_as except [
+  access.viewer_for,
+  access.auditor_for,
+  state.State.rules,
+]
 
 // Any code can search an index, so only an inventory's count of lines may go in one.
 claim never uses private_rows.Private.read_for_index except [state.InventoryIndexes.add_keys]

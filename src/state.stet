@@ -3,7 +3,7 @@ part invariants
 
 import error
 import unicode
-import server/private_rows { Private }
+import server/private_rows { Private, Reader }
 import server/saved_state { Tx }
 import server/store
 import ./evidence { Assessment, Evidence }
@@ -23,7 +23,11 @@ pub data Audit {
   auditor: Text,
   partner: Text,
   opened_at: Moment,
+  // The name that its report was issued with. It's none until a correction follows the report.
+  reported_client: ClientName? = none,
 }
+
+pub fn Audit.client_in_report(self) -> ClientName { @reported_client else @client }
 
 // It has no terms if the auditor gave the interval herself.
 pub data Sample { plan: Plan, drawn_at: Moment, terms: Terms? = none }
@@ -125,6 +129,13 @@ pub fn State.open_audit(edit self, id: Str, take audit: Audit, auditor: Str, par
   @audits.insert(id, Private(id, audit))
   @seats.insert((auditor, id), :auditor)
   @seats.insert((partner, id), :partner)
+}
+
+// `audit` is the row that's stored under `id`.
+pub fn State.correct_client(edit self, id: Str, audit: Audit, client: ClientName) {
+  if client == audit.client { return }
+  reported_client = if @reports.has(id) { some(audit.client_in_report()) } else { none }
+  @audits.put(id, Private(id, Audit { ..audit, client, reported_client }))
 }
 
 pub fn State.discard_audit(edit self, id: Str) {
@@ -286,9 +297,23 @@ pub State is saved_state.Stored {
       tx.keeps_rule("a report and its findings are final", keeps_reports(before, after))
     proved require kept_reports
 
-    kept_terms =
-      tx.keeps_rule("an audit's terms and people never change", keeps_terms(before, after))
+    kept_terms = tx.keeps_rule(
+      "an audit's period and people never change",
+      keeps_seats(before, after)
+        and all_audit_edits(before, after, private_rows.read_as, (_, was, now) => {
+          Audit { ..now, client: was.client, reported_client: was.reported_client } == was
+        }),
+    )
     proved require kept_terms
+
+    kept_name = tx.keeps_rule(
+      "a report keeps the client's name that it was issued with",
+      all_audit_edits(before, after, private_rows.read_as, (id, was, now) => {
+        expected = if before.reports.has(id) { was.client_in_report() } else { now.client }
+        now.client_in_report() == expected
+      }),
+    )
+    proved require kept_name
 
     kept_opener = tx.keeps_rule(
       "an audit's only auditor is the member who opens it",
@@ -371,7 +396,7 @@ fn keeps_draws(before: State, after: State) -> Bool {
     and after.inventories.all_changes(before.inventories, (id, _, _) => not after.samples.has(id))
     and after.audits.all_changes(
       before.audits,
-      (id, was, _) => was is none or not after.samples.has(id),
+      (id, _, now) => now is not none or not after.samples.has(id),
     )
 }
 
@@ -397,15 +422,32 @@ fn keeps_reports(before: State, after: State) -> Bool {
     and after.findings.all_changes(before.findings, ((id, _, _), _, _) => not after.reports.has(id))
 }
 
-fn keeps_terms(before: State, after: State) -> Bool {
-  after.audits.all_changes(before.audits, (_, was, now) => was is none or now is none)
-    and after.seats.all_changes(before.seats, ((_, id), _, now) => {
-      if now is none {
-        not after.audits.has(id)
-      } else {
-        after.audits.has(id) and not before.audits.has(id)
-      }
-    })
+fn keeps_seats(before: State, after: State) -> Bool {
+  after.seats.all_changes(before.seats, ((_, id), _, now) => {
+    if now is none {
+      not after.audits.has(id)
+    } else {
+      after.audits.has(id) and not before.audits.has(id)
+    }
+  })
+}
+
+// Tests each audit that was changed, but not opened or discarded. The caller supplies the readers,
+// so that a route can't use this to see an audit.
+fn all_audit_edits(
+  before: State,
+  after: State,
+  reader_for: fn(Str) -> Reader,
+  rule: fn(Str, Audit, Audit) -> Bool,
+) -> Bool {
+  after.audits.all_changes(before.audits, (id, old_row, new_row) => {
+    reader = reader_for(id)
+    match (old_row, new_row) {
+      (some(first), some(last)) =>
+        first.read(reader) is some(was) and last.read(reader) is some(now) and rule(id, was, now)
+      else => true
+    }
+  })
 }
 
 fn reports_are_complete(before: State, after: State) -> Bool {

@@ -26,11 +26,23 @@ fn opened() -> State {
   state
 }
 
-test "an audit's terms and people never change" {
-  expect refusal(opened(), "ann", state => state.audits.put("a", Private("a", audit_of("Other"))))
-    == "an audit's terms and people never change"
+fn overwrite(edit state: State, audit: Audit) { state.audits.put("a", Private("a", audit)) }
 
-  rule = "an audit's terms and people never change"
+test "an audit's period and people never change" {
+  rule = "an audit's period and people never change"
+  named = audit_of(each("Acme", "Other"))
+  for changed in [
+    Audit { ..named, period: fixtures.period("2026-01-01", "2026-12-30") },
+    Audit { ..named, auditor: "eve" },
+    Audit { ..named, partner: "eve" },
+    Audit { ..named, opened_at: Moment.epoch() + 1s },
+  ] {
+    for before in [opened(), drawn()] {
+      expect refusal(before, "ann", state => overwrite(edit state, changed)) == rule
+    }
+  }
+
+  expect refusal(opened(), "ann", state => state.audits.put("a", Private("b", named))) == rule
   expect refusal(opened(), "ann", state => state.seats.put(("eve", "a"), :partner)) == rule
   expect refusal(opened(), "ann", state => state.seats.put(("pat", "a"), :auditor)) == rule
   expect refusal(opened(), "ann", state => state.seats.remove(("pat", "a"))) == rule
@@ -220,4 +232,36 @@ test "a report comes from its auditor once every pick is examined, and is final"
   other = report.compile(fixtures.inventory_of([1]), 10, none, [], [], Moment.epoch())
   expect refusal(audit, "ann", state => state.reports.put("a", Private("a", other))) == final
   expect refusal(audit, "ann", state => find_missing(edit state, 0)) == final
+}
+
+fn reported() -> State {
+  var state = drawn()
+  for index in 0..2 { find_missing(edit state, index) }
+  issue(edit state)
+  state
+}
+
+fn correct(edit state: State, client: ClientName) {
+  state.correct_client("a", audit_of("Acme"), client)
+}
+
+test "only its auditor corrects a client's name, at any stage" {
+  for before in [opened(), drawn(), reported()] {
+    expect refusal(before, "ann", state => correct(edit state, "Other")) is none
+    expect refusal(before, each("pat", "eve", ""), state => correct(edit state, "Other"))
+      == "only its auditor changes an audit"
+  }
+}
+
+test "a report keeps the client's name that it was issued with" {
+  rule = "a report keeps the client's name that it was issued with"
+  expect refusal(reported(), "ann", state => overwrite(edit state, audit_of("Other"))) == rule
+
+  var corrected = reported()
+  correct(edit corrected, "Other")
+  again = Audit { ..audit_of("Third"), reported_client: "Other" }
+  expect refusal(corrected, "ann", state => overwrite(edit state, again)) == rule
+
+  // Nor can a name be set aside for a report that's still to come.
+  expect refusal(drawn(), "ann", state => overwrite(edit state, again)) == rule
 }
