@@ -158,6 +158,7 @@ name and another total.
 | `POST /join`, `/login`, `/logout` | The first two take `name` and `password`, and give a bearer `token` |
 | `POST /audits` | Opens an audit, from `client`, `period` and `partner` |
 | `GET /audits`, `/audits/:id` | Your audits, each with its `stage`: `planning`, `testing` or `reported` |
+| `PATCH /audits/:id` | Corrects the client's name, at any stage. It takes only `client`, and gives the audit. A report that's already issued keeps the name that it had |
 | `DELETE /audits/:id` | Discards an audit, until the draw |
 | `PUT /audits/:id/inventory` | Replaces the inventory, until the draw. It takes `{"lines": […]}`, each with `document`, `activity`, `quantity`, `unit`, `period` and `factor` |
 | `PUT /audits/:id/inventory.csv` | The same from CSV, with `from` and `to` in place of `period` |

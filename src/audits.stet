@@ -1,4 +1,4 @@
-// The routes that open, show and discard audits.
+// The routes that open, show, correct and discard audits.
 import error
 import json { Json }
 import server/http { Created, Reply, Request, Response, SignedIn }
@@ -13,6 +13,7 @@ pub fn add_routes(edit router: http.Router<Text>) {
   router.write("POST /audits", open)
   router.read("GET /audits", list)
   router.read("GET /audits/:id", show)
+  router.write("PATCH /audits/:id", correct_client)
   router.write("DELETE /audits/:id", discard)
 }
 
@@ -87,6 +88,16 @@ fn list(caller: SignedIn<Text>, request: Request, query: PageQuery) -> Page<Audi
 
 fn show(caller: SignedIn<Text>, request: Request, id: Str) -> AuditView {
   database.read(request, state => view(state, access.viewer_for(state, caller, id)))
+}
+
+data Correction is Json { client: ClientName }
+
+fn correct_client(caller: SignedIn<Text>, request: Request, id: Str, sent: Correction) -> Response {
+  database.write(request, caller, (state, tx) => {
+    auditor = access.auditor_for(state, tx, id)
+    state.correct_client(id, auditor.audit(state), sent.client)
+    http.json_of(200, view(state, auditor))
+  })
 }
 
 fn discard(caller: SignedIn<Text>, request: Request, id: Str) -> Response {

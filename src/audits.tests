@@ -1,5 +1,6 @@
-import server/scenarios { anonymous }
-import ./scenes { is_refused, open_audit, sign_up, terms, with_server }
+import server/scenarios { TestClient, anonymous, move_clock, start }
+import ./fixtures
+import ./scenes { correct, is_refused, open_audit, picked, record, sign_up, terms, with_server }
 
 test "an audit names its auditor and another member as its partner" with scenarios {
   with_server(() => {
@@ -41,5 +42,125 @@ test "audits are listed in pages, newest first" with scenarios {
     expect first.text_at("items.0.client") == "C" and first.int_at("items.size") == 2
     second = pat.get("/audits?from={first.text_at("next")}")
     expect second.text_at("items.0.client") == "A" and second.json_at("next") == "null"
+  })
+}
+
+// Ann opens an audit for "Acme Ldt" with Pat as its partner, and loads two diesel lines of 500 kg.
+fn misspelled_audit() -> (TestClient, TestClient, Text) {
+  (ann, pat) = (sign_up("ann"), sign_up("pat"))
+  audit = "/audits/{ann.post("/audits", terms("Acme Ldt", "pat")).text_at("id")}"
+  expect scenes.load(ann, audit, List.filled(2, fixtures.entry(500))).status() == 200
+  (ann, pat, audit)
+}
+
+test "a corrected name is all that changes, for both people and after a restart" with scenarios {
+  with_server(() => {
+    (ann, pat, audit) = misspelled_audit()
+    before = ann.get(audit).body
+    move_clock(1h)
+    corrected = correct(ann, audit, "Acme Ltd")
+    expect corrected.status() == 200 and corrected.text_at("client") == "Acme Ltd"
+    expect corrected.text_at("stage") == "planning"
+    expect corrected.int_at("lines") == 2 and corrected.json_at("claimed_kg") == "1000.000"
+    expect corrected.body == before.replace("Acme Ldt", "Acme Ltd")
+
+    for is_restarted in [false, true] {
+      if is_restarted { start([]) }
+      for person in [ann, pat] {
+        expect person.get(audit).body == corrected.body
+        expect person.get("/audits").json_at("items") == "[{corrected.body}]"
+      }
+    }
+  })
+}
+
+test "a correction after the draw leaves the work as it was, and is in the report" with scenarios {
+  with_server(() => {
+    (ann, _, audit) = misspelled_audit()
+    _ = scenes.draw(ann, audit, 1_000)
+    number = picked(ann, audit, "random")[0]
+    _ = record(ann, audit, number, :missing)
+    expect picked(ann, audit, "extra") == [3 - number]
+
+    parts = ["inventory", "sample", "picks", "picks/{number}/findings"]
+    before = parts.map(name => ann.get("{audit}/{name}").body)
+    expect correct(ann, audit, "Acme Ltd").text_at("stage") == "testing"
+    expect parts.map(name => ann.get("{audit}/{name}").body) == before
+
+    issued = scenes.finish(ann, audit)
+    expect issued.text_at("audit.client") == "Acme Ltd"
+    expect issued.json_at("known.overstated_kg") == "500.000"
+    expect issued.json_at("projected.overstated_kg") == "1000.000"
+  })
+}
+
+test "a correction after the report shows everywhere but in that report" with scenarios {
+  with_server(() => {
+    (ann, pat, audit) = misspelled_audit()
+    _ = scenes.draw(ann, audit, 1_000)
+    issued = scenes.finish(ann, audit)
+    for client in ["Acme Ldt", "Acme Ltd", "Acme plc", "Acme Ldt", "Acme Ltd"] {
+      corrected = correct(ann, audit, client)
+      expect corrected.text_at("client") == client and corrected.text_at("stage") == "reported"
+      start([])
+      for person in [ann, pat] {
+        expect person.get(audit).body == corrected.body
+        expect person.get("/audits").json_at("items") == "[{corrected.body}]"
+        expect person.get("{audit}/report").body == issued.body
+      }
+    }
+  })
+}
+
+test "only the auditor corrects a name" with scenarios {
+  with_server(() => {
+    (ann, pat, audit) = misspelled_audit()
+    eve = sign_up("eve")
+    for client in ["Acme Ltd", "Acme Ldt"] {
+      expect is_refused(correct(pat, audit, client), 403, "not_auditor")
+      expect correct(eve, audit, client).status() == 404
+      expect correct(anonymous(), audit, client).status() == 401
+      expect correct(ann, "/audits/{"0".repeat(32)}", client).status() == 404
+    }
+
+    expect ann.get(audit).text_at("client") == "Acme Ldt"
+  })
+}
+
+test "a correction takes a name that opening an audit would, and nothing else" with scenarios {
+  with_server(() => {
+    (ann, _, audit) = misspelled_audit()
+    for client in ["", "   ", "a".repeat(201), "é".repeat(101)] {
+      expect correct(ann, audit, client).status() == 400
+      expect ann.post("/audits", terms(client, "pat")).status() == 400
+    }
+
+    for body in [
+      `{}`,
+      `{"client":null}`,
+      `{"client":5}`,
+      `{"client":"Acme Ltd","period":{"from":"2026-01-01","to":"2026-12-31"}}`,
+      `{"client":"Acme Ltd","partner":"pat"}`,
+      `{"client":"Acme Ltd","reported_client":"Acme Ltd"}`,
+    ] {
+      expect ann.patch(audit, body).status() == 400
+    }
+
+    expect ann.get(audit).text_at("client") == "Acme Ldt"
+    expect correct(ann, audit, "a".repeat(200)).text_at("client") == "a".repeat(200)
+  })
+}
+
+test "a name is kept as typed, and its audit keeps its place in the list" with scenarios {
+  with_server(() => {
+    (ann, _, audit) = misspelled_audit()
+    _ = ann.post("/audits", terms("Borealis", "pat"))
+    for client in ["Acme Ldt", "ACME LDT", " Émile & Fils ", " E\u{301}mile & Fils "] {
+      corrected = correct(ann, audit, client)
+      expect corrected.status() == 200 and corrected.text_at("client") == client
+      listed = ann.get("/audits")
+      expect listed.int_at("items.size") == 2 and listed.text_at("items.0.client") == "Borealis"
+      expect listed.json_at("items.1") == corrected.body
+    }
   })
 }

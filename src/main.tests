@@ -42,7 +42,7 @@ fn set_up_customer(name: Str) -> Customer {
 
   Customer {
     people: [auditor, partner],
-    refused: [(partner, "POST PUT DELETE /audits/:id/*")],
+    refused: [(partner, "POST PUT PATCH DELETE /audits/:id/*")],
     leavers: [(spare, spare.new_request("POST", "/logout", ""))],
   }
 }

@@ -135,7 +135,10 @@ fn view(state: State, viewer: Viewer) -> ReportView {
     lines_claiming_nothing: issued.lines_claiming_nothing,
     other_draws: issued.other_draws.map(draws => draws.map(other_draw_view)),
     issued_at: issued.issued_at,
-    audit: audits.view(state, viewer),
+    audit: AuditView {
+      ..audits.view(state, viewer),
+      client: viewer.audit(state).client_in_report(),
+    },
     sample: sample_routes.view(state, viewer),
   }
 }

@@ -32,6 +32,10 @@ pub fn open_audit(auditor: TestClient) -> Text {
   "/audits/{auditor.post("/audits", terms("Acme", "pat")).text_at("id")}"
 }
 
+pub fn correct(auditor: TestClient, audit: Str, client: Str) -> Reply {
+  auditor.patch(audit, json.object().put("client", client).finish())
+}
+
 pub fn load(auditor: TestClient, audit: Str, entries: List<Entry>) -> Reply {
   auditor.put("{audit}/inventory", json.object().put("lines", entries).finish())
 }
