@@ -149,7 +149,8 @@ goes by `id`. The list is fixed when the report is issued, and changes none of i
 empty if there were none, and `null` in a report from before the service looked for them.
 
 **The list misses** a draw from another account, for another partner or period, or with both another
-name and another total.
+name and another total. Names are compared as they stand when the report is issued, so that includes
+a draw whose name was corrected to another, even if it's changed back later.
 
 ## Routes
 

@@ -1,3 +1,4 @@
+import tasks
 import server/scenarios { TestClient, anonymous, move_clock, start }
 import ./fixtures
 import ./scenes { correct, is_refused, open_audit, picked, record, sign_up, terms, with_server }
@@ -109,6 +110,31 @@ test "a correction after the report shows everywhere but in that report" with sc
         expect person.get("{audit}/report").body == issued.body
       }
     }
+  })
+}
+
+test "corrections that race with the report never change it" with scenarios {
+  with_server(() => {
+    (ann, pat, audit) = misspelled_audit()
+    _ = scenes.draw(ann, audit, 1_000)
+    _ = record(ann, audit, picked(ann, audit, "random")[0], fixtures.supporting(500))
+    names = ["Acme Ltd", "Acme plc"]
+    replies = simulate(only: [], () => tasks.map_index(3, i => {
+      if i == 2 { ann.post("{audit}/report", "") } else { correct(ann, audit, names[i]) }
+    }))
+
+    // A correction's reply says whether it came before the report.
+    var earlier = List<Text>(), later = List<Text>()
+    for i, name in names {
+      expect replies[i].text_at("client") == name
+      if replies[i].text_at("stage") == "testing" { earlier.push(name) } else { later.push(name) }
+    }
+
+    in_report = replies[2].text_at("audit.client")
+    expect if earlier.is_empty() { in_report == "Acme Ldt" } else { earlier.has(in_report) }
+    current = pat.get(audit).text_at("client")
+    expect if later.is_empty() { current == in_report } else { later.has(current) }
+    expect pat.get("{audit}/report").body == replies[2].body
   })
 }
 

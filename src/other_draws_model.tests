@@ -75,6 +75,11 @@ fn Attempt.draw(edit self) {
   @drawn_at = json.decode<Moment>(scenes.draw(@auditor, @path(), 100).json_at("drawn_at"))
 }
 
+fn Attempt.correct(edit self, client: Client) {
+  expect scenes.correct(@auditor, @path(), client.spelling).status() == 200
+  @terms.client = client
+}
+
 // The server refuses a finding on a line that isn't picked, or after the report.
 fn Attempt.examine(edit self, number: Int, shown: Shown) {
   period = json.decode<Period>(@auditor.get(@path()).json_at("period"))
@@ -108,6 +113,7 @@ fn issue(edit attempts: List<Attempt>, index: Size) {
 
   attempt = attempts[index]
   issued = attempt.auditor.post("{attempt.path()}/report", "")
+  expect issued.text_at("audit.client") == attempt.terms.client.spelling
   expect other_draws_in(issued) == expected_for(attempts, attempt)
   for item in other_draws_in(issued) {
     for reader in [attempt.auditor, attempt.partner] {
@@ -123,7 +129,7 @@ type Number = Int where 1 <= it <= 3
 
 // The store's clock stands still through a short step back, so that draws tie, and follows a longer
 // one.
-type Step = draw | examine(Number, Shown) | issue | stop_clock | turn_clock_back
+type Step = draw | examine(Number, Shown) | correct(Client) | issue | stop_clock | turn_clock_back
 type Steps = List<(Which, Step)> where it.size <= 20
 
 test "each report lists the draws that a plain model does, and then never changes" (
@@ -142,6 +148,7 @@ test "each report lists the draws that a plain model does, and then never change
       match step {
         :draw => {}
         :examine(number, shown) => attempts[index].examine(number, shown)
+        :correct(client) => attempts[index].correct(client)
         :issue => issue(edit attempts, index)
         :stop_clock => move_clock(-30s)
         :turn_clock_back => move_clock(-2m)
@@ -152,6 +159,7 @@ test "each report lists the draws that a plain model does, and then never change
     start([])
     for attempt in attempts {
       expect attempt.partner.get("{attempt.path()}/report").body == attempt.report
+      expect attempt.partner.get(attempt.path()).text_at("client") == attempt.terms.client.spelling
     }
   })
 }
