@@ -5,7 +5,9 @@ import exec
 import json { Json }
 import unix
 import web
-import ./served { OtherDraw, Picks, missing, open_audit, put, report_missing, seen, sign_up, start }
+import ./served {
+  OtherDraw, Picks, correct, missing, open_audit, put, report_missing, seen, sign_up, start,
+}
 
 const lines = 50_000
 
@@ -39,6 +41,7 @@ fn draw_every_line(api: web.Client) {
   sample = api.post_json<Sample>("/audits/{id}/sample", `{"interval_kg":0.001}`)
   if sample.picked != lines { panic("a large line wasn't picked") }
 
+  correct(api, id, "c".repeat(200))
   _ = api.post_json<json.RawJson>("/audits/{id}/picks/{lines}/findings", missing)
   errors = api.get_json<Picks>("/audits/{id}/picks?show=errors")
   if errors.items.map(pick => pick.line.number) != [lines] { panic("the error isn't listed") }
@@ -110,6 +113,9 @@ fn draw_most_audits(api: web.Client) {
   if report_missing(api, last) != ids.map(id => OtherDraw { id, errors: 0 }) {
     panic("the report doesn't list the other 999 draws")
   }
+
+  // A correction adds no audit, so the limit doesn't stop it.
+  correct(api, last, "c".repeat(200))
 }
 
 fn main() {

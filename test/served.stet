@@ -41,6 +41,13 @@ pub const terms =
 
 pub fn open_audit(api: web.Client) -> Text { api.post_json<Audit>("/audits", terms).id }
 
+pub fn correct(api: web.Client, id: Str, client: Str) {
+  body = json.object().put("client", client).finish()
+  if api.send("/audits/{id}", web.Request { ..post(body), method: "PATCH" }).status() != 200 {
+    panic("a correction was refused")
+  }
+}
+
 pub fn put(content_type: Str, body: Str) -> web.Request {
   web.Request { method: "PUT", body: :bytes(content_type, body.bytes) }
 }
