@@ -9,6 +9,24 @@ pub proof fn new_state_is_valid() {
   claim State {}.samples_are_exact() and State {}.findings_are_numbered()
 }
 
+// A change that edits an audit's own row leaves the rest of that audit as it was. Its stage follows
+// from its sample and its report.
+spec fn corrections_keep_work(before: State, after: State) -> Bool {
+  every id: Text {
+    if before.audit_of(id) is some(was) and after.audit_of(id) is some(now) and now != was {
+      after.inventories.row(id) == before.inventories.row(id)
+        and after.samples.row(id) == before.samples.row(id)
+        and after.reports.row(id) == before.reports.row(id)
+        and every index: Size {
+          after.picks.row((id, index)) == before.picks.row((id, index))
+        }
+        and every key: FindingKey {
+          key.0 != id or after.findings.row(key) == before.findings.row(key)
+        }
+    }
+  }
+}
+
 // The sampled lines are just those that the recorded plan selects from the stored inventory.
 spec fn State.samples_are_exact(self) -> Bool {
   every id: Text {

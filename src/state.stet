@@ -133,6 +133,9 @@ pub fn State.open_audit(edit self, id: Str, take audit: Audit, auditor: Str, par
 
 // `audit` is the row that's stored under `id`.
 pub fn State.correct_client(edit self, id: Str, audit: Audit, client: ClientName) {
+  claim if (old self).audit_of(id) == audit { @audit_of(id)?.client == client }
+  claim if client == audit.client { @audits.row(id) == (old self).audits.row(id) }
+
   if client == audit.client { return }
   reported_client = if @reports.has(id) { some(audit.client_in_report()) } else { none }
   @audits.put(id, Private(id, Audit { ..audit, client, reported_client }))
@@ -358,6 +361,7 @@ pub State is saved_state.Stored {
     if not tx.skips_proof {
       proved require if before.samples_are_exact() { after.samples_are_exact() }
       proved require if before.findings_are_numbered() { after.findings_are_numbered() }
+      proved require corrections_keep_work(before, after)
       proved require intervals_follow_terms(before, after)
       proved require assesses_findings(before, after)
       proved require only_errors_widen(before, after)
