@@ -220,9 +220,12 @@ These proofs end at the saved report, and writing that as JSON is only tested.
 **The record**
 
 - No route changes or drops a draw, its terms, its inventory, a pick, a finding or a report, or adds
-  a line to the sample after the draw. An audit's client, period and people never change. Only its
-  auditor, who is the member that opened it, changes its inventory, sample, findings or report.
-  These are also checked on every write.
+  a line to the sample after the draw. An audit's period, people and `opened_at` never change. Only
+  its auditor, who is the member that opened it, changes its client's name, inventory, sample,
+  findings or report. These are also checked on every write.
+- A correction of the name leaves the audit's stage, inventory, sample, picks and findings as they
+  were, and also the name that's kept for a report that's already issued. That a report shows the
+  name it was issued with is only tested.
 - An audit's inventory, sample, findings and report are read only for its auditor or its partner.
   That doesn't cover how many lines there are, which are picked, or whether those rows exist. That
   the partner is the member whom the auditor named is only tested.
@@ -251,4 +254,5 @@ findings.
 - Races, crashes, an inventory of 50,000 lines, and a report that lists 999 other draws.
 - That a report from before there were other draws or terms reads as it did, apart from their
   `null`s, and that a draw from before terms works as it did.
+- That an audit from before there were corrections can be corrected, and its report stays the same.
 - That one member can't fill a server with 2 GB. That's slow/greedy.stet, which is run by hand.
