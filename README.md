@@ -178,60 +178,72 @@ Only the auditor writes. A list has `items` and `next`, which you pass back as `
 
 ## What's proved
 
+The proofs are about what's saved. They take the store and sign-in to work as their library says, and
+those about the sample and the report are for data that only this server has written, starting from
+an empty folder. Three things are only tested, for all of the rules below:
+
+- Reading requests and writing replies, which includes working out a report's `net_kg`.
+- That a valid request is accepted.
+- Which spellings count as the same activity, client or unit. NOTES.md has the rules, by which `Mg`
+  is the same as `mg`, and REVIEWS.md has cases that go wrong.
+
 **The sample**
 
 - The lines lie end to end, each claiming its quantity times its factor to the nearest gram.
 - A draw by terms saves those terms, and the interval that follows from them and the stored
   inventory's claim.
-- The draw's start is one random number of grams under the interval, saved as it comes. That the
-  random numbers themselves are even is only tested.
-- The stored sample is exactly the stored lines that a point `start + k × interval` falls on. A line
-  at least as large as the interval is always in it, and a smaller one is from as many of the
-  possible starts as it has grams.
+- The draw's start is one random number of grams under the interval, saved as it comes. That every
+  start is equally likely is only tested.
+- The sample is exactly the lines that a point `start + k × interval` falls on. A line at least as
+  large as the interval is always in it. A smaller line of n grams is picked by exactly n of the
+  possible starts.
 
 **Findings and extra lines**
 
-- Each saved finding is assessed from its evidence, its stored line and the audit's period. Missing
-  evidence is an error that supports nothing. A document has a fault for each of quantity, unit,
-  period and factor that differs, or for reaching outside the reporting period, and is otherwise no
-  error. It supports its quantity times its factor, for the share of its days in that period.
-- Every error but a trivial one in an extra line is saved along with its extra lines, once for each
-  line, and nothing else adds any. They are the three largest unpicked lines of the same activity,
-  or all that are left. Which spellings count as the same activity is only tested.
+- Missing evidence is an error, and supports none of the line's claim.
+- Evidence that was seen is an error just when its quantity, unit, period or factor differs from the
+  line's, or it reaches outside the reporting period. Each of those is saved as a fault. It supports
+  its quantity times its factor, for the share of its days that are in the reporting period.
+- An error adds the three largest unpicked lines of the same activity, or all that are left, unless
+  it's a trivial error in an extra line. A line does that only once, and nothing else adds lines.
 
 **The report**
 
-- No report is saved until every pick has a finding, including every stored line that's at least as
-  large as the interval. That's also checked when it's saved, by counting them.
+- No report is saved until every pick has a finding, including every line that's at least as large
+  as the interval. That's also checked when it's saved, by counting them.
 - Its counts and known totals take each picked line once, by its latest finding.
 - Its projection takes a large line's misstatement as it is, and applies a random line's share to
   one interval. Extra lines never move it.
-- A new report has a conclusion just when its draw has terms, with the limits and the verdict that
-  are described above. That the limits' factors are those in the table is only tested.
+- A new report has a conclusion just when its draw has terms. Its limits and its verdict are worked
+  out as "The conclusion" says. That they use the table's values of R, and that `acceptable` really
+  has the stated confidence, are only tested.
 - It never says `acceptable` while a limit or a known misstatement, in either direction, is above
   materiality. A limit is never below its projection, and extra lines never move it.
-- A new report lists exactly the other draws that are described above, each once and in order, with
-  the time of its draw and its count of errors. Which spellings count as the same name is only
-  tested.
+- A new report lists exactly the draws that "Other draws" describes, each once and in order, with
+  the time of its draw and its count of errors.
 - Whoever can read a report when it's issued can also see each audit that it lists.
-
-These proofs end at the saved report, and writing that as JSON is only tested.
 
 **The record**
 
-- No route changes or drops a draw, its terms, its inventory, a pick, a finding or a report, or adds
-  a line to the sample after the draw. An audit's period, people and `opened_at` never change. Only
-  its auditor, who is the member that opened it, changes its client's name, inventory, sample,
-  findings or report. These are also checked on every write.
-- A correction of the name leaves the audit's stage, inventory, sample, picks and findings as they
-  were, and also the name that's kept for a report that's already issued. That a report shows the
-  name it was issued with is only tested.
-- An audit's inventory, sample, findings and report are read only for its auditor or its partner.
-  That doesn't cover how many lines there are, which are picked, or whether those rows exist. That
-  the partner is the member whom the auditor named is only tested.
+These four are also checked on every write:
 
-The proofs take the store and sign-in to work as their library says. Those about the stored sample
-and the report are for data that only this server has written, starting from an empty folder.
+- After the draw, no route changes or drops the draw, its terms, its inventory or a pick, and only
+  extra lines are added to the picks.
+- No finding or report is changed or dropped. Until the report, the auditor can still overrule a
+  finding by recording a later one, and both are kept.
+- An audit's period, people and `opened_at` never change.
+- Only its auditor, who is the member that opened it, changes its client's name, inventory, sample,
+  findings or report.
+
+A correction of the name leaves the audit's stage, inventory, sample, picks and findings as they
+were. It also leaves the name that's kept for a report that's already issued. That the report shows
+this name is only tested.
+
+**Who can see it**
+
+Only an audit's auditor and its partner can read its inventory, sample, findings and report. The
+proof doesn't cover how many lines there are, which are picked, or whether a sample, a finding or a
+report exists. That the partner is the member whom the auditor named is only tested.
 
 ## What's only checked, on every write
 
@@ -256,3 +268,4 @@ findings.
   `null`s, and that a draw from before terms works as it did.
 - That an audit from before there were corrections can be corrected, and its report stays the same.
 - That one member can't fill a server with 2 GB. That's slow/greedy.stet, which is run by hand.
+  It sends no `Idempotency-Key`, and REVIEWS.md has a case with keys that does fill the server.
