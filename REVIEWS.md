@@ -82,3 +82,80 @@ names.
    number with at most 3 decimal places", though a factor of `2.5E-05` is read. A last row of only
    commas "isn't valid". So is an activity of 62 Russian characters, since the limit of 100 is in
    bytes, and neither the reply nor README.md gives it.
+
+## 2027-01-08, a second review, of commit b075681
+
+It looked where the first didn't, and found two more bugs. The code is the same, so the three above
+are still open.
+
+### What was tried
+All of it ran on the built server.
+
+- How often a materially wrong inventory is called `acceptable`, in the orders that a client would
+  list it. 36,000 draws' starts are spread evenly, also with several callers and after restarts.
+- Sign-up names, logging out and then restarting, and a login that repeats a key. Neither a password
+  nor a token is in the data folder or the log.
+- Uploads of up to 32 MiB: the longest fields, over 600 columns, deep nesting, 40 at once on a server
+  with 2 GB, and a connection that's cut partway. None panicked or left part of an inventory.
+- Data from the first release, with 600,000 lines, and a kill at nine moments of the first start. It
+  all read the same. That release refuses to start on data whose terms it would lose.
+- A journal that can't grow, ten kills during large uploads and findings, and a data folder that's
+  replaced while in use. No acknowledged write was lost.
+- 32 errors at once on similar lines, which added no line twice.
+
+### Bugs
+
+**1. An inventory that's listed by site or by month is called `acceptable` far more often than its
+confidence allows.** Nothing warns the partner.
+
+- Input: 60 shops each have 12 monthly `electricity` lines of 1,000 kg, listed shop by shop from
+  January to December. Draw with `{"materiality_kg": 36000, "confidence": 95}`, which is 5% of the
+  claim. Record any December line as missing, and every other line as it's claimed. So the inventory
+  is overstated by 60,000 kg.
+- Right: at most about 10 of 200 such audits say `acceptable`. README.md says that it means "at that
+  confidence, the listed lines aren't materially misstated", and neither of its warnings is about
+  the order of the lines.
+- Seen: 174 of 200 say `acceptable`, with an upper limit of 36,000 kg. With the lines shuffled afresh
+  for each audit, 2 of 400 do.
+- The lines needn't be equal. Take 100 meters of 500 to 1,500 kg a month, each varying by up to 10%
+  from month to month, and list them month by month. Eight meters have no evidence all year, which is
+  7% to 9% of the claim, and the terms are again 5% at 95. On five such inventories, 190 of 500 audits
+  say `acceptable`. With each inventory shuffled, 1 of 500 does.
+
+**2. A partner who signs up with an email address can never be named in an audit.**
+
+- Input: `POST /join` with the `name` `pat@firm.example`, which gets 200. Ann then sends
+  `POST /audits` with `"partner": "pat@firm.example"`.
+- Right: 201. NOTES.md says that the partner is another member, and this one can log in and open
+  audits of her own. Neither it nor README.md rules out such a name.
+- Seen: 400, "partner: must be a member's name", also after a restart. `pat@firm` gets the same, and
+  `pat.smith` works. The sign-up's reply has `"unconfirmed": true`, but no route confirms or renames
+  an account, so she needs a second one.
+
+### For the owner to decide
+Each of these was seen, and could hurt a user. README.md or NOTES.md gives the rule behind the first
+six.
+
+1. **A bill that's claimed twice passes.** Two identical lines of 1,000 kg for `Invoice 7` were both
+   confirmed by that one invoice. With a materiality of 300 kg, the report has no error and says
+   `acceptable`. Nothing points out that the lines, or their evidence, are the same.
+2. **Another month's bill supports a line in full.** A January line with July's bill for the same
+   quantity is a period error, but of 0 kg, and the verdict is `acceptable`. Recorded as missing, it
+   would count for its whole claim.
+3. **An upper limit can be below what's known.** Three extra lines were understated by 2,673 kg in
+   all. The report gives that as `known`, beside an understated limit of 1,000 kg, and says
+   `acceptable` at a materiality of 3,000 kg.
+4. **One habit can turn a sample into the whole inventory.** With 3,000 similar lines in `l` and
+   evidence in `litre`, a draw by interval grew from 30 picks to all 3,000, with 0 kg misstated. The
+   report waits for every pick. Missing evidence does the same under terms with a `trivial_kg`.
+5. **A draw for another partner or period stays hidden.** Ann found an error in a draw that named
+   sam, and then reported the same client, period and inventory to pat as `acceptable`, with an
+   empty `other_draws`. A first draw that's opened for the wrong year is left out too.
+6. **One credit note refuses the whole inventory.** The auditor has to drop or net it, so she audits
+   other lines than the client's.
+7. **A damaged CSV can load with less in it.** Each of these gets 200, and only the reply's totals
+   show it:
+   - Rows of 500, 600 and 700 kg, of which the first and last have a bare ditto mark `"` as their
+     `document`, load as one line of 700 kg.
+   - A file that's cut short in its last factor, from `0.20705` to `0.`, gives that line 0 kg.
+   - A factor of `2,5` is read as 2, if the header ends in a `note` column that the row leaves off.
