@@ -1,6 +1,7 @@
 import tasks
 import server/scenarios { TestClient, kill, start }
 import ./fixtures { entry }
+import ./inventory { Entry }
 import ./scenes {
   is_refused, load, open_audit, open_loaded, picked, sign_up, usual_lines, usual_terms,
   usual_terms_with, with_server,
@@ -36,6 +37,25 @@ test "starts are spread over the whole interval" with scenarios {
     }
 
     expect hit == Set.of([1, 2, 3])
+  })
+}
+
+fn four_lines() -> List<Entry> { List.filled_by(4, index => entry(500, "fuel {index}")) }
+
+// Each count is about 100, with a standard deviation of 9.
+test "any two of four equal lines are as likely to be picked together" with scenarios {
+  set_time_limit(120s)
+  with_server(() => {
+    (ann, _) = (sign_up("ann"), sign_up("pat"))
+    var times = Map<List<Int>, Int>()
+    for _ in 0..600 {
+      audit = open_loaded(ann, four_lines())
+      _ = scenes.draw(ann, audit, 1_000)
+      times.increment(picked(ann, audit, "random"))
+    }
+
+    expect times.keys().sorted() == [[1, 2], [1, 3], [1, 4], [2, 3], [2, 4], [3, 4]]
+    expect times.all((_, count) => 60 <= count <= 140)
   })
 }
 
