@@ -59,6 +59,45 @@ test "any two of four equal lines are as likely to be picked together" with scen
   })
 }
 
+type LineKg = Int where 2 <= it <= 8
+type Pattern = List<LineKg> where 1 <= it.size <= 12
+
+// Draws at 10 kg, and returns whether each line was picked.
+fn draw_from(auditor: TestClient, sizes: [Int]) -> List<Bool> {
+  audit = open_loaded(auditor, sizes.map(kg => entry(kg)))
+  _ = scenes.draw(auditor, audit, 10)
+  var is_picked = List.filled(sizes.size, false)
+  for pick in json.parse(auditor.get("{audit}/picks?limit=1000").body).at("items").items() {
+    is_picked[pick.at("line").at("number").int() - 1] = true
+  }
+
+  is_picked
+}
+
+// A line of n kg has n chances in 10, so two lines should come together by the product of theirs.
+// Each count has a standard deviation of about 10.
+test "however an inventory repeats, no line's pick goes with another's, or with an earlier draw" (
+  pattern: Pattern,
+) with scenarios {
+  set_time_limit(120s)
+  with_server(() => {
+    (ann, _) = (sign_up("ann"), sign_up("pat"))
+    sizes = List.filled_by(1_000, index => Int(pattern[index % pattern.size]))
+    (first, second) = (draw_from(ann, sizes), draw_from(ann, sizes))
+    for gap in 0..=36 {
+      // A line is compared with itself in the other draw.
+      others = if gap == 0 { second } else { first }
+      var together = 0, hundredths = 0
+      for index in gap..sizes.size {
+        if first[index] and others[index - gap] { together += 1 }
+        hundredths += sizes[index] * sizes[index - gap]
+      }
+
+      expect (together - hundredths / 100).abs() <= 70
+    }
+  })
+}
+
 // Each count is about 400, with a standard deviation of 20.
 test "every gram of the interval is as likely a start as any other" {
   var times = List.filled(1_250, 0)
