@@ -9,8 +9,9 @@
    renaming it, even if she renames it back afterward, and no record of that is kept.
 
 ## What must always hold
-1. Every kilogram has the same chance of being picked, and anyone can redo the picks from the
-   recorded start and interval.
+1. Every kilogram has the same chance of being picked. The order in which a client lists its lines
+   makes no difference to which are likely to be sampled together, and anyone can redo the picks
+   from the recorded start, interval and offsets.
 2. A line at least as large as the interval is always examined before the partner gets a report.
 3. A sample is drawn once. After that nobody changes the inventory, or drops or swaps a pick.
 4. Missing evidence counts as an error for the line's whole claim, and never earns a substitute.
@@ -34,12 +35,13 @@
 - Quantities and kilograms have up to 3 decimal places, and factors 8. An input with more is refused.
 - A line of 0 kg can't be hit by the sample, so the report counts such lines. A negative line, such
   as a credit note, is refused.
-- Lines are laid in the order given, and numbered from 1. One bad line refuses the whole inventory.
+- Lines are numbered from 1 in the order given, and are always listed by number. Until the draw,
+  their offsets follow that order too. One bad line refuses the whole inventory.
 - A CSV needs a header with all seven columns, even if it has no rows. Other columns are ignored, but
   no two may have the same name.
 - Lines are similar if they have the same activity. An error adds the three largest similar lines
-  that aren't picked yet, also when it's in an extra line. Of two of the same size, the earlier is
-  picked first.
+  that aren't picked yet, also when it's in an extra line. Of two of the same size, the one with
+  the lower number is picked first.
 - Activities are the same if they differ only in case or in spaces around them. So are units, even
   `Mg` and `mg`, but there the case of a letter outside ASCII counts.
 - Clients' names are compared as activities are, so an accent counts, but not how it was typed.

@@ -37,8 +37,9 @@ Fuel card 4,diesel,200,litre,2026-02-01,2026-02-28,2.5
 END
 ```
 
-She chooses an interval, and the service draws the start. Here that picks the power bill, which is
-larger than the interval, and one of the two fuel cards.
+She chooses an interval. The service lays the lines end to end in a fresh random order, draws the
+start, and records both. Here that picks the power bill, which is larger than the interval, and one
+of the two fuel cards.
 
 ```sh
 curl -s $audit/sample -H "$ann" --json '{"interval_kg": 1000}'
@@ -129,6 +130,8 @@ Even when the verdict is `acceptable`:
   check in some other way that the inventory is complete.
 - **The understated limit can miss a line that claims far too little.** A line is picked for what it
   claims, so the less it claims the less likely it is to be seen, and one of 0 kg is never sampled.
+- **A draw from before lines were shuffled laid them as they're listed,** as its offsets show. It
+  can miss an error that recurs by site or by month far more often than its confidence allows.
 
 ## Other draws
 
@@ -163,7 +166,7 @@ a draw whose name was corrected to another, even if it's changed back later.
 | `DELETE /audits/:id` | Discards an audit, until the draw |
 | `PUT /audits/:id/inventory` | Replaces the inventory, until the draw. It takes `{"lines": […]}`, each with `document`, `activity`, `quantity`, `unit`, `period` and `factor` |
 | `PUT /audits/:id/inventory.csv` | The same from CSV, with `from` and `to` in place of `period` |
-| `GET /audits/:id/inventory` | The lines, each with its `number`, `claimed_kg` and `offset_kg` from the beginning |
+| `GET /audits/:id/inventory` | The lines, each with its `number`, `claimed_kg` and `offset_kg`. From the draw on, that's where the line began in the draw |
 | `GET /audits/:id/plan` | Tries the terms in its query, and saves nothing |
 | `POST /audits/:id/sample` | Draws the sample, once, from `interval_kg` or the terms |
 | `GET /audits/:id/sample` | The interval, the recorded start, any terms, and how many picks are unexamined |
@@ -189,7 +192,9 @@ an empty folder. Three things are only tested, for all of the rules below:
 
 **The sample**
 
-- The lines lie end to end, each claiming its quantity times its factor to the nearest gram.
+- Each line claims its quantity times its factor, to the nearest gram.
+- A new draw lays every line once, end to end, in an order that's shuffled once and saved as it
+  comes. That every order is equally likely is only tested.
 - A draw by terms saves those terms, and the interval that follows from them and the stored
   inventory's claim.
 - The draw's start is one random number of grams under the interval, saved as it comes. That every
@@ -257,15 +262,18 @@ findings.
   report that the partner reads, and so are the other draws in the reports of several audits.
 - That each gram of the interval is as likely a start as any other, on simulated random numbers, and
   that the projection averages to the true misstatement over all starts.
+- That each order of the lines is as likely as any other, and that no repeating pattern in an
+  inventory ties its picks together.
 - The plan's figures, and that a draw and a plan refuse bad terms.
-- That each R is the Poisson limit for its confidence, and that on one inventory with a material
-  error, at most 5% of draws at 95 are called `acceptable`.
+- That each R is the Poisson limit for its confidence, and that on two inventories with a material
+  error, one of them listed by site, at most 5% of draws at 95 are called `acceptable`.
 - Which spellings count as the same activity, client or unit.
 - That outsiders can't see the picks, or tell that an audit was drawn, found an error or was
   reported.
 - Races, crashes, an inventory of 50,000 lines, and a report that lists 999 other draws.
 - That a report from before there were other draws or terms reads as it did, apart from their
   `null`s, and that a draw from before terms works as it did.
+- That a draw from before lines were shuffled reads as it did, and can be finished.
 - That an audit from before there were corrections can be corrected, and its report stays the same.
 - That one member can't fill a server with 2 GB. That's slow/greedy.stet, which is run by hand.
   It sends no `Idempotency-Key`, and REVIEWS.md has a case with keys that does fill the server.

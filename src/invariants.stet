@@ -31,8 +31,13 @@ spec fn corrections_keep_work(before: State, after: State) -> Bool {
 spec fn State.samples_are_exact(self) -> Bool {
   every id: Text {
     (@samples.row(id) is none or @inventory_of(id) is not none)
+      and @plans_every_line(id)
       and every index: Size { @sampled_as(id, index) == @planned_as(id, index) }
   }
+}
+
+spec fn State.plans_every_line(self, id: AuditId) -> Bool {
+  if @sample_of(id)?.plan.offsets is some(offsets) { @inventory_of(id)?.lines.size == offsets.size }
 }
 
 spec fn State.sampled_as(self, id: AuditId, index: Size) -> Selection? {
@@ -40,7 +45,16 @@ spec fn State.sampled_as(self, id: AuditId, index: Size) -> Selection? {
 }
 
 spec fn State.planned_as(self, id: AuditId, index: Size) -> Selection? {
-  (try @sample_of(id)).plan.selection(try @line_at(id, index))
+  (try @sample_of(id)).plan.selection_at(try @inventory_of(id), index)
+}
+
+// A new sample's offsets lay the stored inventory's lines end to end, in some order.
+spec fn draws_lay_every_line(before: State, after: State) -> Bool {
+  every id: Text {
+    if before.samples.row(id) is none and after.sample_of(id) is some(sample) {
+      after.inventory_of(id) is some(laid) and sample.plan.lays_out(laid)
+    }
+  }
 }
 
 // A new sample's interval follows from its terms, if it has any, and the stored inventory.

@@ -31,7 +31,7 @@ pub data Entry {
 
 pub Entry is Json
 
-// A line covers the `claimed` kilograms that begin `offset` kilograms into the inventory. Lines
+// `offset` is what the lines that are listed before it claim. A draw has offsets of its own. Lines
 // with the same `group` are similar.
 pub data Line { entry: Entry, group: Text, claimed: Emissions, offset: Emissions }
 

@@ -10,7 +10,7 @@ import ./inventory { Entry, Inventory, LineNumber }
 import ./inventory_csv
 import ./paging { Page, PageSize }
 import ./period { Period }
-import ./state { database }
+import ./state { Sample, database }
 
 pub fn add_routes(edit router: http.Router<Text>) {
   router.with(http.Options { max_body: 32 << 20, cpu: 5s }, group => {
@@ -72,8 +72,14 @@ pub data LineView {
 
 pub LineView is Json
 
-pub fn line_view(laid: Inventory, index: Size) -> LineView {
+// Until the draw, the lines lie as they're listed.
+pub fn line_view(laid: Inventory, sample: Sample?, index: Size) -> LineView {
   line = laid.lines[index]
+  offset = match sample {
+    some(drawn) => drawn.plan.span_of(laid, index)?.offset else panic("a draw lays every line")
+    none => line.offset
+  }
+
   Entry { document, activity, quantity, unit, period, factor } = line.entry
   LineView {
     number: inventory.number_of(index),
@@ -84,7 +90,7 @@ pub fn line_view(laid: Inventory, index: Size) -> LineView {
     period,
     factor,
     claimed_kg: line.claimed,
-    offset_kg: line.offset,
+    offset_kg: offset,
   }
 }
 
@@ -92,11 +98,12 @@ data LinesQuery is http.Query { from: LineNumber = 1, limit: PageSize = paging.u
 
 fn list(caller: SignedIn<Text>, request: Request, id: Str, query: LinesQuery) -> Page<LineView> {
   database.read(request, state => {
-    laid = access.viewer_for(state, caller, id).inventory(state)
+    viewer = access.viewer_for(state, caller, id)
+    (laid, sample) = (viewer.inventory(state), viewer.sample(state))
     first = inventory.index_of(query.from)
     end = min(first + query.limit, laid.lines.size)
     var items = List<LineView>()
-    for index in first..end { items.push(line_view(laid, index)) }
+    for index in first..end { items.push(line_view(laid, sample, index)) }
     Page { items, next: if end < laid.lines.size { "{inventory.number_of(end)}" } else { none } }
   })
 }

@@ -29,7 +29,7 @@ claim never uses private_rows.read_as except [
 // Any code can search an index, so only an inventory's count of lines may go in one.
 claim never uses private_rows.Private.read_for_index except [state.InventoryIndexes.add_keys]
 
-// No route draws a sample from a start that was chosen.
+// No route draws a sample from a start or an order that was chosen.
 claim before state.State.draw_sample(_, _, _, sample) {
   any sample_routes.random_plan returned plan { plan == sample.plan }
 }

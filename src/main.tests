@@ -141,13 +141,14 @@ fn draw_body(agreed: ModelTerms?) -> Text {
 
 fn compare_with_model(drawn: Lines, agreed: ModelTerms?, findings: Findings, rest: [Showing; 3]) {
   with_server(() => {
-    // These add up to the interval, so every audit has a random line and some that aren't picked.
+    // These add up to the interval, so an audit has one random line among them, on average.
     lines = drawn + [7, 13, 20, 30, 30].map(kg => ModelLine { kg: u8(kg), fuel: :diesel })
     (ann, pat, audit) = scenes.planned_audit(
       lines.map(line => fixtures.entry(line.kg, line.fuel.name)),
       draw_body(agreed),
     )
-    var plain = Model(lines, 100, agreed, grams_at(pat.get("{audit}/sample"), "start_kg"))
+    start_grams = grams_at(pat.get("{audit}/sample"), "start_kg")
+    var plain = Model(lines, 100, agreed, start_grams, scenes.offsets_in_grams(pat, audit))
 
     // Any line may be tried, or corrected. Then the auditor works through those that are left.
     for (choice, shown) in findings {

@@ -38,9 +38,17 @@ pub fn Model.new(
   interval_kg: Int,
   terms: ModelTerms?,
   start_grams: Int,
+  offset_grams: [Int],
 ) -> Model {
   var rows = lines.map(line => Row { line }), point = start_grams, end = 0
-  for edit row in rows {
+
+  // A line of 0 kg begins where the next one does.
+  order = List
+    .filled_by(lines.size, index => index)
+    .sorted_by(index => (offset_grams[index], lines[index].kg))
+  for index in order {
+    if offset_grams[index] != end { panic("the lines don't lie end to end") }
+    edit row = rows[index]
     end += Int(row.line.kg) * 1_000
     while point < end {
       row.reason = if Int(row.line.kg) >= interval_kg { "large" } else { "random" }

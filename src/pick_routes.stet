@@ -11,7 +11,7 @@ import ./inventory { Inventory, Line, LineNumber }
 import ./inventory_routes { LineView, line_view }
 import ./paging { Page, PageQuery, PageSize }
 import ./sampling { Pick }
-import ./state { Finding, Note, State, database }
+import ./state { Finding, Note, Sample, State, database }
 import ./widening
 
 pub fn add_routes(edit router: http.Router<Text>) {
@@ -44,7 +44,13 @@ fn finding_view(line: Line, finding: Finding) -> FindingView {
 // `because_of` is the number of the line whose error led to an extra one.
 data PickView is Json { reason: Text, because_of: Int?, line: LineView, finding: FindingView? }
 
-fn pick_view(laid: Inventory, index: Size, pick: Pick, finding: Finding?) -> PickView {
+fn pick_view(
+  laid: Inventory,
+  sample: Sample?,
+  index: Size,
+  pick: Pick,
+  finding: Finding?,
+) -> PickView {
   (reason, because_of): (Str, Int?) = match pick {
     :sampled(selection) => (selection.name, none)
     :extra(cause) => ("extra", some(inventory.number_of(cause)))
@@ -53,7 +59,7 @@ fn pick_view(laid: Inventory, index: Size, pick: Pick, finding: Finding?) -> Pic
   PickView {
     reason,
     because_of,
-    line: line_view(laid, index),
+    line: line_view(laid, sample, index),
     finding: finding.map(latest => finding_view(laid.lines[index], latest)),
   }
 }
@@ -77,10 +83,14 @@ fn Filter.includes(self, finding: Finding?) -> Bool {
 fn list(caller: SignedIn<Text>, request: Request, id: Str, query: PicksQuery) -> Page<PickView> {
   database.read(request, state => {
     viewer = access.viewer_for(state, caller, id)
-    laid = viewer.inventory(state)
+    (laid, sample) = (viewer.inventory(state), viewer.sample(state))
     page = state.picks.all().under(id).page(query.from, query.limit, ((_, index), pick) => {
       finding = viewer.latest_finding(state, index)
-      if query.show.includes(finding) { pick_view(laid, index, pick, finding) } else { none }
+      if query.show.includes(finding) {
+        pick_view(laid, sample, index, pick, finding)
+      } else {
+        none
+      }
     })
 
     paging.page_of(page)
@@ -121,7 +131,7 @@ fn record(
     extra = if widens { state.widen(id, laid, index) } else { [] }
     Created(Recorded {
       finding: finding_view(laid.lines[index], finding),
-      extra_lines: extra.map(added => line_view(laid, added)),
+      extra_lines: extra.map(added => line_view(laid, sample, added)),
     }).respond()
   })
 }

@@ -87,6 +87,18 @@ test "an error adds similar lines once, and an error in one of those adds more" 
   })
 }
 
+test "equal extra lines go by their numbers, and show where they lay" with scenarios {
+  with_server(() => {
+    (ann, _, audit) = drawn_audit([entry(100)] + List.filled(50, entry(2)))
+    random = picked(ann, audit, "random")
+    recorded = scenes.record(ann, audit, 1, :missing)
+    listed = ann.get("{audit}/inventory")
+    for i, number in [2, 3, 4, 5].filter(number => not random.has(number)).first_items(3) {
+      expect recorded.json_at("extra_lines.{i}") == listed.json_at("items.{number - 1}")
+    }
+  })
+}
+
 test "missing evidence widens testing like any error, and its line stays in the sample"
     with scenarios {
   with_server(() => {

@@ -6,6 +6,8 @@ import server/verbs { Verbs }
 import ./access { Viewer }
 import ./confidence { Confidence }
 import ./emissions { Emissions, Kg }
+import ./inventory { Inventory }
+import ./layout
 import ./planning { Materiality, Terms, Workload }
 import ./sampling { Interval, Plan }
 import ./state { Sample, State, database }
@@ -44,7 +46,7 @@ pub fn view(state: State, viewer: Viewer) -> SampleView {
   }
 }
 
-// It has no start, since an auditor who chose that would be choosing the lines.
+// It has no start or order, since an auditor who chose those would be choosing the lines.
 data NewSample {
   interval_kg: Interval?,
   materiality_kg: Materiality?,
@@ -129,7 +131,7 @@ fn draw(caller: SignedIn<Text>, request: Request, id: Str, new: NewSample) -> Re
     // It saves the first plan that it draws, for the interval or the terms that were asked for.
     claim random_plan.calls.size <= 1
     claim before State.draw_sample(_, _, _, sample) {
-      new.asks_for(sample) and any random_plan(interval) returned plan {
+      new.asks_for(sample) and any random_plan(_, interval) returned plan {
         interval == plan.interval and plan == sample.plan
       }
     }
@@ -139,7 +141,7 @@ fn draw(caller: SignedIn<Text>, request: Request, id: Str, new: NewSample) -> Re
     state.check_stage(id, :planning)
     laid = auditor.inventory(state)
     state.draw_sample(id, laid, Sample {
-      plan: random_plan(basis.interval_for(laid.total)),
+      plan: random_plan(laid, basis.interval_for(laid.total)),
       drawn_at: tx.now,
       terms: if basis is :terms(terms) { terms } else { none },
     })
@@ -157,14 +159,26 @@ spec fn NewSample.asks_for(self, sample: Sample) -> Bool {
     and (@trivial_kg else 0) == terms.trivial
 }
 
-fn random_plan(interval: Interval) -> Plan {
-  // The start is the first random number, used as it comes, so each gram is as likely as any other.
-  claim result.interval == interval and Random.below.calls.size == 1
-  claim any Random.below(grams) returned start {
-    grams == interval.units and start == result.start.units
+fn random_plan(laid: Inventory, interval: Interval) -> Plan {
+  // The order and the start are each drawn once, and used as they come.
+  claim result.interval == interval and result.lays_out(laid)
+  claim layout.random_order.calls.size == 1 and random_start.calls.size == 1
+  claim any layout.random_order(_) returned order {
+    result.offsets is some(offsets) and layout.is_end_to_end(laid, order, offsets)
   }
 
-  Plan { interval, start: Kg.units(Random.below(interval.units)) }
+  claim any random_start(under) returned start { under == interval and start == result.start }
+
+  offsets = layout.offsets_in(laid, layout.random_order(laid.lines.size))
+  Plan { interval, start: random_start(interval), offsets: Frozen.of(offsets) }
+}
+
+fn random_start(interval: Interval) -> Emissions {
+  // It's the first random number, used as it comes, so each gram is as likely as any other.
+  claim result < interval and Random.below.calls.size == 1
+  claim any Random.below(grams) returned start { grams == interval.units and start == result.units }
+
+  Kg.units(Random.below(interval.units))
 }
 
 fn show(caller: SignedIn<Text>, request: Request, id: Str) -> SampleView {

@@ -19,28 +19,61 @@ test "the picks follow from the recorded start, and outlast a crash" with scenar
     kill()
     start([])
     expect pat.get("{audit}/sample").body == drawn.body
-    tens = json.decode<SampleView>(drawn.body).start_kg.units / 10_000
+    start_grams = json.decode<SampleView>(drawn.body).start_kg.units
+    offsets = scenes.offsets_in_grams(pat, audit)
+    hit = List.filled_by(20, index => index + 2).filter(number => {
+      [0, 100_000, 200_000].any(step => 0 <= start_grams + step - offsets[number - 1] < 10_000)
+    })
+
     expect picked(pat, audit, "large") == [1]
-    expect picked(pat, audit, "random") == [2 + tens, 12 + tens]
+    expect picked(pat, audit, "random") == hit
   })
 }
 
 test "starts are spread over the whole interval" with scenarios {
   with_server(() => {
     (ann, _) = (sign_up("ann"), sign_up("pat"))
-    var hit = Set<Int>()
+    var hit = Set<Int>(), thirds = Set<Int>()
     for _ in 0..60 {
       audit = open_audit(ann)
       _ = load(ann, audit, List.filled(3, entry(10)))
-      _ = scenes.draw(ann, audit, 30)
+      thirds.add(json.decode<SampleView>(scenes.draw(ann, audit, 30).body).start_kg.units / 10_000)
       hit.extend(picked(ann, audit, "random"))
     }
 
-    expect hit == Set.of([1, 2, 3])
+    expect hit == Set.of([1, 2, 3]) and thirds == Set.of([0, 1, 2])
   })
 }
 
 fn four_lines() -> List<Entry> { List.filled_by(4, index => entry(500, "fuel {index}")) }
+
+test "from the draw on, a line keeps its number and shows where it lay" with scenarios {
+  with_server(() => {
+    (ann, pat) = (sign_up("ann"), sign_up("pat"))
+    audit = open_loaded(ann, four_lines())
+    drawn = scenes.draw(ann, audit, 1_000)
+    (listed, picks) = (pat.get("{audit}/inventory"), pat.get("{audit}/picks"))
+    for i in 0..4 {
+      expect listed.int_at("items.{i}.number") == i + 1
+      expect listed.text_at("items.{i}.activity") == "fuel {i}"
+    }
+
+    offsets = scenes.offsets_in_grams(pat, audit)
+    expect offsets.sorted() == [0, 500_000, 1_000_000, 1_500_000]
+    first = json.decode<SampleView>(drawn.body).start_kg.units / 500_000 * 500_000
+    hit = [1, 2, 3, 4].filter(number => offsets[number - 1] % 1_000_000 == first)
+    expect picked(pat, audit, "random") == hit and picks.int_at("items.size") == 2
+    for i, number in hit {
+      expect picks.json_at("items.{i}.line") == listed.json_at("items.{number - 1}")
+    }
+
+    kill()
+    start([])
+    for (name, reply) in [("sample", drawn), ("inventory", listed), ("picks", picks)] {
+      expect pat.get("{audit}/{name}").body == reply.body
+    }
+  })
+}
 
 // Each count is about 100, with a standard deviation of 9.
 test "any two of four equal lines are as likely to be picked together" with scenarios {
@@ -101,7 +134,7 @@ test "however an inventory repeats, no line's pick goes with another's, or with 
 // Each count is about 400, with a standard deviation of 20.
 test "every gram of the interval is as likely a start as any other" {
   var times = List.filled(1_250, 0)
-  for _ in 0..500_000 { times[random_plan(1.25).start.units] += 1 }
+  for _ in 0..500_000 { times[random_start(1.25).units] += 1 }
   expect times.all(count => 290 <= count <= 510)
 
   // Larger groups show a lean of even 2%.
@@ -111,7 +144,7 @@ test "every gram of the interval is as likely a start as any other" {
 test "starts are even over the largest interval, in their first digit and their last" {
   var firsts = [0; 10], lasts = [0; 10]
   for _ in 0..100_000 {
-    grams = random_plan(1_000_000_000_000).start.units
+    grams = random_start(1_000_000_000_000).units
     firsts[grams / 100_000_000_000_000] += 1
     lasts[grams % 10] += 1
   }

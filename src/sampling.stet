@@ -1,11 +1,32 @@
 // Picks lines at regular intervals along an inventory's claimed kilograms.
 import ./emissions { Emissions }
-import ./inventory { Inventory, Line }
+import ./inventory { Inventory }
+import ./layout
 
 pub type Interval = Emissions where it > 0
 
 // The sample's points are at `start`, `start + interval`, `start + 2 * interval` and so on.
-pub data Plan { interval: Interval, start: Emissions } where start < interval
+pub data Plan {
+  interval: Interval,
+  start: Emissions,
+  // Where each line began, by its index. It's none in a draw from before lines were shuffled, which
+  // laid them as they're listed.
+  offsets: Frozen<List<Emissions>>? = none,
+} where start < interval
+
+// A line covers the `claimed` kilograms that begin `offset` kilograms into the draw.
+pub data Span { offset: Emissions, claimed: Emissions }
+
+// Returns none if the draw has no such line.
+pub fn Plan.span_of(self, laid: Inventory, index: Size) -> Span? {
+  line = try laid.lines.get(index)
+  offset = if @offsets is some(offsets) { try offsets.get(index) } else { line.offset }
+  Span { offset, claimed: line.claimed }
+}
+
+pub spec fn Plan.lays_out(self, laid: Inventory) -> Bool {
+  @offsets is some(offsets) and any order: List<Size> { layout.is_end_to_end(laid, order, offsets) }
+}
 
 // How a line came into the sample. A `large` line claims at least the interval, and a `random` one
 // is a smaller line that a point fell on.
@@ -15,18 +36,18 @@ pub type Selection = large | random
 pub type Pick = sampled(Selection) | extra(cause: Size)
 
 // Whether point number `k` falls on one of the line's grams.
-spec fn falls_on(plan: Plan, k: Int, line: Line) -> Bool {
+spec fn falls_on(plan: Plan, k: Int, line: Span) -> Bool {
   line.offset.units
     <= plan.start.units + k * plan.interval.units
     < line.offset.units + line.claimed.units
 }
 
 // The same for any point, worked out from how far into the line the next one comes.
-spec fn is_hit(start: Int, interval: Int, line: Line) -> Bool {
+spec fn is_hit(start: Int, interval: Int, line: Span) -> Bool {
   interval > 0 and (start - line.offset.units).floor_mod(interval) < line.claimed.units
 }
 
-pub fn Plan.selection(self, line: Line) -> Selection? {
+pub fn Plan.selection(self, line: Span) -> Selection? {
   claim (result is not none) == any k: Int { k >= 0 and falls_on(self, k, line) }
   claim (result is not none) == is_hit(@start.units, @interval.units, line)
   claim (result == :large) == (line.claimed >= @interval)
@@ -41,7 +62,7 @@ pub fn Plan.selection(self, line: Line) -> Selection? {
 }
 
 // A smaller line is hit from as many of the possible starts as it has grams, wherever it lies.
-pub proof fn chance_is_in_proportion(interval: Interval, line: Line) {
+pub proof fn chance_is_in_proportion(interval: Interval, line: Span) {
   require line.claimed < interval
   claim range_list(0, interval.units).count(start => is_hit(start, interval.units, line))
     == line.claimed.units
@@ -50,7 +71,7 @@ pub proof fn chance_is_in_proportion(interval: Interval, line: Line) {
 }
 
 // The starts that hit a line are one run, which may wrap around to 0.
-proof fn hits_below(n: Int, interval: Int, line: Line) {
+proof fn hits_below(n: Int, interval: Int, line: Span) {
   require 0 <= n <= interval, line.claimed.units < interval
 
   spec from = line.offset.units % interval
@@ -65,20 +86,22 @@ proof fn hits_below(n: Int, interval: Int, line: Line) {
   }
 }
 
+pub spec fn Plan.selection_at(self, laid: Inventory, index: Size) -> Selection? {
+  @selection(try @span_of(laid, index))
+}
+
 pub data Selected { index: Size, selection: Selection }
 
 // The lines to examine, in the inventory's order.
 pub fn draw(laid: Inventory, plan: Plan) -> List<Selected> {
-  claim every chosen in result {
-    chosen.index < laid.lines.size and plan.selection(laid.lines[chosen.index]) == chosen.selection
-  }
-
+  claim every chosen in result { plan.selection_at(laid, chosen.index) == chosen.selection }
   claim every i in 0..laid.lines.size {
-    if plan.selection(laid.lines[i]) is not none { result.any(chosen => chosen.index == i) }
+    if plan.selection_at(laid, i) is not none { result.any(chosen => chosen.index == i) }
   }
 
   var sample = List<Selected>()
-  for index, line in laid.lines {
+  for index in 0..laid.lines.size {
+    line = plan.span_of(laid, index) else panic("a draw lays every line")
     if plan.selection(line) is some(selection) { sample.push(Selected { index, selection }) }
   }
 

@@ -78,6 +78,14 @@ pub fn picked(client: TestClient, audit: Str, reason: Str) -> List<Int> {
   numbers
 }
 
+// Where each line lies, in the order of their numbers.
+pub fn offsets_in_grams(client: TestClient, audit: Str) -> List<Int> {
+  json.parse(client.get("{audit}/inventory").body)
+    .at("items")
+    .items()
+    .map(line => line.at("offset_kg").decode<Kg>().units)
+}
+
 pub fn record(auditor: TestClient, audit: Str, number: Int, evidence: Evidence) -> Reply {
   auditor.post("{audit}/picks/{number}/findings", "\{\"evidence\":{json.encode(evidence)}}")
 }

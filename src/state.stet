@@ -149,7 +149,7 @@ pub fn State.discard_audit(edit self, id: Str) {
 
 pub fn State.draw_sample(edit self, id: Str, laid: Inventory, sample: Sample) {
   claim every index in 0..laid.lines.size {
-    if sample.plan.selection(laid.lines[index]) is some(selection) {
+    if sample.plan.selection_at(laid, index) is some(selection) {
       @picks.row((id, index)) == :sampled(selection)
     }
   }
@@ -177,8 +177,7 @@ spec fn only_adds_selected(
       or (key.0 == id
         and before.row(key) is none
         and after.row(key) is some(:sampled(selection))
-        and key.1 < laid.lines.size
-        and plan.selection(laid.lines[key.1]) == selection)
+        and plan.selection_at(laid, key.1) == selection)
   }
 }
 
@@ -362,6 +361,7 @@ pub State is saved_state.Stored {
       proved require if before.samples_are_exact() { after.samples_are_exact() }
       proved require if before.findings_are_numbered() { after.findings_are_numbered() }
       proved require corrections_keep_work(before, after)
+      proved require draws_lay_every_line(before, after)
       proved require intervals_follow_terms(before, after)
       proved require assesses_findings(before, after)
       proved require only_errors_widen(before, after)

@@ -1,0 +1,60 @@
+// Lays an inventory's lines end to end in a random order, for a draw. In the client's own order, an
+// error that recurs by site or by month could fall between all of the sample's points.
+import ./emissions { Emissions }
+import ./inventory { Inventory }
+
+// Returns the indexes below `count`, with every order as likely as any other.
+pub fn random_order(count: Size) -> List<Size> {
+  claim is_order(result, count)
+
+  // `random.Rng` has a shuffle, but its seed could be worked out, and can't reach every order.
+  var order: List<Size> = List.filled_by(count, index => index)
+  for last in 1..count {
+    invariant is_order(order, count)
+
+    order.swap(last, Random.below(last + 1))
+  }
+
+  order
+}
+
+// Returns where each line begins, by its index, when they're laid in this order.
+pub fn offsets_in(laid: Inventory, order: [Size]) -> List<Emissions> {
+  proved require is_order(order, laid.lines.size)
+  claim is_end_to_end(laid, order, result)
+
+  var offsets = List.filled(order.size, Emissions(0)), end: Emissions = 0
+  for done, index in order {
+    invariant offsets.size == order.size and end.units == end_of(laid, order[..done], offsets)
+    invariant every i in 0..done { offsets[order[i]].units == end_of(laid, order[..i], offsets) }
+
+    offsets[index] = end
+    end += laid.lines[index].claimed
+  }
+
+  offsets
+}
+
+// Each index below `count` comes just once.
+spec fn is_order(order: [Size], count: Int) -> Bool {
+  order.size == count
+    and order.all_distinct(index => index)
+    and every index in order { index < count }
+}
+
+// The first line in this order begins at 0, and each of the others where the one before it ends.
+pub spec fn is_end_to_end(laid: Inventory, order: [Size], offsets: [Emissions]) -> Bool {
+  is_order(order, laid.lines.size)
+    and offsets.size == order.size
+    and every i in 0..order.size { offsets[order[i]].units == end_of(laid, order[..i], offsets) }
+}
+
+spec fn end_of(laid: Inventory, order: [Size], offsets: [Emissions]) -> Int {
+  if order.last() is some(last)
+      and offsets.get(last) is some(offset)
+      and laid.lines.get(last) is some(line) {
+    offset.units + line.claimed.units
+  } else {
+    0
+  }
+}

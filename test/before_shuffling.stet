@@ -1,0 +1,77 @@
+// Starts the built server on data from before draws were shuffled. That server wrote
+// before_shuffling/, and the paths and replies in before_shuffling.txt. Ann has three audits of
+// "Acme", each with four lines of 500 kg: one reported, one drawn at 1,000 kg, and one only loaded.
+import exec
+import io
+import json { Json, RawJson }
+import web
+import ./served { Picks, log_in, missing, start }
+
+const old_data = embed "before_shuffling/"
+const old_replies: Str = embed "before_shuffling.txt"
+
+type Kg = Decimal(3)
+data Audit is Json { id: Text }
+data Audits is Json { items: List<Audit> }
+data Sample is Json { start_kg: Kg }
+data Line is Json { number: Int, offset_kg: Kg }
+data Lines is Json { items: List<Line> }
+
+// Checks each old reply that's about this audit.
+fn check_unchanged(api: web.Client, id: Str) {
+  rows = old_replies.lines().filter(row => row.starts_with("/audits/{id}"))
+  if rows.is_empty() { panic("an old audit has another id") }
+  for row in rows {
+    (path, expected) = row.cut(' ')
+    (_, part) = path.trim_prefix("/audits/").cut('/')
+    reply = match part {
+      some(name) => api.get_json<RawJson>("/audits/{id}/{name}")
+      none => api.get_json<RawJson>("/audits/{id}")
+    }
+
+    if reply.json() != expected { panic("an old reply has changed") }
+  }
+}
+
+fn picked(api: web.Client, id: Str) -> List<Int> {
+  api.get_json<Picks>("/audits/{id}/picks").items.map(pick => pick.line.number)
+}
+
+fn finish(api: web.Client, id: Str) {
+  for number in picked(api, id) {
+    _ = api.post_json<RawJson>("/audits/{id}/picks/{number}/findings", missing)
+  }
+
+  _ = api.post_json<RawJson>("/audits/{id}/report", "\{}")
+}
+
+fn check_picks_follow(api: web.Client, id: Str) {
+  lines = api.get_json<Lines>("/audits/{id}/inventory").items
+  if lines.map(line => line.offset_kg).sorted() != [0, 500, 1_000, 1_500] {
+    panic("the lines don't lie end to end")
+  }
+
+  first = api.get_json<Sample>("/audits/{id}/sample").start_kg
+  hit = lines.filter(line => [first, first + 1_000].any(at => 0 <= at - line.offset_kg < 500))
+  if picked(api, id) != hit.map(line => line.number) { panic("the picks don't follow") }
+}
+
+fn main() {
+  io.make_folders("data")
+  for (name, bytes) in old_data { io.save("data/{name}", bytes) }
+
+  var server = start()
+  (ann, pat) = (log_in("ann"), log_in("pat"))
+  audits = ann.get_json<Audits>("/audits").items
+  [loaded, drawn, reported] = audits else panic("an old audit is lost")
+  for audit in audits { check_unchanged(pat, audit.id) }
+
+  finish(ann, drawn.id)
+  _ = ann.post_json<Sample>("/audits/{loaded.id}/sample", `{"interval_kg":1000}`)
+
+  _ = exec.stop(server, :kill, 0s)
+  server = start()
+  check_unchanged(pat, reported.id)
+  for audit in audits { check_picks_follow(pat, audit.id) }
+  _ = exec.stop(server, :kill, 0s)
+}

@@ -1,0 +1,2 @@
+
+1941188212 11386 21 2 5213
