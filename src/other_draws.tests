@@ -107,6 +107,38 @@ test "names are compared as they stand when the report is issued" with scenarios
   })
 }
 
+// Draws one line, at an interval that picks it.
+fn drawn_line(auditor: TestClient, client: Str, kg: Int, renamed: Str? = none) -> Text {
+  audit = "/audits/{auditor.post("/audits", terms(client, "pat")).text_at("id")}"
+  _ = load(auditor, audit, [entry(kg)])
+  if renamed is some(name) { expect scenes.correct(auditor, audit, name).status() == 200 }
+  expect draw(auditor, audit, 500).status() == 201
+  audit
+}
+
+test "renaming either audit after its draw doesn't hide the first from the partner" with scenarios {
+  with_server(() => {
+    (ann, _) = (sign_up("ann"), sign_up("pat"))
+    way = each("first", "second", "twice")
+    first = drawn_line(ann, if way == "twice" { "Acme Ldt" } else { "Acme" }, 500)
+    _ = record(ann, first, 1, :missing)
+    second = drawn_line(ann, "Acme", 501)
+    if way == "twice" { _ = scenes.correct(ann, first, "Acme") }
+    expect scenes.correct(ann, if way == "second" { second } else { first }, "Zed").status() == 200
+
+    start([])
+    expect other_draws_in(scenes.finish(ann, second)) == [listing(ann, first, errors: 1)]
+  })
+}
+
+test "a name that was replaced before the draw doesn't count" with scenarios {
+  with_server(() => {
+    (ann, _) = (sign_up("ann"), sign_up("pat"))
+    _ = record(ann, drawn_line(ann, "Acme", 500, renamed: "Zed"), 1, :missing)
+    expect other_draws_in(scenes.finish(ann, drawn_line(ann, "Acme", 501))) == []
+  })
+}
+
 test "a draw is listed if its period shares one day" with scenarios {
   with_server(() => {
     (ann, _) = (sign_up("ann"), sign_up("pat"))
