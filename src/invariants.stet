@@ -27,6 +27,17 @@ spec fn corrections_keep_work(before: State, after: State) -> Bool {
   }
 }
 
+// Once an audit is drawn, no change stops it from matching another, even one that's opened later.
+spec fn changes_hide_no_draw(before: State, after: State) -> Bool {
+  every id: Text {
+    if before.samples.row(id) is not none and before.audit_of(id) is some(was) {
+      after.audit_of(id) is some(now) and every other: Audit {
+        if clients_match(was, other) { clients_match(now, other) }
+      }
+    }
+  }
+}
+
 // The sampled lines are just those that the recorded plan selects from the stored inventory.
 spec fn State.samples_are_exact(self) -> Bool {
   every id: Text {
@@ -247,9 +258,11 @@ pub spec fn State.subjects_match(self, id: AuditId, other: AuditId) -> Bool {
     and @audit_of(other) is some(theirs)
     and max(ours.period.from.day_number(), theirs.period.from.day_number())
       <= min(ours.period.to.day_number(), theirs.period.to.day_number())
-    and (names_match(ours.client, theirs.client)
+    and (clients_match(ours, theirs)
       or (@inventory_of(id)?.total else 0) == (@inventory_of(other)?.total else 0))
 }
+
+spec fn clients_match(one: Audit, other: Audit) -> Bool { names_match(one.client, other.client) }
 
 // A rule's calls have to return, and the prover doesn't know that `name_key` does.
 spec fn names_match(one: ClientName, other: ClientName) -> Bool {

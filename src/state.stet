@@ -362,6 +362,7 @@ pub State is saved_state.Stored {
       proved require if before.findings_are_numbered() { after.findings_are_numbered() }
       proved require corrections_keep_work(before, after)
       proved require draws_lay_every_line(before, after)
+      proved require changes_hide_no_draw(before, after)
       proved require intervals_follow_terms(before, after)
       proved require assesses_findings(before, after)
       proved require only_errors_widen(before, after)
