@@ -1,12 +1,7 @@
 # Notes
 
 ## Open questions
-1. Should a name that's corrected after the report show in that report? The ticket wants the new name
-   wherever the audit is shown, but rule 6 says that a report never changes. The rule is kept: the
-   correction succeeds and shows everywhere else, and the report keeps the name it was issued with.
-2. Should `other_draws` also match on an audit's earlier names? Rule 8 goes by the names when the
-   report is issued, and is kept. So an auditor can keep a draw with another total off the list by
-   renaming it, even if she renames it back afterward, and no record of that is kept.
+None.
 
 ## What must always hold
 1. Every kilogram has the same chance of being picked. The order in which a client lists its lines
@@ -28,6 +23,7 @@
 13. Only an audit's auditor can correct its client's name.
 14. A correction of the name leaves the audit's period, people, stage, inventory, sample, picks and
     findings as they were.
+15. No correction of a name after a draw keeps that draw out of a report that would have listed it.
 
 ## Other rules
 - A line claims its quantity times its factor. A total of the client's own isn't read, so compare it
@@ -47,6 +43,8 @@
 - Clients' names are compared as activities are, so an accent counts, but not how it was typed.
 - A correction of the name is saved as typed, even if it differs only in case or spaces. A bad one
   gets its 400 before any 403 or 404.
+- The name at the draw is the first of an audit's ten. They go on counting after its report, and
+  going back to one of them is always allowed.
 - The start is a whole number of grams, from 0 to just under the interval. A point on a boundary
   belongs to the line that begins there. The interval can't be more than the inventory claims.
 - A draw's terms stand beside `interval_kg` in its sample, and are left out if it has none. A term

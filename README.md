@@ -142,8 +142,8 @@ tries. It lists every other audit for which all of these are true when the repor
 - Its sample has been drawn, before or after this one's, whether or not it has a report.
 - It has the same auditor and the same partner.
 - Its reporting period shares at least one day with this one's.
-- Its client's name is the same, apart from case and spaces around it, or its inventory claims
-  exactly the same kilograms.
+- The two share a client's name, or their inventories claim exactly the same kilograms. Every name
+  that an audit has had from its draw on counts, and case and spaces around it don't.
 
 Each item has that audit's `id`, its sample's `drawn_at`, and `errors`, which is how many of its
 picked lines, of any kind, have an error as their latest finding. A pick that was never examined
@@ -152,8 +152,7 @@ goes by `id`. The list is fixed when the report is issued, and changes none of i
 empty if there were none, and `null` in a report from before the service looked for them.
 
 **The list misses** a draw from another account, for another partner or period, or with both another
-name and another total. Names are compared as they stand when the report is issued, so that includes
-a draw whose name was corrected to another, even if it's changed back later.
+name and another total. It also misses a name that was replaced before the service kept them.
 
 ## Routes
 
@@ -162,7 +161,7 @@ a draw whose name was corrected to another, even if it's changed back later.
 | `POST /join`, `/login`, `/logout` | The first two take `name` and `password`, and give a bearer `token` |
 | `POST /audits` | Opens an audit, from `client`, `period` and `partner` |
 | `GET /audits`, `/audits/:id` | Your audits, each with its `stage`: `planning`, `testing` or `reported` |
-| `PATCH /audits/:id` | Corrects the client's name, at any stage. It takes only `client`, and gives the audit. A report that's already issued keeps the name that it had |
+| `PATCH /audits/:id` | Corrects the client's name, at any stage. It takes only `client`, and gives the audit. A report that's already issued keeps the name that it had. From its draw on, an audit may have ten names that aren't the same, and an eleventh gets 409 |
 | `DELETE /audits/:id` | Discards an audit, until the draw |
 | `PUT /audits/:id/inventory` | Replaces the inventory, until the draw. It takes `{"lines": […]}`, each with `document`, `activity`, `quantity`, `unit`, `period` and `factor` |
 | `PUT /audits/:id/inventory.csv` | The same from CSV, with `from` and `to` in place of `period` |
@@ -244,6 +243,9 @@ A correction of the name leaves the audit's stage, inventory, sample, picks and 
 were. It also leaves the name that's kept for a report that's already issued. That the report shows
 this name is only tested.
 
+Once an audit is drawn, no correction stops its name from matching another audit's, even one that's
+opened later. A name that was replaced before the draw isn't kept.
+
 **Who can see it**
 
 Only an audit's auditor and its partner can read its inventory, sample, findings and report. The
@@ -252,8 +254,8 @@ report exists. That the partner is the member whom the auditor named is only tes
 
 ## What's only checked, on every write
 
-A line has at most 100 findings, and an auditor at most 1,000 audits, 500,000 lines and 100,000
-findings.
+A line has at most 100 findings, an audit at most ten names from its draw on, and an auditor at most
+1,000 audits, 500,000 lines and 100,000 findings.
 
 ## What's only tested
 

@@ -190,3 +190,34 @@ test "a name is kept as typed, and its audit keeps its place in the list" with s
     }
   })
 }
+
+test "an audit may have ten names from its draw on, and any number before" with scenarios {
+  with_server(() => {
+    (ann, _, audit) = misspelled_audit()
+    for n in reverse 1..=20 { expect correct(ann, audit, "N{n}").status() == 200 }
+    _ = scenes.draw(ann, audit, 1_000)
+    for n in 2..=10 { expect correct(ann, audit, "N{n}").status() == 200 }
+
+    if each(false, true) { _ = scenes.finish(ann, audit) }
+    expect correct(ann, audit, "N11").status() == 409
+    expect ann.get(audit).text_at("client") == "N10"
+    for client in ["n3", " N3 ", "N10", "n1"] {
+      expect correct(ann, audit, client).text_at("client") == client
+    }
+
+    start([])
+    expect correct(ann, audit, "N11").status() == 409
+  })
+}
+
+test "of two corrections that race for the tenth name, one is refused" with scenarios {
+  with_server(() => {
+    (ann, _, audit) = misspelled_audit()
+    _ = scenes.draw(ann, audit, 1_000)
+    for n in 2..=9 { _ = correct(ann, audit, "N{n}") }
+    statuses =
+      simulate(only: [], () => tasks.map(["A", "B"], name => correct(ann, audit, name).status()))
+    expect statuses.sorted() == [200, 409]
+    expect ann.get(audit).text_at("client") == if statuses[0] == 200 { "A" } else { "B" }
+  })
+}

@@ -38,6 +38,19 @@ spec fn changes_hide_no_draw(before: State, after: State) -> Bool {
   }
 }
 
+// A name only becomes a former one by being the audit's name after its draw.
+spec fn former_names_were_held(before: State, after: State) -> Bool {
+  every id: Text {
+    if after.audit_of(id) is some(now) {
+      every name in now.former_clients {
+        before.audit_of(id) is some(was)
+          and (was.former_clients.has(name)
+            or (name == was.client and before.samples.row(id) is not none))
+      }
+    }
+  }
+}
+
 // The sampled lines are just those that the recorded plan selects from the stored inventory.
 spec fn State.samples_are_exact(self) -> Bool {
   every id: Text {
@@ -251,7 +264,7 @@ pub spec fn State.is_other_draw(self, id: AuditId, other: AuditId) -> Bool {
     and @subjects_match(id, other)
 }
 
-// Their periods share a day, and they have the same client's name or claim the same kilograms.
+// Their periods share a day, and they have had the same client's name or claim the same kilograms.
 pub spec fn State.subjects_match(self, id: AuditId, other: AuditId) -> Bool {
   opaque
   @audit_of(id) is some(ours)
@@ -262,13 +275,17 @@ pub spec fn State.subjects_match(self, id: AuditId, other: AuditId) -> Bool {
       or (@inventory_of(id)?.total else 0) == (@inventory_of(other)?.total else 0))
 }
 
-spec fn clients_match(one: Audit, other: Audit) -> Bool { names_match(one.client, other.client) }
+spec fn clients_match(one: Audit, other: Audit) -> Bool {
+  any key: Text { one.is_known_as(key) and other.is_known_as(key) }
+}
+
+pub spec fn Audit.is_known_as(self, key: Text) -> Bool {
+  has_key(@client, key) or any name in @former_clients { has_key(name, key) }
+}
 
 // A rule's calls have to return, and the prover doesn't know that `name_key` does.
-spec fn names_match(one: ClientName, other: ClientName) -> Bool {
-  if unicode.name_key(one) returns key and unicode.name_key(other) returns other_key {
-    key == other_key
-  }
+spec fn has_key(name: ClientName, key: Text) -> Bool {
+  if unicode.name_key(name) returns found { found == key }
 }
 
 // This audit's auditor is the other's auditor, and its partner is the other's partner.

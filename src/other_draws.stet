@@ -1,6 +1,5 @@
 // Finds the draws that a report has to tell the partner about. An auditor may start an audit again,
 // but mustn't be able to hide the first try.
-import unicode
 import server/saved_state { Tx }
 import ./access { Viewer }
 import ./report { OtherDraw }
@@ -69,7 +68,7 @@ fn is_same_subject(state: State, one: Viewer, other: Viewer) -> Bool {
 
   (ours, theirs) = (one.audit(state), other.audit(state))
   ours.period.days_within(theirs.period) > 0
-    and (unicode.name_key(ours.client) == unicode.name_key(theirs.client)
+    and (ours.name_keys().has_any(theirs.name_keys())
       or one.inventory(state).total == other.inventory(state).total)
 }
 

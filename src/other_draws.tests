@@ -91,18 +91,20 @@ test "a draw is listed if it has the same client's name or the same total" with 
   })
 }
 
-test "names are compared as they stand when the report is issued" with scenarios {
+test "a name counts if it was held at any time from the draw to the report" with scenarios {
   with_server(() => {
     (ann, pat) = (sign_up("ann"), sign_up("pat"))
     now_same = drawn(ann, terms("Acme Ldt", "pat"), gas_kg: 1_500)
     once_same = drawn(ann, terms("Acme", "pat"), gas_kg: 2_500)
+    later_same = drawn(ann, terms("Borealis", "pat"), gas_kg: 3_500)
     _ = scenes.correct(ann, now_same, "Acme")
     _ = scenes.correct(ann, once_same, "Borealis")
     audit = drawn(ann)
     issued = issue_clean(ann, audit)
-    expect other_draws_in(issued) == [listing(ann, now_same, errors: 0)]
+    expect other_draws_in(issued)
+      == [now_same, once_same].map(other => listing(ann, other, errors: 0))
 
-    _ = scenes.correct(ann, once_same, "Acme")
+    _ = scenes.correct(ann, later_same, "Acme")
     expect pat.get("{audit}/report").body == issued.body
   })
 }

@@ -30,12 +30,6 @@ data Terms { people: People, client: Client, days: (Day, Day), has_gram_more: Bo
 
 fn Terms.covers(self, day: Int) -> Bool { min(@days.0, @days.1) <= day <= max(@days.0, @days.1) }
 
-fn Terms.is_like(self, other: Terms) -> Bool {
-  (@people.auditor, @people.partner) == (other.people.auditor, other.people.partner)
-    and [1, 2, 3].any(day => @covers(day) and other.covers(day))
-    and (@client.company == other.client.company or @has_gram_more == other.has_gram_more)
-}
-
 type Shown = agrees | missing | wrong_unit
 
 // One audit on the server, with all that the model knows about it.
@@ -45,9 +39,19 @@ type Attempt {
   partner: TestClient,
   id: Text,
   drawn_at: Moment? = none,
+  // The company that each of its names stands for, from the draw on.
+  companies: List<Int> = [],
   // Whether each examined line's latest finding is an error, by its number.
   is_error: Map<Int, Bool> = Map(),
   report: Text? = none,
+}
+
+fn Attempt.is_like(self, other: Attempt) -> Bool {
+  (ours, theirs) = (@terms, other.terms)
+  (ours.people.auditor, ours.people.partner) == (theirs.people.auditor, theirs.people.partner)
+    and [1, 2, 3].any(day => ours.covers(day) and theirs.covers(day))
+    and (@companies.any(company => other.companies.has(company))
+      or ours.has_gram_more == theirs.has_gram_more)
 }
 
 // An interval of 100 kg picks the first line and one other, and an error adds the rest.
@@ -73,11 +77,13 @@ fn Attempt.path(self) -> Text { "/audits/{@id}" }
 fn Attempt.draw(edit self) {
   if @drawn_at is not none { return }
   @drawn_at = json.decode<Moment>(scenes.draw(@auditor, @path(), 100).json_at("drawn_at"))
+  @companies.push(@terms.client.company)
 }
 
 fn Attempt.correct(edit self, client: Client) {
   expect scenes.correct(@auditor, @path(), client.spelling).status() == 200
   @terms.client = client
+  if @drawn_at is not none { @companies.push(client.company) }
 }
 
 // The server refuses a finding on a line that isn't picked, or after the report.
@@ -95,7 +101,7 @@ fn Attempt.examine(edit self, number: Int, shown: Shown) {
 
 fn expected_for(attempts: [Attempt], reported: Attempt) -> List<ListedDraw> {
   attempts
-    .filter(other => other.id != reported.id and other.terms.is_like(reported.terms))
+    .filter(other => other.id != reported.id and other.is_like(reported))
     .filter_map(other => ListedDraw {
       id: other.id,
       drawn_at: try other.drawn_at,
@@ -142,9 +148,9 @@ test "each report lists the draws that a plain model does, and then never change
     for name in ["ann", "pat", "sam"] { members[name] = sign_up(name) }
     for terms in audits { attempts.push(Attempt(terms, members)) }
 
-    // Each step begins by drawing its audit, and every audit is reported in the end.
+    // Each step but a correction begins by drawing its audit, and all are reported in the end.
     for (index, step) in steps + List.filled_by(6, i => (Which(5 - i), Step.issue)) {
-      attempts[index].draw()
+      if step is not :correct(_) { attempts[index].draw() }
       match step {
         :draw => {}
         :examine(number, shown) => attempts[index].examine(number, shown)

@@ -25,6 +25,17 @@ pub data Audit {
   opened_at: Moment,
   // The name that its report was issued with. It's none until a correction follows the report.
   reported_client: ClientName? = none,
+  // The names that were replaced after its draw, each in one spelling.
+  former_clients: List<ClientName> = [],
+}
+
+// The key of each name that it has had from its draw on.
+pub fn Audit.name_keys(self) -> Set<Text> {
+  claim every key: Text { result.has(key) == @is_known_as(key) }
+
+  var keys = Set.of([unicode.name_key(@client)])
+  for name in @former_clients { keys.add(unicode.name_key(name)) }
+  keys
 }
 
 pub fn Audit.client_in_report(self) -> ClientName { @reported_client else @client }
@@ -138,7 +149,13 @@ pub fn State.correct_client(edit self, id: Str, audit: Audit, client: ClientName
 
   if client == audit.client { return }
   reported_client = if @reports.has(id) { some(audit.client_in_report()) } else { none }
-  @audits.put(id, Private(id, Audit { ..audit, client, reported_client }))
+  var corrected = Audit { ..audit, client, reported_client }
+  replaced = unicode.name_key(audit.client)
+  if @samples.has(id) and audit.former_clients.all(name => unicode.name_key(name) != replaced) {
+    corrected.former_clients.push(audit.client)
+  }
+
+  @audits.put(id, Private(id, corrected))
 }
 
 pub fn State.discard_audit(edit self, id: Str) {
@@ -303,7 +320,8 @@ pub State is saved_state.Stored {
       "an audit's period and people never change",
       keeps_seats(before, after)
         and all_audit_edits(before, after, private_rows.read_as, (_, was, now) => {
-          Audit { ..now, client: was.client, reported_client: was.reported_client } == was
+          Audit { client, reported_client, former_clients, .. } = was
+          Audit { ..now, client, reported_client, former_clients } == was
         }),
     )
     proved require kept_terms
@@ -338,6 +356,17 @@ pub State is saved_state.Stored {
     )
 
     tx.guard_rule(
+      "an audit has at most ten names from its draw on",
+      all_audit_edits(
+        before,
+        after,
+        private_rows.read_as,
+        (_, _, now) => now.name_keys().size <= 10,
+      ),
+      message: "This audit has had too many names since its draw.",
+    )
+
+    tx.guard_rule(
       "an auditor has at most 1,000 audits",
       after.seats.count_by(it => it.auditor, tx.user_id) <= 1_000,
       message: "You have too many audits.",
@@ -363,6 +392,7 @@ pub State is saved_state.Stored {
       proved require corrections_keep_work(before, after)
       proved require draws_lay_every_line(before, after)
       proved require changes_hide_no_draw(before, after)
+      proved require former_names_were_held(before, after)
       proved require intervals_follow_terms(before, after)
       proved require assesses_findings(before, after)
       proved require only_errors_widen(before, after)

@@ -265,3 +265,22 @@ test "a report keeps the client's name that it was issued with" {
   // Nor can a name be set aside for a report that's still to come.
   expect refusal(drawn(), "ann", state => overwrite(edit state, again)) == rule
 }
+
+test "an audit has at most ten names from its draw on" {
+  nine = Audit { ..audit_of("Acme"), former_clients: List.filled_by(9, n => ClientName("N{n}")) }
+  var full = drawn()
+  overwrite(edit full, nine)
+  expect refusal(full, "ann", state => state.correct_client("a", nine, "n0")) is none
+  expect refusal(full, "ann", state => state.correct_client("a", nine, "N9"))
+    == "This audit has had too many names since its draw."
+}
+
+test "going back and forth between names doesn't make an audit's row grow" {
+  var state = drawn(), audit = audit_of("Acme")
+  for name in ["Zed", "ACME", "zed", "acme ", "Zed"] {
+    state.correct_client("a", audit, ClientName(name))
+    audit = state.audits.get("a")?.read(private_rows.read_as("a")) else panic("it was just saved")
+  }
+
+  expect audit.former_clients == ["Acme", "Zed"]
+}

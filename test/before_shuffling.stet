@@ -5,7 +5,9 @@ import exec
 import io
 import json { Json, RawJson }
 import web
-import ./served { Picks, log_in, missing, start }
+import ./served {
+  OtherDraw, Picks, correct, log_in, missing, open_audit, put, report_missing, start,
+}
 
 const old_data = embed "before_shuffling/"
 const old_replies: Str = embed "before_shuffling.txt"
@@ -56,6 +58,18 @@ fn check_picks_follow(api: web.Client, id: Str) {
   if picked(api, id) != hit.map(line => line.number) { panic("the picks don't follow") }
 }
 
+// The name that an old draw had at the upgrade still counts once it's replaced.
+fn check_renamed(api: web.Client, drawn: Str) {
+  correct(api, drawn, "Zed")
+  id = open_audit(api)
+  file = "document,activity,quantity,unit,from,to,factor\nbill,gas,1,kWh,2026-01-01,2026-01-31,1"
+  _ = api.request("/audits/{id}/inventory.csv", put("text/csv", file))
+  _ = api.post_json<Sample>("/audits/{id}/sample", `{"interval_kg":1}`)
+  if not report_missing(api, id).has(OtherDraw { id: drawn, errors: 2 }) {
+    panic("a new name hides an old draw")
+  }
+}
+
 fn main() {
   io.make_folders("data")
   for (name, bytes) in old_data { io.save("data/{name}", bytes) }
@@ -73,5 +87,6 @@ fn main() {
   server = start()
   check_unchanged(pat, reported.id)
   for audit in audits { check_picks_follow(pat, audit.id) }
+  check_renamed(ann, drawn.id)
   _ = exec.stop(server, :kill, 0s)
 }
