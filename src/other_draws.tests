@@ -141,6 +141,15 @@ test "a name that was replaced before the draw doesn't count" with scenarios {
   })
 }
 
+test "a Turkish name in capitals is the same name" with scenarios {
+  with_server(() => {
+    (ann, _) = (sign_up("ann"), sign_up("pat"))
+    first = drawn_line(ann, "Şişecam", 502)
+    expect other_draws_in(scenes.finish(ann, drawn_line(ann, "ŞİŞECAM", 503)))
+      == [listing(ann, first, errors: 0)]
+  })
+}
+
 test "a draw is listed if its period shares one day" with scenarios {
   with_server(() => {
     (ann, _) = (sign_up("ann"), sign_up("pat"))

@@ -2,7 +2,7 @@ import tasks
 import server/scenarios
 import ./evidence { Seen }
 import ./fixtures { entry, seen, supporting }
-import ./inventory { Entry }
+import ./inventory { Activity, Entry }
 import ./scenes { drawn_audit, is_refused, picked, with_server }
 
 test "the auditor works through the unexamined picks" with scenarios {
@@ -61,6 +61,28 @@ test "a no-break space after a line's unit is no error, and adds no lines" with 
     (ann, _, audit) = drawn_audit([Entry { ..entry(100), unit: "litre\u{a0}" }, entry(0)])
     recorded = scenes.record(ann, audit, 1, :seen(seen(100)))
     expect recorded.json_at("finding.faults") == "[]" and recorded.int_at("extra_lines.size") == 0
+  })
+}
+
+test "an error adds the lines of a Turkish activity in capitals, but an accent counts"
+    with scenarios {
+  with_server(() => {
+    (activity, other, extra): (Activity, Activity, List<Int>) =
+      each(("Elektrik", "ELEKTRİK", [2, 3, 4]), ("Isı", "ISI", [2, 3, 4]), ("Emile", "Émile", []))
+    lines = [entry(1_000, activity)] + List.filled(3, entry(0, other))
+    (ann, _, audit) = scenes.planned_audit(lines, `{"interval_kg":1000}`)
+    _ = scenes.record(ann, audit, 1, :missing)
+    expect picked(ann, audit, "extra") == extra
+  })
+}
+
+test "a unit's accent counts, but not how it was typed" with scenarios {
+  with_server(() => {
+    (ann, _, audit) = drawn_audit([Entry { ..entry(100), unit: "unite\u{301}" }, entry(0)])
+    agrees = scenes.record(ann, audit, 1, :seen(Seen { ..seen(100), unit: "unit\u{e9}" }))
+    expect agrees.json_at("finding.faults") == "[]" and agrees.int_at("extra_lines.size") == 0
+    differs = scenes.record(ann, audit, 1, :seen(Seen { ..seen(100), unit: "unite" }))
+    expect differs.json_at("finding.faults") == `["unit"]`
   })
 }
 
