@@ -38,9 +38,10 @@ None.
 - Lines are similar if they have the same activity. An error adds the three largest similar lines
   that aren't picked yet, also when it's in an extra line. Of two of the same size, the one with
   the lower number is picked first.
-- Activities are the same if they differ only in case or in spaces around them. So are units, even
-  `Mg` and `mg`, but there the case of a letter outside ASCII counts.
-- Clients' names are compared as activities are, so an accent counts, but not how it was typed.
+- In activities and clients' names, a dot above an i never counts, even beside another accent.
+- In a unit, a letter with an accent is outside ASCII however it was typed, so `UNITÉ` isn't `unité`.
+  Signs that Unicode takes for a letter, such as those for the ohm and the kelvin, are that letter.
+- An inventory's similar lines are settled when it's loaded, so an older one may tell `i` from `İ`.
 - A correction of the name is saved as typed, even if it differs only in case or spaces. A bad one
   gets its 400 before any 403 or 404.
 - The name at the draw is the first of an audit's ten. They go on counting after its report, and

@@ -133,6 +133,15 @@ Even when the verdict is `acceptable`:
 - **A draw from before lines were shuffled laid them as they're listed,** as its offsets show. It
   can miss an error that recurs by site or by month far more often than its confidence allows.
 
+## Spellings
+
+Two activities, or two clients' names, are the same if they differ only in case, in spaces around
+them or in how an accent was typed. `i`, `I`, `İ` and `ı` count as one letter. The accent itself
+counts, and so do spaces inside a name and invisible characters.
+
+Units are compared in the same way, so `Mg` is the same as `mg`, except that the case of a letter
+outside ASCII counts, and `İ` and `ı` are letters of their own.
+
 ## Other draws
 
 An auditor may start an audit again, as when a client restates its inventory. But she could also do
@@ -143,7 +152,7 @@ tries. It lists every other audit for which all of these are true when the repor
 - It has the same auditor and the same partner.
 - Its reporting period shares at least one day with this one's.
 - The two share a client's name, or their inventories claim exactly the same kilograms. Every name
-  that an audit has had from its draw on counts, and case and spaces around it don't.
+  that an audit has had from its draw on counts, and they're compared as "Spellings" says.
 
 Each item has that audit's `id`, its sample's `drawn_at`, and `errors`, which is how many of its
 picked lines, of any kind, have an error as their latest finding. A pick that was never examined
@@ -186,8 +195,7 @@ an empty folder. Three things are only tested, for all of the rules below:
 
 - Reading requests and writing replies, which includes working out a report's `net_kg`.
 - That a valid request is accepted.
-- Which spellings count as the same activity, client or unit. NOTES.md has the rules, by which `Mg`
-  is the same as `mg`, and REVIEWS.md has cases that go wrong.
+- Which spellings count as the same activity, client or unit.
 
 **The sample**
 

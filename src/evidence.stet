@@ -72,7 +72,8 @@ spec fn confirms(seen: Seen, line: Line, reporting: Period) -> Bool {
 }
 
 spec fn confirms_unit(seen: Seen, line: Line) -> Bool {
-  unicode.trim(seen.unit).equals_no_case_ascii(unicode.trim(line.entry.unit))
+  unicode.nfc(unicode.trim(seen.unit))
+    .equals_no_case_ascii(unicode.nfc(unicode.trim(line.entry.unit)))
 }
 
 spec fn confirms_period(seen: Seen, line: Line, reporting: Period) -> Bool {
@@ -87,14 +88,14 @@ fn faults_in(line: Line, seen: Seen, reporting: Period) -> List<Fault> {
 
   var faults = List<Fault>()
   if seen.quantity != claimed.quantity { faults.push(:quantity) }
-  if not unicode.trim(seen.unit).equals_no_case_ascii(unicode.trim(claimed.unit)) {
-    faults.push(:unit)
-  }
-
+  if not plain_unit(seen.unit).equals_no_case_ascii(plain_unit(claimed.unit)) { faults.push(:unit) }
   if seen.period != claimed.period or not is_in_period { faults.push(:period) }
   if seen.factor != claimed.factor { faults.push(:factor) }
   faults
 }
+
+// It has no spaces around it, and each accent is typed in one way.
+fn plain_unit(unit: Unit) -> Text { unicode.nfc(unicode.trim(unit)) }
 
 // Spreads `whole` evenly over the days that it covers, and keeps those in the reporting period.
 fn share_within(whole: Emissions, covered: Period, reporting: Period) -> Emissions {

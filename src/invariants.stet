@@ -285,7 +285,7 @@ pub spec fn Audit.is_known_as(self, key: Text) -> Bool {
 
 // A rule's calls have to return, and the prover doesn't know that `name_key` does.
 spec fn has_key(name: ClientName, key: Text) -> Bool {
-  if unicode.name_key(name) returns found { found == key }
+  if spelling.name_key(name) returns found { found == key }
 }
 
 // This audit's auditor is the other's auditor, and its partner is the other's partner.

@@ -1,10 +1,10 @@
 // A client's inventory, with the lines' claimed kilograms laid end to end.
 import error
 import json { Json }
-import unicode
 import server/store
 import ./emissions { Document, Emissions, Factor, Kg, Quantity, Unit }
 import ./period { Period }
+import ./spelling
 
 const max_lines = 50_000
 
@@ -65,7 +65,7 @@ pub fn Inventory.of(entries: [Entry]) -> Inventory {
   }
 
   claim if succeeds {
-    every line in result.lines { line.group == unicode.name_key(line.entry.activity) }
+    every line in result.lines { line.group == spelling.name_key(line.entry.activity) }
   }
 
   var lines = List<Line>(), total: Emissions = 0
@@ -73,7 +73,7 @@ pub fn Inventory.of(entries: [Entry]) -> Inventory {
     invariant lines.size == index and is_end_to_end(lines, total)
 
     claimed = emissions.emissions_of(entry.quantity, entry.factor) else fail TooLarge { index }
-    lines.push(Line { entry, group: unicode.name_key(entry.activity), claimed, offset: total })
+    lines.push(Line { entry, group: spelling.name_key(entry.activity), claimed, offset: total })
     total = Emissions.of(total + claimed) else fail TooLarge { index }
   }
 

@@ -1,4 +1,5 @@
 // Tries every two spellings wherever the server compares what people have typed.
+import unicode
 import ./emissions { Unit }
 import ./evidence { Seen }
 import ./fixtures { entry, seen, year }
@@ -73,4 +74,11 @@ test "two words are the same just when their letters are" (before: u8, after: u8
       expect units_agree(word, padded) == (one.in_units == other.in_units)
     }
   }
+}
+
+test "names that differ only in case, spaces around them or typing still have one key" (
+  name: Text,
+) {
+  expect name_key(unicode.name_key(name)) == name_key(name)
+  expect name_key(unicode.nfd(" {name} ")) == name_key(name)
 }

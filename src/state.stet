@@ -2,7 +2,6 @@
 part invariants
 
 import error
-import unicode
 import server/private_rows { Private, Reader }
 import server/saved_state { Tx }
 import server/store
@@ -12,6 +11,7 @@ import ./period { Period }
 import ./planning { Terms }
 import ./report { OtherDraw, Outcome, Report }
 import ./sampling { Pick, Plan, Selection }
+import ./spelling
 import ./widening
 
 pub type ClientName = Text where 1 <= it.size <= 200 and not it.is_blank()
@@ -33,8 +33,8 @@ pub data Audit {
 pub fn Audit.name_keys(self) -> Set<Text> {
   claim every key: Text { result.has(key) == @is_known_as(key) }
 
-  var keys = Set.of([unicode.name_key(@client)])
-  for name in @former_clients { keys.add(unicode.name_key(name)) }
+  var keys = Set.of([spelling.name_key(@client)])
+  for name in @former_clients { keys.add(spelling.name_key(name)) }
   keys
 }
 
@@ -150,8 +150,8 @@ pub fn State.correct_client(edit self, id: Str, audit: Audit, client: ClientName
   if client == audit.client { return }
   reported_client = if @reports.has(id) { some(audit.client_in_report()) } else { none }
   var corrected = Audit { ..audit, client, reported_client }
-  replaced = unicode.name_key(audit.client)
-  if @samples.has(id) and audit.former_clients.all(name => unicode.name_key(name) != replaced) {
+  replaced = spelling.name_key(audit.client)
+  if @samples.has(id) and audit.former_clients.all(name => spelling.name_key(name) != replaced) {
     corrected.former_clients.push(audit.client)
   }
 
