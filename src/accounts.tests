@@ -1,0 +1,24 @@
+import json
+import server/scenarios { Reply, anonymous }
+import ./scenes { is_refused, sign_up, terms, with_server }
+
+fn send_login(path: Str, name: Str) -> Reply {
+  anonymous()
+    .post(path, json.object().put("name", name).put("password", "a long password").finish())
+}
+
+test "a name with an @ can't sign up, and one with a dot can be a partner" with scenarios {
+  with_server(() => {
+    for name in ["pat@firm.example", "pat@firm", "@pat", "pat@"] {
+      refused = send_login("/join", name)
+      expect is_refused(refused, 400, "bad_name") and refused.text_at("message").contains("@")
+      expect send_login("/login", name).status() == 401
+    }
+
+    by_form = anonymous().post("/join", "name=pat%40firm&password=a+long+password", :form)
+    expect is_refused(by_form, 400, "bad_name")
+
+    expect send_login("/join", "pat.smith").status() == 200
+    expect sign_up("ann").post("/audits", terms("Acme", "pat.smith")).status() == 201
+  })
+}
