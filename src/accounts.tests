@@ -1,5 +1,5 @@
 import json
-import server/scenarios { Reply, anonymous }
+import server/scenarios { Reply, anonymous, as_user }
 import ./scenes { is_refused, sign_up, terms, with_server }
 
 fn send_login(path: Str, name: Str) -> Reply {
@@ -20,5 +20,23 @@ test "a name with an @ can't sign up, and one with a dot can be a partner" with 
 
     expect send_login("/join", "pat.smith").status() == 200
     expect sign_up("ann").post("/audits", terms("Acme", "pat.smith")).status() == 201
+  })
+}
+
+test "whoever can sign up can be named as a partner, and then sees the audit" (other: Char)
+    with scenarios {
+  set_time_limit(120s)
+  parts: List<Text> = ["", "pat", "@", ".", "{other}"]
+  names = Set.of(parts.flat_map(a => parts.flat_map(b => parts.map(c => "{a}{b}{c}"))))
+  with_server(() => {
+    ann = sign_up("the.auditor")
+    for name in names {
+      joined = send_login("/join", name)
+      opened = ann.post("/audits", terms("Acme", name))
+      expect (joined.status(), opened.status()) is (200, 201) | (400, 400)
+      if joined.status() == 200 {
+        expect as_user("partner").with_login(joined).get("/audits").int_at("items.size") == 1
+      }
+    }
   })
 }
