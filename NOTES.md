@@ -66,6 +66,7 @@ None.
 - The projection isn't capped, so it can be more than the small lines claim. The report gives what
   they claim beside it.
 - Anyone who can reach the server may sign up, since it's for a firm's private network.
+- An older account that's named by an address can log in and audit, but can't be named as a partner.
 - The partner is another member, and can follow the audit from the start. Neither of them can be
   replaced, and accounts can't be deleted.
 - An audit can't be discarded after its draw, so a partner sees every draw that names them.

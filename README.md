@@ -16,8 +16,9 @@ reach it.
 
 ## An audit, from start to finish
 
-The auditor and the partner each have an account. The auditor opens an audit that names the partner,
-and loads the client's inventory.
+The auditor and the partner each have an account. A new account's name can't have `@` anywhere in
+it, since the service can't confirm an address, and one that does gets 400. The auditor opens an
+audit that names the partner, and loads the client's inventory.
 
 ```sh
 api=http://127.0.0.1:8080
@@ -278,6 +279,7 @@ A line has at most 100 findings, an audit at most ten names from its draw on, an
 - That each R is the Poisson limit for its confidence, and that on two inventories with a material
   error, one of them listed by site, at most 5% of draws at 95 are called `acceptable`.
 - Which spellings count as the same activity, client or unit.
+- That whoever can sign up can be named as a partner.
 - That outsiders can't see the picks, or tell that an audit was drawn, found an error or was
   reported.
 - Races, crashes, an inventory of 50,000 lines, and a report that lists 999 other draws.

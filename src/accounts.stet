@@ -1,4 +1,5 @@
 // Signing up and logging in. An account can't be deleted, since audits name their people.
+import error
 import server/http { Anyone, NoLimit, Request, Response, SignedIn }
 import server/members
 import server/verbs { Verbs }
@@ -16,6 +17,13 @@ pub fn add_routes(edit router: http.Router<Text>) {
 
 // server/members limits these two itself.
 fn join(_: Anyone<NoLimit>, request: Request) -> Response {
+  // The library won't find a member by an address until it's confirmed, so no audit could name her.
+  error.check(
+    not members.login_in(request, "name").name.has('@'),
+    "A name can't have an @ in it, since this service can't confirm an email address.",
+    code: "bad_name",
+  )
+
   members.sign_up_by_name(request, database)
 }
 

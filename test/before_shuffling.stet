@@ -1,6 +1,7 @@
 // Starts the built server on data from before draws were shuffled. That server wrote
 // before_shuffling/, and the paths and replies in before_shuffling.txt. Ann has three audits of
 // "Acme", each with four lines of 500 kg: one reported, one drawn at 1,000 kg, and one only loaded.
+// A member who signed up as pat@firm.example has loaded one too.
 import exec
 import io
 import json { Json, RawJson }
@@ -70,6 +71,14 @@ fn check_renamed(api: web.Client, drawn: Str) {
   }
 }
 
+fn check_old_address() {
+  api = log_in("pat@firm.example")
+  [own] = api.get_json<Audits>("/audits").items else panic("an old account's audit is lost")
+  _ = api.post_json<Sample>("/audits/{own.id}/sample", `{"interval_kg":1000}`)
+  finish(api, own.id)
+  _ = open_audit(api)
+}
+
 fn main() {
   io.make_folders("data")
   for (name, bytes) in old_data { io.save("data/{name}", bytes) }
@@ -88,5 +97,6 @@ fn main() {
   check_unchanged(pat, reported.id)
   for audit in audits { check_picks_follow(pat, audit.id) }
   check_renamed(ann, drawn.id)
+  check_old_address()
   _ = exec.stop(server, :kill, 0s)
 }
