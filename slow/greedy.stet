@@ -4,49 +4,14 @@ import exec
 import json { RawJson }
 import tasks
 import web
-import /test/served { missing, open_audit, post, put, report_missing, sign_up, start, terms }
-
-// A limit of her own is a 409. A full server gives a 5xx.
-fn is_saved(api: web.Client, path: Url, request: web.Request) -> Bool {
-  match api.send(path, request).status() else panic("the server didn't answer") {
-    200 | 201 => true
-    409 => false
-    else => panic("a write got an unexpected status")
-  }
-}
-
-fn load(api: web.Client, id: Str, lines: Size) -> Bool {
-  // This character takes three times as much room in a line's group.
-  activity = "\u{1d160}".repeat(25)
-  row = "{"d".repeat(200)},{activity},1,{"u".repeat(40)},2026-01-01,2026-01-31,1\n"
-  file = "document,activity,quantity,unit,from,to,factor\n" + row.repeat(lines)
-  is_saved(api, "/audits/{id}/inventory.csv", put("text/csv", file))
-}
-
-// Every line is picked. Returns none if the inventory is refused.
-fn drawn_audit(api: web.Client, lines: Size) -> Text? {
-  id = open_audit(api)
-  if not load(api, id, lines) { return none }
-
-  // These terms give an interval of 1 kg, and take more room than giving that would.
-  body = `{"materiality_kg":4.6,"confidence":95,"expected_kg":1,"trivial_kg":0.46}`
-  _ = api.post_json<RawJson>("/audits/{id}/sample", body)
-  id
-}
+import /test/served { missing, post, report_missing, sign_up, terms }
+import ./largest { drawn_audit, finding, is_saved, start_with_2_gb }
 
 // Returns false if the line can't even have one.
 fn fill_with_findings(api: web.Client, id: Str, number: Int) -> Bool {
-  evidence = json.object()
-    .put("status", "seen")
-    .put("document", "d".repeat(200))
-    .put("quantity", 1)
-    .put("unit", "u".repeat(40))
-    .object("period", json.object().put("from", "2026-01-01").put("to", "2026-01-31"))
-    .put("factor", 1)
-  finding = json.object().object("evidence", evidence).put("note", "n".repeat(2_000)).finish()
-
+  body = finding()
   var has_any = false
-  while is_saved(api, "/audits/{id}/picks/{number}/findings", post(finding)) { has_any = true }
+  while is_saved(api, "/audits/{id}/picks/{number}/findings", post(body)) { has_any = true }
   has_any
 }
 
@@ -75,7 +40,7 @@ fn store_everything(api: web.Client) {
 }
 
 fn main() {
-  server = start([exec.EnvVar { name: "STET_MEMORY", value: "2G" }])
+  server = start_with_2_gb()
   (ann, eve, _) = (sign_up("ann"), sign_up("eve"), sign_up("pat"))
   store_everything(eve)
 
