@@ -1,0 +1,113 @@
+// What a write with an Idempotency-Key leaves in the store, and what its repeat gets.
+import json
+import server/scenarios { Call, Reply, TestClient, start }
+import ./emissions { Document, Unit }
+import ./evidence { Evidence, Seen }
+import ./fixtures { entry, seen }
+import ./inventory { Activity, Entry }
+import ./scenes { sign_up, terms, with_server }
+
+// The library's own tables, whose rows no quota in `State.rules` counts.
+fn uncounted_bytes() -> Int {
+  scenarios.stored_rows()
+    .filter(row => row.table.starts_with("kit_"))
+    .sum(row => row.key.size + row.value.size)
+}
+
+type Session { auditor: TestClient, sent: List<(Call, Reply)> = [], routes: Set<Text> = Set() }
+
+fn Session.write(edit self, route: Str, id: Str, body: Str) -> Reply {
+  (method, pattern) = route.cut(' ')
+  path = (pattern else panic("a route has a path")).replace(":id", id).replace(":number", "1")
+  call = @auditor.with_header("idempotency-key", "{@sent.size}".pad_start(255, 'k'))
+    .new_request(method, path, body, if route.ends_with(".csv") { :text } else { :json })
+
+  before = uncounted_bytes()
+  reply = call.send()
+  expect reply.status() is 200 | 201 | 204
+
+  // This counts a row as JSON, which is more than it takes in memory.
+  expect uncounted_bytes() - before <= 3_000
+  @sent.push((call, reply))
+  @routes.add(route)
+  reply
+}
+
+// As many of the character as fit in this many bytes, after a letter.
+fn longest(filler: Char, bytes: Int) -> Text {
+  "x" + "{filler}".repeat((bytes - 1) / filler.utf8_size())
+}
+
+fn write_largest(edit session: Session, filler: Char) {
+  opening = terms(longest(filler, 200), "pat")
+  _ = session.write(
+    "DELETE /audits/:id",
+    session.write("POST /audits", "", opening).text_at("id"),
+    "",
+  )
+
+  id = session.write("POST /audits", "", opening).text_at("id")
+  _ = session.write("PATCH /audits/:id", id, json.object().put("client", "y").finish())
+  _ = session.write(
+    "PATCH /audits/:id",
+    id,
+    json.object().put("client", longest(filler, 200)).finish(),
+  )
+  _ = session.write(
+    "PUT /audits/:id/inventory.csv",
+    id,
+    "document,activity,quantity,unit,from,to,factor",
+  )
+
+  // An error in the first line adds the other three.
+  (document, unit) = (Document(longest(filler, 200)), Unit(longest(filler, 40)))
+  lines =
+    [100, 0, 0, 0].map(kg => Entry { ..entry(kg, Activity(longest(filler, 100))), document, unit })
+  _ = session.write("PUT /audits/:id/inventory", id, json.object().put("lines", lines).finish())
+  _ = session.write("POST /audits/:id/sample", id, scenes.usual_terms)
+  for kg in [99, 98] {
+    evidence = Evidence.seen(Seen { ..seen(kg), document, unit })
+    finding = json.object().put("evidence", evidence).put("note", longest(filler, 2_000)).finish()
+    _ = session.write("POST /audits/:id/picks/:number/findings", id, finding)
+  }
+
+  for number in 2..=4 {
+    _ = scenes.record(session.auditor, "/audits/{id}", number, :missing)
+  }
+
+  _ = session.write("POST /audits/:id/report", id, "")
+  _ = scenes.correct(session.auditor, "/audits/{id}", "Zed")
+}
+
+test "whatever is written, its key takes little room, and a repeat gets the first reply" (
+  drawn: Char,
+) with scenarios {
+  set_time_limit(120s)
+  with_server(() => {
+    (ann, _) = (sign_up("ann"), sign_up("pat"))
+
+    // Each report lists these.
+    for _ in 0..40 {
+      _ = scenes.draw(ann, scenes.open_loaded(ann, [entry(100)]), 100)
+    }
+
+    // No character takes more room in a reply than U+0001.
+    var session = Session { auditor: ann }
+    for filler in [drawn, '\u{1}'] { write_largest(edit session, filler) }
+    for (method, pattern) in scenarios.served_routes() {
+      if method != "GET" and pattern is not "/join" | "/login" | "/logout" {
+        expect session.routes.has("{method} {pattern}")
+      }
+    }
+
+    start([])
+    rows = scenarios.stored_rows()
+    for (call, first) in session.sent {
+      again = call.send()
+      expect (again.status(), again.body) == (first.status(), first.body)
+      expect again.header("x-already-done") == "1"
+    }
+
+    expect scenarios.stored_rows() == rows
+  })
+}
