@@ -24,6 +24,7 @@ None.
 14. A correction of the name leaves the audit's period, people, stage, inventory, sample, picks and
     findings as they were.
 15. No correction of a name after a draw keeps that draw out of a report that would have listed it.
+16. Nothing that one member stores stops another from saving, on a server with 2 GB.
 
 ## Other rules
 - A line claims its quantity times its factor. A total of the client's own isn't read, so compare it

@@ -11,8 +11,8 @@ kilograms of CO2e in place of money.
 
 It listens on `HOST` and `PORT` (127.0.0.1 and 8080), and keeps its data in the folder `DATA` (data).
 It's for a firm's private network. Anyone who can reach it can sign up. All of its data is also in
-memory, where one account can take up to about 1.3 GB, so keep it where only people you trust can
-reach it.
+memory, where one account's rows and keys can take up to 1.3 GB, and uploads take more while they're
+under way. So keep it where only people you trust can reach it.
 
 ## An audit, from start to finish
 
@@ -186,7 +186,10 @@ name and another total. It also misses a name that was replaced before the servi
 | `GET /healthz` | Says that the server is up |
 
 Only the auditor writes. A list has `items` and `next`, which you pass back as `from`, and takes a
-`limit` of up to 1,000. A write that repeats an `Idempotency-Key` header is done once.
+`limit` of up to 1,000.
+
+A write that repeats an `Idempotency-Key` header within a day is done once, and gets the first
+reply. A member may use 120,000 keys in a day, and a write with one more gets 429.
 
 ## What's proved
 
@@ -287,5 +290,7 @@ A line has at most 100 findings, an audit at most ten names from its draw on, an
   `null`s, and that a draw from before terms works as it did.
 - That a draw from before lines were shuffled reads as it did, and can be finished.
 - That an audit from before there were corrections can be corrected, and its report stays the same.
-- That one member can't fill a server with 2 GB. That's slow/greedy.stet, which is run by hand.
-  It sends no `Idempotency-Key`, and REVIEWS.md has a case with keys that does fill the server.
+- That a repeat of each write gets the first reply, and that its key takes little room.
+- That one member can't fill a server with 2 GB, even with all of her keys, and that another can
+  then record 100,000 findings with theirs. That's slow/greedy.stet and slow/keys.stet, which are
+  run by hand. The 1.3 GB is a little over what the first was measured to take.

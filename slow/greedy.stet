@@ -1,10 +1,10 @@
-// One member fills every table with the largest rows, until she's refused. A server with 2 GB has
-// to have room for all of that, and for another auditor's work.
+// One member uses all of her keys and fills every table with the largest rows, until she's refused.
+// A server with 2 GB has to have room for all of that, and for another auditor's work.
 import exec
 import json { RawJson }
 import tasks
 import web
-import /test/served { missing, post, report_missing, sign_up, terms }
+import /test/served { correct, missing, open_audit, post, report_missing, sign_up, terms }
 import ./largest { drawn_audit, finding, is_saved, start_with_2_gb }
 
 // Returns false if the line can't even have one.
@@ -15,9 +15,31 @@ fn fill_with_findings(api: web.Client, id: Str, number: Int) -> Bool {
   has_any
 }
 
+// These names are the slowest to compare.
+fn use_every_name(api: web.Client, id: Str) {
+  for n in 1..=9 { correct(api, id, "{n}{"İ".repeat(99)}") }
+}
+
+// No reply that a key keeps is longer than this correction's.
+fn use_every_key(api: web.Client) {
+  id = open_audit(api)
+  body = json.object().put("client", "\u{1}".repeat(200)).finish()
+  _ = tasks.map_index(32, task => {
+    var n = 0
+    while is_saved(api, "/audits/{id}", web.Request {
+      ..post(body),
+      method: "PATCH",
+      headers: [("idempotency-key", "{task}.{n}")],
+    }) {
+      n += 1
+    }
+  })
+}
+
 // She keeps back a line and a finding for each of her last audits, so that their reports can list
 // all of her draws. Those come last, since each write takes longer once she has many audits.
 fn store_everything(api: web.Client) {
+  use_every_key(api)
   id = drawn_audit(api, 49_000) else panic("a large inventory was refused")
   while drawn_audit(api, 50_000) is not none {}
 
@@ -26,12 +48,13 @@ fn store_everything(api: web.Client) {
   })
 
   var small = List<Text>()
-  for _ in 0..989 {
+  for _ in 0..988 {
     small.push(drawn_audit(api, 1) else panic("one line was refused"))
   }
 
+  for audit in small { use_every_name(api, audit) }
   for audit in small {
-    if report_missing(api, audit).size != 998 { panic("a report doesn't list every other draw") }
+    if report_missing(api, audit).size != 997 { panic("a report doesn't list every other draw") }
   }
 
   var number = 991
@@ -41,7 +64,7 @@ fn store_everything(api: web.Client) {
 
 fn main() {
   server = start_with_2_gb()
-  (ann, eve, _) = (sign_up("ann"), sign_up("eve"), sign_up("pat"))
+  (ann, eve, _) = (sign_up("ann"), sign_up("\"".repeat(64)), sign_up("pat"))
   store_everything(eve)
 
   id = drawn_audit(ann, 1) else panic("another auditor's inventory was refused")

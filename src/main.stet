@@ -14,6 +14,7 @@ import ./accounts
 import ./audits
 import ./inventory_routes
 import ./pick_routes
+import ./repeats
 import ./report_routes
 import ./sample_routes
 import ./state { database }
@@ -56,6 +57,7 @@ fn main() {
 
   http_config = http.Config {
     max_body: 65_536,
+    max_kept_response: repeats.max_kept_reply,
     // Any write may have to help the store rewrite its journal, which it does a row at a time. The
     // largest inventory is a row that can take longer than the usual 250 ms.
     cpu: 2s,
@@ -64,7 +66,8 @@ fn main() {
 
   // Check the settings first, since opening the data may upgrade it, and that can't be undone.
   http_config.validate(host)
-  with saved_state.Store = database.open() {
+  options = saved_state.Options { max_idempotency_keys_per_caller: repeats.max_keys_per_member }
+  with saved_state.Store = database.open(options) {
     cores.each(config.core_count(port), _ => {
       http.serve(
         host,

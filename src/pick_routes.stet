@@ -10,6 +10,7 @@ import ./evidence { Evidence, Fault }
 import ./inventory { Inventory, Line, LineNumber }
 import ./inventory_routes { LineView, line_view }
 import ./paging { Page, PageQuery, PageSize }
+import ./repeats
 import ./sampling { Pick }
 import ./state { Finding, Note, Sample, State, database }
 import ./widening
@@ -107,6 +108,10 @@ fn picked_index(state: State, viewer: Viewer, number: LineNumber) -> Size {
 data NewFinding is Json { evidence: Evidence, note: Note = "" }
 data Recorded is Json { finding: FindingView, extra_lines: List<LineView> }
 
+// What a key keeps of that reply: which of the line's findings it was, and the extra lines'
+// indexes.
+data Receipt is Json { revision: Int, extra: List<Size> }
+
 fn record(
   caller: SignedIn<Text>,
   request: Request,
@@ -114,7 +119,7 @@ fn record(
   number: LineNumber,
   new: NewFinding,
 ) -> Response {
-  database.write(request, caller, (state, tx) => {
+  kept = database.write(request, caller, (state, tx) => {
     auditor = access.auditor_for(state, tx, id)
     state.check_stage(id, :testing)
     index = picked_index(state, auditor, number)
@@ -129,11 +134,25 @@ fn record(
     sample = auditor.sample(state) else panic("an audit in testing has a sample")
     widens = widening.is_needed(pick, laid.lines[index].claimed, assessment, sample.terms)
     extra = if widens { state.widen(id, laid, index) } else { [] }
-    Created(Recorded {
-      finding: finding_view(laid.lines[index], finding),
-      extra_lines: extra.map(added => line_view(laid, sample, added)),
-    }).respond()
+    Created(Receipt { revision: state.findings.count_under((id, index)), extra }).respond()
   })
+
+  // An earlier release's key has the whole reply.
+  body = kept.bytes()?.utf8() else panic("a finding's write returns JSON")
+  receipt = json.try_decode<Receipt>(body) else return kept
+  saved = database.state()
+  shown = recorded(saved, access.viewer_for(saved, caller, id), inventory.index_of(number), receipt)
+  repeats.in_place_of(kept, Created(shown).respond())
+}
+
+fn recorded(state: State, viewer: Viewer, index: Size, receipt: Receipt) -> Recorded {
+  (laid, sample) = (viewer.inventory(state), viewer.sample(state))
+  stored = state.findings.get((viewer.audit_id(), index, receipt.revision))
+    else panic("no finding is ever lost")
+  Recorded {
+    finding: finding_view(laid.lines[index], viewer.open(stored)),
+    extra_lines: receipt.extra.map(added => line_view(laid, sample, added)),
+  }
 }
 
 // A line's findings, oldest first. The last is the one that counts.

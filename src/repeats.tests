@@ -1,5 +1,6 @@
 // What a write with an Idempotency-Key leaves in the store, and what its repeat gets.
 import json
+import tasks
 import server/scenarios { Call, Reply, TestClient, start }
 import ./emissions { Document, Unit }
 import ./evidence { Evidence, Seen }
@@ -109,5 +110,31 @@ test "whatever is written, its key takes little room, and a repeat gets the firs
     }
 
     expect scenarios.stored_rows() == rows
+  })
+}
+
+test "a key can't be used again for another finding or report" with scenarios {
+  with_server(() => {
+    (ann, _, audit) = scenes.drawn_audit([entry(100), entry(100)])
+    keyed = ann.with_header("idempotency-key", "k")
+    expect scenes.record(keyed, audit, 1, :missing).status() == 201
+    expect scenes.is_refused(scenes.record(keyed, audit, 2, :missing), 409, "key_reused")
+    expect scenes.is_refused(keyed.post("{audit}/report", ""), 409, "key_reused")
+  })
+}
+
+test "repeats that race each get the one finding, and the one report" with scenarios {
+  with_server(() => {
+    (ann, _, audit) = scenes.drawn_audit([entry(100)])
+    (finding, report) =
+      (ann.with_header("idempotency-key", "f"), ann.with_header("idempotency-key", "r"))
+    replies = simulate(only: [], () => tasks.map_index(3, _ => {
+      [scenes.record(finding, audit, 1, :missing), report.post("{audit}/report", "")].map(
+        reply => (reply.status(), reply.body)
+      )
+    }))
+
+    expect replies.all(pair => pair == replies[0] and pair.all(((status, _)) => status == 201))
+    expect ann.get("{audit}/picks/1/findings").int_at("items.size") == 1
   })
 }

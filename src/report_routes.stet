@@ -11,6 +11,7 @@ import ./emissions { Emissions }
 import ./inventory { Inventory }
 import ./misstatements { Misstatement }
 import ./other_draws
+import ./repeats
 import ./report { OtherDraw, Outcome, Report, Tally }
 import ./sample_routes { SampleView }
 import ./state { State, database }
@@ -21,12 +22,15 @@ pub fn add_routes(edit router: http.Router<Text>) {
 }
 
 fn issue(caller: SignedIn<Text>, request: Request, id: Str) -> Response {
-  database.write(request, caller, (state, tx) => {
+  kept = database.write(request, caller, (state, tx) => {
     auditor = access.auditor_for(state, tx, id)
     state.check_stage(id, :testing)
     state.add_report(id, compile(state, tx, auditor))
-    Created(view(state, auditor)).respond()
+    http.empty(201)
   })
+
+  saved = database.state()
+  repeats.in_place_of(kept, Created(view(saved, access.viewer_for(saved, caller, id))).respond())
 }
 
 fn compile(state: State, tx: Tx, viewer: Viewer) -> Report {
