@@ -15,7 +15,6 @@ fn fill_with_findings(api: web.Client, id: Str, number: Int) -> Bool {
   has_any
 }
 
-// These names are the slowest to compare.
 fn use_every_name(api: web.Client, id: Str) {
   for n in 1..=9 { correct(api, id, "{n}{"İ".repeat(99)}") }
 }

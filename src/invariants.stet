@@ -275,11 +275,11 @@ pub spec fn State.subjects_match(self, id: AuditId, other: AuditId) -> Bool {
       or (@inventory_of(id)?.total else 0) == (@inventory_of(other)?.total else 0))
 }
 
-spec fn clients_match(one: Audit, other: Audit) -> Bool {
+pub spec fn clients_match(one: Audit, other: Audit) -> Bool {
   any key: Text { one.is_known_as(key) and other.is_known_as(key) }
 }
 
-pub spec fn Audit.is_known_as(self, key: Text) -> Bool {
+spec fn Audit.is_known_as(self, key: Text) -> Bool {
   has_key(@client, key) or any name in @former_clients { has_key(name, key) }
 }
 

@@ -68,8 +68,8 @@ fn is_same_subject(state: State, one: Viewer, other: Viewer) -> Bool {
 
   (ours, theirs) = (one.audit(state), other.audit(state))
   ours.period.days_within(theirs.period) > 0
-    and (ours.name_keys().has_any(theirs.name_keys())
-      or one.inventory(state).total == other.inventory(state).total)
+    and (one.inventory(state).total == other.inventory(state).total
+      or ours.shares_name_with(theirs))
 }
 
 // It goes through the findings and not the picks, of which an auditor may have five times as many.

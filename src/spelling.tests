@@ -48,14 +48,14 @@ fn are_similar(one: Str, other: Str) -> Bool {
   widening.extra_lines(laid, 0, Set.of([0])) == [1]
 }
 
-fn client_keys(name: Str) -> Set<Text> {
+fn audit_of(name: Str) -> Audit {
   Audit {
     client: ClientName(name),
     period: year(),
     auditor: "ann",
     partner: "pat",
     opened_at: Moment.epoch(),
-  }.name_keys()
+  }
 }
 
 fn units_agree(one: Str, other: Str) -> Bool {
@@ -70,7 +70,7 @@ test "two words are the same just when their letters are" (before: u8, after: u8
     for other in all {
       (word, padded) = ("k{first}{one.text}{last}t", " K{first}{other.text}{last}T\u{a0}")
       expect are_similar(word, padded) == (one.in_names == other.in_names)
-      expect (client_keys(word) == client_keys(padded)) == (one.in_names == other.in_names)
+      expect audit_of(word).shares_name_with(audit_of(padded)) == (one.in_names == other.in_names)
       expect units_agree(word, padded) == (one.in_units == other.in_units)
     }
   }

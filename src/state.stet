@@ -30,12 +30,18 @@ pub data Audit {
 }
 
 // The key of each name that it has had from its draw on.
-pub fn Audit.name_keys(self) -> Set<Text> {
+fn Audit.name_keys(self) -> Set<Text> {
   claim every key: Text { result.has(key) == @is_known_as(key) }
 
   var keys = Set.of([spelling.name_key(@client)])
   for name in @former_clients { keys.add(spelling.name_key(name)) }
   keys
+}
+
+pub fn Audit.shares_name_with(self, other: Audit) -> Bool {
+  claim result == clients_match(self, other)
+
+  @name_keys().has_any(other.name_keys())
 }
 
 pub fn Audit.client_in_report(self) -> ClientName { @reported_client else @client }
