@@ -19,6 +19,15 @@ pub data Span { offset: Emissions, claimed: Emissions }
 
 // Returns none if the draw has no such line.
 pub fn Plan.span_of(self, laid: Inventory, index: Size) -> Span? {
+  claim if result is some(span) {
+    laid.lines.get(index)?.claimed == span.claimed
+      and if @offsets is some(offsets) {
+        offsets.get(index) == span.offset
+      } else {
+        laid.lines.get(index)?.offset == span.offset
+      }
+  }
+
   line = try laid.lines.get(index)
   offset = if @offsets is some(offsets) { try offsets.get(index) } else { line.offset }
   Span { offset, claimed: line.claimed }
