@@ -1,5 +1,8 @@
 # Reviews
 
+The five bugs below have since been fixed, and renaming no longer hides a draw. A report keeps the
+name that it was issued with. The other points for the owner stand.
+
 ## 2027-01-08, of commit 2fc4997
 
 Three bugs were found, none of them in the draw, the projection or the limits.
