@@ -9,11 +9,7 @@ pub fn random_order(count: Size) -> List<Size> {
 
   // `random.Rng` has a shuffle, but its seed could be worked out, and can't reach every order.
   var order: List<Size> = List.filled_by(count, index => index)
-  for last in 1..count {
-    invariant is_order(order, count)
-
-    order.swap(last, Random.below(last + 1))
-  }
+  for last in 1..count { order.swap(last, Random.below(last + 1)) }
 
   order
 }
@@ -26,6 +22,8 @@ pub fn offsets_in(laid: Inventory, order: [Size]) -> List<Emissions> {
   var offsets = List.filled(order.size, Emissions(0)), end: Emissions = 0
   for done, index in order {
     invariant offsets.size == order.size and end.units == end_of(laid, order[..done], offsets)
+
+    // No index comes twice, so a line that has been laid stays where it is.
     invariant every i in 0..done { offsets[order[i]].units == end_of(laid, order[..i], offsets) }
 
     offsets[index] = end

@@ -34,7 +34,15 @@ fn Audit.name_keys(self) -> Set<Text> {
   claim every key: Text { result.has(key) == @is_known_as(key) }
 
   var keys = Set.of([spelling.name_key(@client)])
-  for name in @former_clients { keys.add(spelling.name_key(name)) }
+  for done, name in @former_clients {
+    invariant every key: Text {
+      keys.has(key)
+        == (has_key(@client, key) or any i in 0..done { has_key(@former_clients[i], key) })
+    }
+
+    keys.add(spelling.name_key(name))
+  }
+
   keys
 }
 
