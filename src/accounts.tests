@@ -23,20 +23,37 @@ test "a name with an @ can't sign up, and one with a dot can be a partner" with 
   })
 }
 
-test "whoever can sign up can be named as a partner, and then sees the audit" (other: Char)
-    with scenarios {
-  set_time_limit(120s)
+// Tries every name of up to three parts.
+fn check_names_with(other: Char) {
   parts: List<Text> = ["", "pat", "@", ".", "{other}"]
   names = Set.of(parts.flat_map(a => parts.flat_map(b => parts.map(c => "{a}{b}{c}"))))
   with_server(() => {
     ann = sign_up("the.auditor")
+    var members = Set<Text>()
     for name in names {
       joined = send_login("/join", name)
+      expect joined.status() is 200 | 400
+      if joined.status() == 200 { members.add(name) }
+
+      // A name with ASCII spaces around it can't sign up, but finds the member without them.
       opened = ann.post("/audits", terms("Acme", name))
-      expect (joined.status(), opened.status()) is (200, 201) | (400, 400)
+      expect opened.status() == if members.has(name.trim()) { 201 } else { 400 }
       if joined.status() == 200 {
         expect as_user("partner").with_login(joined).get("/audits").int_at("items.size") == 1
       }
     }
   })
+}
+
+test "whoever can sign up can be named as a partner, and then sees the audit" (other: Char)
+    with scenarios {
+  set_time_limit(120s)
+  check_names_with(other)
+}
+
+test "so it is with a space, an accent or a sign that looks like an @" with scenarios {
+  set_time_limit(120s)
+  check_names_with(
+    each(' ', '\t', '\n', '\u{b}', '\u{85}', '\u{a0}', '\u{3000}', '\u{301}', '\u{ff20}')
+  )
 }

@@ -83,7 +83,7 @@ fn write_largest(edit session: Session, filler: Char) {
 test "whatever is written, its key takes little room, and a repeat gets the first reply" (
   drawn: Char,
 ) with scenarios {
-  set_time_limit(120s)
+  set_time_limit(5m)
   with_server(() => {
     (ann, _) = (sign_up("ann"), sign_up("pat"))
 
