@@ -23,21 +23,17 @@ test "a name with an @ can't sign up, and one with a dot can be a partner" with 
   })
 }
 
-// Tries every name of up to three parts.
+// Tries every choice of marks before, inside and after a word. Each name has its own number, since
+// a lookup ignores some spaces and invisible characters, and would find an earlier member.
 fn check_names_with(other: Char) {
-  parts: List<Text> = ["", "pat", "@", ".", "{other}"]
-  names = Set.of(parts.flat_map(a => parts.flat_map(b => parts.map(c => "{a}{b}{c}"))))
+  marks: List<Text> = ["", "@", ".", "{other}"]
   with_server(() => {
     ann = sign_up("the.auditor")
-    var members = Set<Text>()
-    for name in names {
+    for n in 0..64 {
+      name = "{marks[n / 16]}p{n.zero_pad(2)}{marks[n / 4 % 4]}t{marks[n % 4]}"
       joined = send_login("/join", name)
-      expect joined.status() is 200 | 400
-      if joined.status() == 200 { members.add(name) }
-
-      // A name with ASCII spaces around it can't sign up, but finds the member without them.
       opened = ann.post("/audits", terms("Acme", name))
-      expect opened.status() == if members.has(name.trim()) { 201 } else { 400 }
+      expect (joined.status(), opened.status()) is (200, 201) | (400, 400)
       if joined.status() == 200 {
         expect as_user("partner").with_login(joined).get("/audits").int_at("items.size") == 1
       }
@@ -51,9 +47,20 @@ test "whoever can sign up can be named as a partner, and then sees the audit" (o
   check_names_with(other)
 }
 
-test "so it is with a space, an accent or a sign that looks like an @" with scenarios {
+test "so it is with a space, a joiner, an accent or a sign that looks like an @" with scenarios {
   set_time_limit(120s)
   check_names_with(
-    each(' ', '\t', '\n', '\u{b}', '\u{85}', '\u{a0}', '\u{3000}', '\u{301}', '\u{ff20}')
+    each(
+      ' ',
+      '\t',
+      '\n',
+      '\u{b}',
+      '\u{85}',
+      '\u{a0}',
+      '\u{3000}',
+      '\u{200c}',
+      '\u{301}',
+      '\u{ff20}',
+    )
   )
 }
