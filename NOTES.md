@@ -8,23 +8,22 @@ None.
    makes no difference to which are likely to be sampled together, and anyone can redo the picks
    from the recorded start, interval and offsets.
 2. A line at least as large as the interval is always examined before the partner gets a report.
-3. A sample is drawn once. After that nobody changes the inventory, or drops or swaps a pick.
+3. A sample is drawn once, and its interval follows from its terms, if it has any. After that nobody
+   changes the terms or the inventory, or drops or swaps a pick.
 4. Missing evidence counts as an error for the line's whole claim, and never earns a substitute.
 5. An error widens testing among similar lines, unless it's in an extra line whose evidence was seen
-   and is misstated by less than `trivial_kg`. Extra lines never move the projection.
-6. No finding is ever lost, and a report never changes once the partner has it.
-7. Only an audit's auditor can change it, and only they and its partner can see it.
-8. A newly issued report lists every other draw that meets README.md's rule, each once, and no others.
-9. A report tells nobody anything about an audit that they can't see.
-10. A report never says `acceptable` while a limit or a known misstatement, in either direction, is
-    above materiality.
-11. A limit is never below its projection, and extra lines never move it.
-12. A draw's terms are fixed at the draw, and its interval follows from them.
-13. Only an audit's auditor can correct its client's name.
-14. A correction of the name leaves the audit's period, people, stage, inventory, sample, picks and
-    findings as they were.
-15. No correction of a name after a draw keeps that draw out of a report that would have listed it.
-16. Nothing that one member stores stops another from saving, on a server with 2 GB.
+   and is misstated by less than `trivial_kg`. Extra lines never move the projection or an upper
+   limit, and a limit is never below its projection.
+6. A report never says `acceptable` while a limit or a known misstatement, in either direction, is
+   above materiality.
+7. No finding is ever lost, and a report never changes once the partner has it.
+8. Only an audit's auditor can change it or correct its client's name, and only they and its partner
+   can see it. A report tells nobody anything about an audit that they can't see.
+9. A newly issued report lists every other draw that meets README.md's rule, each once, and no
+   others. No correction of a name after a draw keeps that draw out of it.
+10. A correction of the name changes nothing else: not the audit's period, people, stage, inventory,
+    sample, picks or findings.
+11. Nothing that one member stores stops another from saving, on a server with 2 GB.
 
 ## Other rules
 - A line claims its quantity times its factor. A total of the client's own isn't read, so compare it
@@ -43,15 +42,14 @@ None.
 - In a unit, a letter with an accent is outside ASCII however it was typed, so `UNITÉ` isn't `unité`.
   Signs that Unicode takes for a letter, such as those for the ohm and the kelvin, are that letter.
 - An inventory's similar lines are settled when it's loaded, so an older one may tell `i` from `İ`.
-- A correction of the name is saved as typed, even if it differs only in case or spaces. A bad one
-  gets its 400 before any 403 or 404.
+- A correction of the name is saved as typed, even if it differs only in case or spaces.
 - The name at the draw is the first of an audit's ten. They go on counting after its report, and
   going back to one of them is always allowed.
 - The start is a whole number of grams, from 0 to just under the interval. A point on a boundary
   belongs to the line that begins there. The interval can't be more than the inventory claims.
 - A draw's terms stand beside `interval_kg` in its sample, and are left out if it has none. A term
   that's sent as `null`, or empty in a query, is a bad one.
-- Bad terms get their 400 before any 403, 404 or 409, as other bad input does.
+- Bad terms or a bad name get their 400 before any 403, 404 or 409.
 - A plan only tries terms, so `interval_kg` gets 400 there even alone. Like any query, it ignores a
   parameter that it doesn't know.
 - Any difference in quantity, unit, period or factor is an error, even if the kilograms agree.
