@@ -1,6 +1,6 @@
 import json
 import server/scenarios { Reply, anonymous, as_user }
-import ./scenes { is_refused, sign_up, terms, with_server }
+import ./scenes { is_refused, opening, sign_up, with_server }
 
 fn send_login(path: Str, name: Str) -> Reply {
   anonymous()
@@ -19,7 +19,7 @@ test "a name with an @ can't sign up, and one with a dot can be a partner" with 
     expect is_refused(by_form, 400, "bad_name")
 
     expect send_login("/join", "pat.smith").status() == 200
-    expect sign_up("ann").post("/audits", terms("Acme", "pat.smith")).status() == 201
+    expect sign_up("ann").post("/audits", opening("Acme", "pat.smith")).status() == 201
   })
 }
 
@@ -32,7 +32,7 @@ fn check_names_with(other: Char) {
     for n in 0..64 {
       name = "{marks[n / 16]}p{n.zero_pad(2)}{marks[n / 4 % 4]}t{marks[n % 4]}"
       joined = send_login("/join", name)
-      opened = ann.post("/audits", terms("Acme", name))
+      opened = ann.post("/audits", opening("Acme", name))
       expect (joined.status(), opened.status()) is (200, 201) | (400, 400)
       if joined.status() == 200 {
         expect as_user("partner").with_login(joined).get("/audits").int_at("items.size") == 1

@@ -1,20 +1,20 @@
 import tasks
 import server/scenarios { TestClient, anonymous, move_clock, start }
 import ./fixtures
-import ./scenes { correct, is_refused, open_audit, picked, record, sign_up, terms, with_server }
+import ./scenes { correct, is_refused, open_audit, picked, record, opening, sign_up, with_server }
 
 test "an audit names its auditor and another member as its partner" with scenarios {
   with_server(() => {
     (ann, _) = (sign_up("ann"), sign_up("pat"))
-    opened = ann.post("/audits", terms("Acme", "PAT"))
+    opened = ann.post("/audits", opening("Acme", "PAT"))
     expect opened.status() == 201
     expect opened.text_at("auditor") == "ann" and opened.text_at("partner") == "pat"
 
-    expect is_refused(ann.post("/audits", terms("Acme", "ann")), 400, "own_partner")
-    expect ann.post("/audits", terms("Acme", "nobody")).text_at("field") == "partner"
-    expect ann.post("/audits", terms(" ", "pat")).text_at("field") == "client"
-    expect ann.post("/audits", terms("Acme", "pat").replace("2026-12", "2025-12")).status() == 400
-    expect anonymous().post("/audits", terms("Acme", "pat")).status() == 401
+    expect is_refused(ann.post("/audits", opening("Acme", "ann")), 400, "own_partner")
+    expect ann.post("/audits", opening("Acme", "nobody")).text_at("field") == "partner"
+    expect ann.post("/audits", opening(" ")).text_at("field") == "client"
+    expect ann.post("/audits", opening("Acme").replace("2026-12", "2025-12")).status() == 400
+    expect anonymous().post("/audits", opening("Acme")).status() == 401
   })
 }
 
@@ -38,7 +38,7 @@ test "the partner sees an audit, only the auditor discards it, and nobody else f
 test "audits are listed in pages, newest first" with scenarios {
   with_server(() => {
     (ann, pat) = (sign_up("ann"), sign_up("pat"))
-    for client in ["A", "B", "C"] { _ = ann.post("/audits", terms(client, "pat")) }
+    for client in ["A", "B", "C"] { _ = ann.post("/audits", opening(client)) }
     first = pat.get("/audits?limit=2")
     expect first.text_at("items.0.client") == "C" and first.int_at("items.size") == 2
     second = pat.get("/audits?from={first.text_at("next")}")
@@ -49,9 +49,7 @@ test "audits are listed in pages, newest first" with scenarios {
 // Ann opens an audit for "Acme Ldt" with Pat as its partner, and loads two diesel lines of 500 kg.
 fn misspelled_audit() -> (TestClient, TestClient, Text) {
   (ann, pat) = (sign_up("ann"), sign_up("pat"))
-  audit = "/audits/{ann.post("/audits", terms("Acme Ldt", "pat")).text_at("id")}"
-  expect scenes.load(ann, audit, List.filled(2, fixtures.entry(500))).status() == 200
-  (ann, pat, audit)
+  (ann, pat, scenes.open_loaded(ann, List.filled(2, fixtures.entry(500)), opening("Acme Ldt")))
 }
 
 test "a corrected name is all that changes, for both people and after a restart" with scenarios {
@@ -158,7 +156,7 @@ test "a correction takes a name that opening an audit would, and nothing else" w
     (ann, _, audit) = misspelled_audit()
     for client in ["", "   ", "a".repeat(201), "é".repeat(101)] {
       expect correct(ann, audit, client).status() == 400
-      expect ann.post("/audits", terms(client, "pat")).status() == 400
+      expect ann.post("/audits", opening(client)).status() == 400
     }
 
     for body in [
@@ -180,7 +178,7 @@ test "a correction takes a name that opening an audit would, and nothing else" w
 test "a name is kept as typed, and its audit keeps its place in the list" with scenarios {
   with_server(() => {
     (ann, _, audit) = misspelled_audit()
-    _ = ann.post("/audits", terms("Borealis", "pat"))
+    _ = ann.post("/audits", opening("Borealis"))
     for client in ["Acme Ldt", "ACME LDT", " Émile & Fils ", " E\u{301}mile & Fils "] {
       corrected = correct(ann, audit, client)
       expect corrected.status() == 200 and corrected.text_at("client") == client

@@ -4,6 +4,7 @@ import ./emissions { Quantity }
 import ./evidence { Evidence, Seen }
 import ./inventory { Activity, Entry, Inventory }
 import ./period { Period }
+import ./state { Audit, ClientName }
 
 pub fn period(from: Str, to: Str) -> Period {
   Period {
@@ -13,6 +14,17 @@ pub fn period(from: Str, to: Str) -> Period {
 }
 
 pub fn year() -> Period { period("2026-01-01", "2026-12-31") }
+
+// An audit of 2026, by Ann for Pat.
+pub fn audit_for(client: Str) -> Audit {
+  Audit {
+    client: ClientName(client),
+    period: year(),
+    auditor: "ann",
+    partner: "pat",
+    opened_at: Moment.epoch(),
+  }
+}
 
 // A line for March whose factor is 1, so that it claims `kg`.
 pub fn entry(kg: Int, activity: Activity = "diesel") -> Entry {

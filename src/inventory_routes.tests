@@ -53,8 +53,7 @@ test "an inventory can come as CSV" with scenarios {
 test "a file with no header is refused, and the inventory stays" with scenarios {
   with_server(() => {
     (ann, _) = (sign_up("ann"), sign_up("pat"))
-    audit = open_audit(ann)
-    _ = load(ann, audit, [entry(7)])
+    audit = scenes.open_loaded(ann, [entry(7)])
     for file in ["", "inventory.csv", "bill,gas,1000,kWh,2026-01-01,2026-01-31,0.18293"] {
       expect ann.put("{audit}/inventory.csv", file, :text).status() == 400
       expect ann.get(audit).int_at("lines") == 1

@@ -8,12 +8,8 @@ import ./emissions { Kg }
 import ./evidence { Evidence, Seen }
 import ./fixtures
 import ./model { Model, ModelLine, ModelTerms, Showing }
-import ./scenes { draw, load, log_in, record, sign_up, terms, with_server }
-
-fn loaded_audit(auditor: TestClient, name: Str) -> Text {
-  audit = "/audits/{auditor.post("/audits", terms("{name} Ltd", "{name}-partner")).text_at("id")}"
-  _ = load(auditor, audit, [100, 10, 10, 10, 10].map(kg => fixtures.entry(kg, "{name} fuel")))
-  audit
+import ./scenes {
+  draw, interval, log_in, open_drawn, open_loaded, opening, record, sign_up, with_server,
 }
 
 fn plan_of(audit: Str) -> Text { "{audit}/plan?materiality_kg=30&confidence=95" }
@@ -21,8 +17,11 @@ fn plan_of(audit: Str) -> Text { "{audit}/plan?materiality_kg=30&confidence=95" 
 // A customer is an auditor and a partner, with an audit at each stage.
 fn set_up_customer(name: Str) -> Customer {
   (auditor, partner, spare) = (sign_up(name), sign_up("{name}-partner"), log_in(name))
-  reported = loaded_audit(auditor, name)
-  _ = auditor.post("{reported}/sample", `{"materiality_kg":30,"confidence":95,"trivial_kg":1}`)
+  details = opening("{name} Ltd", "{name}-partner")
+  lines = [100, 10, 10, 10, 10].map(kg => fixtures.entry(kg, "{name} fuel"))
+
+  terms = `{"materiality_kg":30,"confidence":95,"trivial_kg":1}`
+  reported = open_drawn(auditor, lines, terms, details)
   for number in 1..=5 {
     _ = record(auditor, reported, number, :seen(Seen {
       ..fixtures.seen(10),
@@ -32,13 +31,12 @@ fn set_up_customer(name: Str) -> Customer {
 
   _ = auditor.post("{reported}/report", "")
 
-  testing = loaded_audit(auditor, name)
-  _ = draw(auditor, testing, 100)
+  testing = open_drawn(auditor, lines, interval(100), details)
   _ = record(auditor, testing, 1, :seen(Seen { ..fixtures.seen(100), document: "{name} bill" }))
 
   file =
     "document,activity,quantity,unit,from,to,factor\n{name} bill,gas,5,kWh,2026-01-01,2026-01-31,2"
-  _ = auditor.put("{loaded_audit(auditor, name)}/inventory.csv", file, :text)
+  _ = auditor.put("{open_loaded(auditor, lines, details)}/inventory.csv", file, :text)
 
   Customer {
     people: [auditor, partner],
@@ -90,8 +88,7 @@ test "nobody outside an audit can tell that it was drawn, or reported" with scen
   is_drawn = each(false, true)
   two_worlds.run(with_server, worlds => {
     (ann, _) = (sign_up("ann"), sign_up("pat"))
-    audit = scenes.open_audit(ann)
-    _ = load(ann, audit, [fixtures.entry(100)])
+    audit = open_loaded(ann, [fixtures.entry(100)])
     if is_drawn {
       _ = draw(ann, audit, 100)
       _ = record(ann, audit, 1, :missing)
@@ -129,8 +126,8 @@ test "so does an audit that's drawn by terms" (
 }
 
 // Either way, the interval is 100 kg.
-fn draw_body(agreed: ModelTerms?) -> Text {
-  given = agreed else return `{"interval_kg":100}`
+fn basis_of(agreed: ModelTerms?) -> Text {
+  given = agreed else return interval(100)
   json.object()
     .put("materiality_kg", Kg.units(given.materiality_grams(100)))
     .put("confidence", given.level.percent)
@@ -143,9 +140,9 @@ fn compare_with_model(drawn: Lines, agreed: ModelTerms?, findings: Findings, res
   with_server(() => {
     // These add up to the interval, so an audit has one random line among them, on average.
     lines = drawn + [7, 13, 20, 30, 30].map(kg => ModelLine { kg: u8(kg), fuel: :diesel })
-    (ann, pat, audit) = scenes.planned_audit(
+    (ann, pat, audit) = scenes.drawn_audit(
       lines.map(line => fixtures.entry(line.kg, line.fuel.name)),
-      draw_body(agreed),
+      basis_of(agreed),
     )
     start_grams = grams_at(pat.get("{audit}/sample"), "start_kg")
     var plain = Model(lines, 100, agreed, start_grams, scenes.offsets_in_grams(pat, audit))

@@ -6,7 +6,7 @@ import ./evidence { Seen }
 import ./fixtures { entry, seen }
 import ./inventory { Entry }
 import ./period { Period }
-import ./scenes { ListedDraw, load, other_draws_in, record, sign_up, with_server }
+import ./scenes { ListedDraw, other_draws_in, record, sign_up, with_server }
 
 // Audits are only listed for each other if they have the same people, so most have these.
 table People    | auditor: Str | partner: Str {
@@ -26,15 +26,23 @@ table Client | spelling: Str        | company: Int {
 }
 
 type Day = Int where 1 <= it <= 3
-data Terms { people: People, client: Client, days: (Day, Day), has_gram_more: Bool }
 
-fn Terms.covers(self, day: Int) -> Bool { min(@days.0, @days.1) <= day <= max(@days.0, @days.1) }
+// What an audit is opened and loaded with.
+data Setup { people: People, client: Client, days: (Day, Day), has_gram_more: Bool }
+
+fn Setup.covers(self, day: Int) -> Bool { min(@days.0, @days.1) <= day <= max(@days.0, @days.1) }
+
+// An interval of 100 kg picks the first line and one other, and an error adds the rest.
+fn Setup.lines(self) -> List<Entry> {
+  [Entry { ..entry(0), quantity: if @has_gram_more { 100.001 } else { 100 } }]
+    + [entry(50), entry(50)]
+}
 
 type Shown = agrees | missing | wrong_unit
 
 // One audit on the server, with all that the model knows about it.
 type Attempt {
-  terms: Terms,
+  setup: Setup,
   auditor: TestClient,
   partner: TestClient,
   id: Text,
@@ -47,29 +55,21 @@ type Attempt {
 }
 
 fn Attempt.is_like(self, other: Attempt) -> Bool {
-  (ours, theirs) = (@terms, other.terms)
+  (ours, theirs) = (@setup, other.setup)
   (ours.people.auditor, ours.people.partner) == (theirs.people.auditor, theirs.people.partner)
     and [1, 2, 3].any(day => ours.covers(day) and theirs.covers(day))
     and (@companies.any(company => other.companies.has(company))
       or ours.has_gram_more == theirs.has_gram_more)
 }
 
-// An interval of 100 kg picks the first line and one other, and an error adds the rest.
-fn Attempt.lines(self) -> List<Entry> {
-  [Entry { ..entry(0), quantity: if @terms.has_gram_more { 100.001 } else { 100 } }]
-    + [entry(50), entry(50)]
-}
-
-fn Attempt.new(terms: Terms, members: Map<Text, TestClient>) -> Attempt {
-  (auditor, partner) = (members[terms.people.auditor], members[terms.people.partner])
-  (first, last) = (min(terms.days.0, terms.days.1), max(terms.days.0, terms.days.1))
+fn Attempt.new(setup: Setup, members: Map<Text, TestClient>) -> Attempt {
+  (auditor, partner) = (members[setup.people.auditor], members[setup.people.partner])
+  (first, last) = (min(setup.days.0, setup.days.1), max(setup.days.0, setup.days.1))
   period = fixtures.period("2026-03-0{first}", "2026-03-0{last}")
-  opened =
-    auditor.post("/audits", scenes.terms(terms.client.spelling, terms.people.partner, period))
-  attempt = Attempt { terms, auditor, partner, id: opened.text_at("id") }
-  lines = attempt.lines().map(line => Entry { ..line, period })
-  expect load(auditor, attempt.path(), lines).status() == 200
-  attempt
+  lines = setup.lines().map(line => Entry { ..line, period })
+  details = scenes.opening(setup.client.spelling, setup.people.partner, period)
+  path = scenes.open_loaded(auditor, lines, details)
+  Attempt { setup, auditor, partner, id: path.trim_prefix("/audits/") }
 }
 
 fn Attempt.path(self) -> Text { "/audits/{@id}" }
@@ -77,19 +77,19 @@ fn Attempt.path(self) -> Text { "/audits/{@id}" }
 fn Attempt.draw(edit self) {
   if @drawn_at is not none { return }
   @drawn_at = json.decode<Moment>(scenes.draw(@auditor, @path(), 100).json_at("drawn_at"))
-  @companies.push(@terms.client.company)
+  @companies.push(@setup.client.company)
 }
 
 fn Attempt.correct(edit self, client: Client) {
   expect scenes.correct(@auditor, @path(), client.spelling).status() == 200
-  @terms.client = client
+  @setup.client = client
   if @drawn_at is not none { @companies.push(client.company) }
 }
 
 // The server refuses a finding on a line that isn't picked, or after the report.
 fn Attempt.examine(edit self, number: Int, shown: Shown) {
   period = json.decode<Period>(@auditor.get(@path()).json_at("period"))
-  right = Seen { ..seen(0), quantity: @lines()[number - 1].quantity, period }
+  right = Seen { ..seen(0), quantity: @setup.lines()[number - 1].quantity, period }
   recorded = record(@auditor, @path(), number, match shown {
     :agrees => :seen(right)
     :missing => :missing
@@ -119,7 +119,7 @@ fn issue(edit attempts: List<Attempt>, index: Size) {
 
   attempt = attempts[index]
   issued = attempt.auditor.post("{attempt.path()}/report", "")
-  expect issued.text_at("audit.client") == attempt.terms.client.spelling
+  expect issued.text_at("audit.client") == attempt.setup.client.spelling
   expect other_draws_in(issued) == expected_for(attempts, attempt)
   for item in other_draws_in(issued) {
     for reader in [attempt.auditor, attempt.partner] {
@@ -139,14 +139,14 @@ type Step = draw | examine(Number, Shown) | correct(Client) | issue | stop_clock
 type Steps = List<(Which, Step)> where it.size <= 20
 
 test "each report lists the draws that a plain model does, and then never changes" (
-  audits: [Terms; 6],
+  audits: [Setup; 6],
   steps: Steps,
 ) with scenarios {
   set_time_limit(120s)
   with_server(() => {
     var members = Map<Text, TestClient>(), attempts = List<Attempt>()
     for name in ["ann", "pat", "sam"] { members[name] = sign_up(name) }
-    for terms in audits { attempts.push(Attempt(terms, members)) }
+    for setup in audits { attempts.push(Attempt(setup, members)) }
 
     // Each step but a correction begins by drawing its audit, and all are reported in the end.
     for (index, step) in steps + List.filled_by(6, i => (Which(5 - i), Step.issue)) {
@@ -165,7 +165,7 @@ test "each report lists the draws that a plain model does, and then never change
     start([])
     for attempt in attempts {
       expect attempt.partner.get("{attempt.path()}/report").body == attempt.report
-      expect attempt.partner.get(attempt.path()).text_at("client") == attempt.terms.client.spelling
+      expect attempt.partner.get(attempt.path()).text_at("client") == attempt.setup.client.spelling
     }
   })
 }

@@ -70,7 +70,7 @@ test "an error adds the lines of a Turkish activity in capitals, but an accent c
     (activity, other, extra): (Activity, Activity, List<Int>) =
       each(("Elektrik", "ELEKTRİK", [2, 3, 4]), ("Isı", "ISI", [2, 3, 4]), ("Emile", "Émile", []))
     lines = [entry(1_000, activity)] + List.filled(3, entry(0, other))
-    (ann, _, audit) = scenes.planned_audit(lines, `{"interval_kg":1000}`)
+    (ann, _, audit) = drawn_audit(lines, scenes.interval(1_000))
     _ = scenes.record(ann, audit, 1, :missing)
     expect picked(ann, audit, "extra") == extra
   })
@@ -164,7 +164,7 @@ fn ten_is_trivial() -> Text { scenes.usual_terms_with(`"trivial_kg":10`) }
 
 test "a trivial error in an extra line adds no lines, but is still an error" with scenarios {
   with_server(() => {
-    (ann, pat, audit) = scenes.planned_audit(scenes.diesel_lines(), ten_is_trivial())
+    (ann, pat, audit) = drawn_audit(scenes.diesel_lines(), ten_is_trivial())
     random = picked(ann, audit, "random")[0]
     expect lines_added(scenes.record(ann, audit, random, supporting(499))) == 3
 
@@ -185,7 +185,7 @@ test "a trivial error in an extra line adds no lines, but is still an error" wit
 
 test "each finding on an extra line is trivial or not by itself" with scenarios {
   with_server(() => {
-    (ann, _, audit) = scenes.planned_audit(scenes.diesel_lines(), ten_is_trivial())
+    (ann, _, audit) = drawn_audit(scenes.diesel_lines(), ten_is_trivial())
     _ = scenes.record(ann, audit, picked(ann, audit, "random")[0], :missing)
     extra = picked(ann, audit, "extra")[0]
     wrong_unit = Evidence.seen(Seen { ..seen(500), unit: "gallon" })
@@ -200,8 +200,7 @@ test "each finding on an extra line is trivial or not by itself" with scenarios 
 
 test "a large line's error is never trivial, nor is missing evidence" with scenarios {
   with_server(() => {
-    (ann, _, audit) =
-      scenes.planned_audit([entry(2_000)] + List.filled(9, entry(1)), ten_is_trivial())
+    (ann, _, audit) = drawn_audit([entry(2_000)] + List.filled(9, entry(1)), ten_is_trivial())
     expect lines_added(scenes.record(ann, audit, 1, supporting(1_999.999))) == 3
     expect lines_added(scenes.record(ann, audit, picked(ann, audit, "extra")[0], :missing)) == 3
   })
@@ -209,8 +208,8 @@ test "a large line's error is never trivial, nor is missing evidence" with scena
 
 test "nothing is trivial unless the draw says so" with scenarios {
   with_server(() => {
-    body = each(scenes.usual_terms, `{"interval_kg":1000}`)
-    (ann, _, audit) = scenes.planned_audit(scenes.diesel_lines(), body)
+    basis = each(scenes.usual_terms, scenes.interval(1_000)[..])
+    (ann, _, audit) = drawn_audit(scenes.diesel_lines(), basis)
     _ = scenes.record(ann, audit, picked(ann, audit, "random")[0], :missing)
     extra = picked(ann, audit, "extra")[0]
     expect lines_added(scenes.record(ann, audit, extra, :seen(Seen {

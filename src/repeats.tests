@@ -6,7 +6,7 @@ import ./emissions { Document, Unit }
 import ./evidence { Evidence, Seen }
 import ./fixtures { entry, seen }
 import ./inventory { Activity, Entry }
-import ./scenes { sign_up, terms, with_server }
+import ./scenes { opening, sign_up, with_server }
 
 // The library's own tables, whose rows no quota in `State.rules` counts.
 fn uncounted_bytes() -> Int {
@@ -40,14 +40,14 @@ fn longest(filler: Char, bytes: Int) -> Text {
 }
 
 fn write_largest(edit session: Session, filler: Char) {
-  opening = terms(longest(filler, 200), "pat")
+  details = opening(longest(filler, 200))
   _ = session.write(
     "DELETE /audits/:id",
-    session.write("POST /audits", "", opening).text_at("id"),
+    session.write("POST /audits", "", details).text_at("id"),
     "",
   )
 
-  id = session.write("POST /audits", "", opening).text_at("id")
+  id = session.write("POST /audits", "", details).text_at("id")
   _ = session.write("PATCH /audits/:id", id, json.object().put("client", "y").finish())
   _ = session.write(
     "PATCH /audits/:id",
@@ -88,9 +88,7 @@ test "whatever is written, its key takes little room, and a repeat gets the firs
     (ann, _) = (sign_up("ann"), sign_up("pat"))
 
     // Each report lists these.
-    for _ in 0..40 {
-      _ = scenes.draw(ann, scenes.open_loaded(ann, [entry(100)]), 100)
-    }
+    for _ in 0..40 { _ = scenes.open_drawn(ann, [entry(100)]) }
 
     // No character takes more room in a reply than U+0001.
     var session = Session { auditor: ann }

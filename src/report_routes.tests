@@ -5,7 +5,7 @@ import ./evidence { Seen }
 import ./fixtures { entry, period, seen, supporting }
 import ./inventory { Entry }
 import ./scenes {
-  drawn_audit, expect_conclusion, finish, is_refused, picked, planned_audit, record, usual_lines,
+  drawn_audit, expect_conclusion, finish, is_refused, picked, record, usual_lines, usual_terms,
   with_server,
 }
 
@@ -144,7 +144,7 @@ test "a correction that races with the report is either in it or refused" with s
 
 test "a clean audit is acceptable, and the partner reads the same after a restart" with scenarios {
   with_server(() => {
-    (ann, pat, audit) = planned_audit(usual_lines())
+    (ann, pat, audit) = drawn_audit(usual_lines(), usual_terms)
     issued = finish(ann, audit)
     expect_conclusion(issued, 3_000, 3_000, "acceptable")
     expect issued.json_at("sample.materiality_kg") == "4600.000"
@@ -155,10 +155,18 @@ test "a clean audit is acceptable, and the partner reads the same after a restar
   })
 }
 
+test "an audit whose picks fill several pages is taken to its report" with scenarios {
+  with_server(() => {
+    (ann, pat, audit) = drawn_audit(List.filled(250, entry(100)))
+    expect picked(pat, audit, "large") == List.filled_by(250, index => index + 1)
+    expect finish(ann, audit).int_at("large.examined") == 250
+  })
+}
+
 test "a limit at materiality is acceptable, and a gram more is inconclusive" with scenarios {
   with_server(() => {
     (grams, verdict) = each((0, "acceptable"), (1, "inconclusive"))
-    (ann, _, audit) = planned_audit(usual_lines())
+    (ann, _, audit) = drawn_audit(usual_lines(), usual_terms)
     random = picked(ann, audit, "random")
     _ = record(ann, audit, 1, supporting(1_585 - Thousandths.units(grams)))
     for i, kg in [400, 250, 550] { _ = record(ann, audit, random[i], :seen(seen(kg))) }
@@ -168,7 +176,7 @@ test "a limit at materiality is acceptable, and a gram more is inconclusive" wit
 
 test "errors in extra lines can be material, though they don't move the limits" with scenarios {
   with_server(() => {
-    (ann, _, audit) = planned_audit(scenes.diesel_lines())
+    (ann, _, audit) = drawn_audit(scenes.diesel_lines(), usual_terms)
     _ = record(ann, audit, picked(ann, audit, "random")[0], supporting(499.999))
     for i in 0..10 {
       _ = record(ann, audit, picked(ann, audit, "extra")[i], :missing)
@@ -184,7 +192,7 @@ test "errors in extra lines can be material, though they don't move the limits" 
 
 test "a report is issued even if all twelve picks are missing" with scenarios {
   with_server(() => {
-    (ann, _, audit) = planned_audit(
+    (ann, _, audit) = drawn_audit(
       List.filled_by(24, i => entry(500, "fuel {i}")),
       `{"materiality_kg":2310,"confidence":90}`,
     )
@@ -198,7 +206,7 @@ test "a report is issued even if all twelve picks are missing" with scenarios {
 
 test "when every line is large, the limits are what was found" with scenarios {
   with_server(() => {
-    (ann, _, audit) = planned_audit(usual_lines(), `{"materiality_kg":1500,"confidence":95}`)
+    (ann, _, audit) = drawn_audit(usual_lines(), `{"materiality_kg":1500,"confidence":95}`)
     expect picked(ann, audit, "large").size == 21
     _ = record(ann, audit, 1, supporting(1_900))
     expect_conclusion(finish(ann, audit), 100, 0, "acceptable")
@@ -207,14 +215,14 @@ test "when every line is large, the limits are what was found" with scenarios {
 
 test "a clean audit's limits are no more than its small lines claim" with scenarios {
   with_server(() => {
-    (ann, _, audit) = planned_audit(usual_lines()[..3])
+    (ann, _, audit) = drawn_audit(usual_lines()[..3], usual_terms)
     expect_conclusion(finish(ann, audit), 1_000, 1_000, "acceptable")
   })
 }
 
 test "errors that cancel out are still material" with scenarios {
   with_server(() => {
-    (ann, _, audit) = planned_audit([entry(5_000), entry(5_000)])
+    (ann, _, audit) = drawn_audit([entry(5_000), entry(5_000)], usual_terms)
     _ = record(ann, audit, 1, :missing)
     _ = record(ann, audit, 2, supporting(10_000))
 

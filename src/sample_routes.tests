@@ -3,15 +3,14 @@ import server/scenarios { TestClient, kill, start }
 import ./fixtures { entry }
 import ./inventory { Entry }
 import ./scenes {
-  is_refused, load, open_audit, open_loaded, picked, sign_up, usual_lines, usual_terms,
-  usual_terms_with, with_server,
+  interval, is_refused, load, open_audit, open_drawn, open_loaded, picked, sign_up, usual_lines,
+  usual_terms, usual_terms_with, with_server,
 }
 
 test "the picks follow from the recorded start, and outlast a crash" with scenarios {
   with_server(() => {
     (ann, pat) = (sign_up("ann"), sign_up("pat"))
-    audit = open_audit(ann)
-    _ = load(ann, audit, [entry(100)] + List.filled(20, entry(10)))
+    audit = open_loaded(ann, [entry(100)] + List.filled(20, entry(10)))
     expect pat.get("{audit}/sample").status() == 404
     drawn = scenes.draw(ann, audit, 100)
     expect drawn.status() == 201 and drawn.int_at("picked") == 3
@@ -35,8 +34,7 @@ test "starts are spread over the whole interval" with scenarios {
     (ann, _) = (sign_up("ann"), sign_up("pat"))
     var hit = Set<Int>(), thirds = Set<Int>()
     for _ in 0..60 {
-      audit = open_audit(ann)
-      _ = load(ann, audit, List.filled(3, entry(10)))
+      audit = open_loaded(ann, List.filled(3, entry(10)))
       thirds.add(json.decode<SampleView>(scenes.draw(ann, audit, 30).body).start_kg.units / 10_000)
       hit.extend(picked(ann, audit, "random"))
     }
@@ -82,8 +80,7 @@ test "any two of four equal lines are as likely to be picked together" with scen
     (ann, _) = (sign_up("ann"), sign_up("pat"))
     var times = Map<List<Int>, Int>()
     for _ in 0..600 {
-      audit = open_loaded(ann, four_lines())
-      _ = scenes.draw(ann, audit, 1_000)
+      audit = open_drawn(ann, four_lines(), interval(1_000))
       times.increment(picked(ann, audit, "random"))
     }
 
@@ -97,14 +94,9 @@ type Pattern = List<LineKg> where 1 <= it.size <= 12
 
 // Draws at 10 kg, and returns whether each line was picked.
 fn draw_from(auditor: TestClient, sizes: [Int]) -> List<Bool> {
-  audit = open_loaded(auditor, sizes.map(kg => entry(kg)))
-  _ = scenes.draw(auditor, audit, 10)
-  var is_picked = List.filled(sizes.size, false)
-  for pick in json.parse(auditor.get("{audit}/picks?limit=1000").body).at("items").items() {
-    is_picked[pick.at("line").at("number").int() - 1] = true
-  }
-
-  is_picked
+  audit = open_drawn(auditor, sizes.map(kg => entry(kg)), interval(10))
+  numbers = Set.of(picked(auditor, audit, "random"))
+  List.filled_by(sizes.size, index => numbers.has(index + 1))
 }
 
 // A line of n kg has n chances in 10, so two lines should come together by the product of theirs.
@@ -175,8 +167,7 @@ test "when two draws race with a new inventory, one sample is drawn from the one
     with scenarios {
   with_server(() => {
     (ann, _) = (sign_up("ann"), sign_up("pat"))
-    audit = open_audit(ann)
-    _ = load(ann, audit, [entry(10)])
+    audit = open_loaded(ann, [entry(10)])
     statuses = simulate(only: [], () => tasks.map_index(3, i => {
       if i == 0 {
         load(ann, audit, [entry(0), entry(10)]).status()

@@ -1,5 +1,5 @@
 // Helpers for the tests that run the real server on a simulated network, disk and clock.
-import json { Json }
+import json { Json, RawJson }
 import server/scenarios { Reply, TestClient, anonymous, as_user }
 import ./emissions { Kg, Quantity }
 import ./evidence { Evidence }
@@ -19,7 +19,12 @@ pub fn log_in(name: Str) -> TestClient {
     .with_login(anonymous().post("/login", "name={name}&password={name}+password", :form))
 }
 
-pub fn terms(client: Str, partner: Str, period: Period = fixtures.year()) -> Text {
+// The details that an audit is opened with.
+pub fn opening(
+  client: Str = "Acme",
+  partner: Str = "pat",
+  period: Period = fixtures.year(),
+) -> Text {
   json.object().put("client", client).put("period", period).put("partner", partner).finish()
 }
 
@@ -27,9 +32,35 @@ pub fn is_refused(reply: Reply, status: Int, code: Str) -> Bool {
   reply.status() == status and reply.text_at("error") == code
 }
 
-// Opens an audit of 2026 whose partner is Pat, and returns its path.
-pub fn open_audit(auditor: TestClient) -> Text {
-  "/audits/{auditor.post("/audits", terms("Acme", "pat")).text_at("id")}"
+// These three take a new audit as far as their names say, and return its path.
+pub fn open_audit(auditor: TestClient, details: Str = opening()) -> Text {
+  "/audits/{auditor.post("/audits", details).text_at("id")}"
+}
+
+pub fn open_loaded(auditor: TestClient, entries: List<Entry>, details: Str = opening()) -> Text {
+  audit = open_audit(auditor, details)
+  expect load(auditor, audit, entries).status() == 200
+  audit
+}
+
+pub fn open_drawn(
+  auditor: TestClient,
+  entries: List<Entry>,
+  basis: Str = interval(100),
+  details: Str = opening(),
+) -> Text {
+  audit = open_loaded(auditor, entries, details)
+  expect auditor.post("{audit}/sample", basis).status() == 201
+  audit
+}
+
+// Signs up Ann and her partner Pat, and returns them with the path of an audit that she has drawn.
+pub fn drawn_audit(
+  entries: List<Entry>,
+  basis: Str = interval(100),
+) -> (TestClient, TestClient, Text) {
+  (ann, pat) = (sign_up("ann"), sign_up("pat"))
+  (ann, pat, open_drawn(ann, entries, basis))
 }
 
 pub fn correct(auditor: TestClient, audit: Str, client: Str) -> Reply {
@@ -41,8 +72,11 @@ pub fn load(auditor: TestClient, audit: Str, entries: List<Entry>) -> Reply {
 }
 
 pub fn draw(auditor: TestClient, audit: Str, interval_kg: Int) -> Reply {
-  auditor.post("{audit}/sample", json.object().put("interval_kg", interval_kg).finish())
+  auditor.post("{audit}/sample", interval(interval_kg))
 }
+
+// A draw's basis is either an interval or terms.
+pub fn interval(kg: Int) -> Text { json.object().put("interval_kg", kg).finish() }
 
 // These terms give an interval of 1,000 kg.
 pub const usual_terms = `{"materiality_kg":4600,"confidence":95,"expected_kg":1000}`
@@ -59,63 +93,41 @@ pub fn diesel_lines() -> List<Entry> {
   [fixtures.entry(2_000, "gas")] + List.filled(20, fixtures.entry(500))
 }
 
-pub fn open_loaded(auditor: TestClient, entries: List<Entry>) -> Text {
-  audit = open_audit(auditor)
-  expect load(auditor, audit, entries).status() == 200
-  audit
+data Page is Json { items: List<RawJson>, next: Text? }
+
+// The items on every page of a list. `path` may have a query of its own.
+fn all_items<T: Json + Owned>(client: TestClient, path: Str) -> List<T> {
+  var items = List<T>(), asked = "{path}"
+  loop {
+    page = json.decode<Page>(client.get(asked).body)
+    for item in page.items { items.push(item.decode<T>()) }
+    asked = "{path}{if path.has('?') { "&" } else { "?" }}from={page.next else return items}"
+  }
 }
+
+data ListedLine is Json { number: Int, quantity: Quantity, offset_kg: Kg }
+data ListedPick is Json { reason: Text, line: ListedLine }
 
 // The numbers of the lines that were picked for this reason.
 pub fn picked(client: TestClient, audit: Str, reason: Str) -> List<Int> {
-  picks = client.get("{audit}/picks")
-  var numbers = List<Int>()
-  for i in 0..picks.int_at("items.size") {
-    if picks.text_at("items.{i}.reason") == reason {
-      numbers.push(picks.int_at("items.{i}.line.number"))
-    }
-  }
-
-  numbers
+  all_items<ListedPick>(client, "{audit}/picks")
+    .filter(pick => pick.reason == reason)
+    .map(pick => pick.line.number)
 }
 
 // Where each line lies, in the order of their numbers.
 pub fn offsets_in_grams(client: TestClient, audit: Str) -> List<Int> {
-  json.parse(client.get("{audit}/inventory").body)
-    .at("items")
-    .items()
-    .map(line => line.at("offset_kg").decode<Kg>().units)
+  all_items<ListedLine>(client, "{audit}/inventory").map(line => line.offset_kg.units)
 }
 
 pub fn record(auditor: TestClient, audit: Str, number: Int, evidence: Evidence) -> Reply {
   auditor.post("{audit}/picks/{number}/findings", "\{\"evidence\":{json.encode(evidence)}}")
 }
 
-// Signs up Ann and her partner Pat, and draws an audit's sample at an interval of 100 kg.
-pub fn drawn_audit(entries: List<Entry>) -> (TestClient, TestClient, Text) {
-  (ann, pat) = (sign_up("ann"), sign_up("pat"))
-  audit = open_audit(ann)
-  _ = load(ann, audit, entries)
-  expect draw(ann, audit, 100).status() == 201
-  (ann, pat, audit)
-}
-
-// The same, but the draw has this body.
-pub fn planned_audit(
-  entries: List<Entry>,
-  body: Str = usual_terms,
-) -> (TestClient, TestClient, Text) {
-  (ann, pat) = (sign_up("ann"), sign_up("pat"))
-  audit = open_loaded(ann, entries)
-  expect ann.post("{audit}/sample", body).status() == 201
-  (ann, pat, audit)
-}
-
 // Records evidence that agrees for each pick that has no finding, and issues the report.
 pub fn finish(auditor: TestClient, audit: Str) -> Reply {
-  left = auditor.get("{audit}/picks?show=unexamined")
-  for i in 0..left.int_at("items.size") {
-    agrees = fixtures.supporting(json.decode<Quantity>(left.json_at("items.{i}.line.quantity")))
-    _ = record(auditor, audit, left.int_at("items.{i}.line.number"), agrees)
+  for pick in all_items<ListedPick>(auditor, "{audit}/picks?show=unexamined") {
+    _ = record(auditor, audit, pick.line.number, fixtures.supporting(pick.line.quantity))
   }
 
   auditor.post("{audit}/report", "")

@@ -2,9 +2,8 @@
 import unicode
 import ./emissions { Unit }
 import ./evidence { Seen }
-import ./fixtures { entry, seen, year }
+import ./fixtures { audit_for, entry, seen, year }
 import ./inventory { Activity, Entry, Inventory }
-import ./state { Audit, ClientName }
 import ./widening
 
 // Each row is one letter in a name or an activity, and each list in it is one letter in a unit.
@@ -48,16 +47,6 @@ fn are_similar(one: Str, other: Str) -> Bool {
   widening.extra_lines(laid, 0, Set.of([0])) == [1]
 }
 
-fn audit_of(name: Str) -> Audit {
-  Audit {
-    client: ClientName(name),
-    period: year(),
-    auditor: "ann",
-    partner: "pat",
-    opened_at: Moment.epoch(),
-  }
-}
-
 fn units_agree(one: Str, other: Str) -> Bool {
   line = Inventory.of([Entry { ..entry(1), unit: Unit(one) }]).lines[0]
   evidence.assess(line, :seen(Seen { ..seen(1), unit: Unit(other) }), year())?.faults == []
@@ -70,7 +59,7 @@ test "two words are the same just when their letters are" (before: u8, after: u8
     for other in all {
       (word, padded) = ("k{first}{one.text}{last}t", " K{first}{other.text}{last}T\u{a0}")
       expect are_similar(word, padded) == (one.in_names == other.in_names)
-      expect audit_of(word).shares_name_with(audit_of(padded)) == (one.in_names == other.in_names)
+      expect audit_for(word).shares_name_with(audit_for(padded)) == (one.in_names == other.in_names)
       expect units_agree(word, padded) == (one.in_units == other.in_units)
     }
   }

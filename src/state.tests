@@ -1,6 +1,6 @@
 // These tests break each rule that `State.rules` checks, on purpose. The routes never do, so
 // nothing else would notice if a rule were weakened.
-import ./fixtures
+import ./fixtures { audit_for }
 
 // Returns the rule that refuses this edit by `user_id`, or none if it's allowed.
 fn refusal(before: State, user_id: Str, make_edit: fn(edit State)) -> Text? {
@@ -10,19 +10,9 @@ fn refusal(before: State, user_id: Str, make_edit: fn(edit State)) -> Text? {
   tx.broken_rule.map(broken => "{broken.text()}")
 }
 
-fn audit_of(client: ClientName) -> Audit {
-  Audit {
-    client,
-    period: fixtures.year(),
-    auditor: "ann",
-    partner: "pat",
-    opened_at: Moment.epoch(),
-  }
-}
-
 fn opened() -> State {
   var state = State {}
-  state.open_audit("a", audit_of("Acme"), "ann", "pat")
+  state.open_audit("a", audit_for("Acme"), "ann", "pat")
   state
 }
 
@@ -30,7 +20,7 @@ fn overwrite(edit state: State, audit: Audit) { state.audits.put("a", Private("a
 
 test "an audit's period and people never change" {
   rule = "an audit's period and people never change"
-  named = audit_of(each("Acme", "Other"))
+  named = audit_for(each("Acme", "Other"))
   for changed in [
     Audit { ..named, period: fixtures.period("2026-01-01", "2026-12-30") },
     Audit { ..named, auditor: "eve" },
@@ -52,19 +42,19 @@ test "only its auditor opens or discards an audit" {
   rule = "only its auditor changes an audit"
   expect refusal(opened(), "ann", state => state.discard_audit("a")) is none
   expect refusal(opened(), "pat", state => state.discard_audit("a")) == rule
-  expect refusal(opened(), "pat", state => state.open_audit("b", audit_of("B"), "ann", "pat"))
+  expect refusal(opened(), "pat", state => state.open_audit("b", audit_for("B"), "ann", "pat"))
     == rule
 }
 
 test "an audit's only auditor is the member who opens it" {
   expect refusal(State {}, "ann", state => {
-    state.open_audit("a", audit_of("Acme"), "ann", "pat")
+    state.open_audit("a", audit_for("Acme"), "ann", "pat")
     state.seats.put(("pat", "a"), :auditor)
   }) == "an audit's only auditor is the member who opens it"
 }
 
 fn open_more(edit state: State, count: Int) {
-  for i in 0..count { state.open_audit("{i}", audit_of("Acme"), "ann", "pat") }
+  for i in 0..count { state.open_audit("{i}", audit_for("Acme"), "ann", "pat") }
 }
 
 test "an auditor has at most 1,000 audits" {
@@ -88,7 +78,7 @@ fn open_largest(edit state: State, count: Int, auditor: Str, partner: Str) {
   laid = Frozen.of(fixtures.inventory_of(List.filled(50_000, 1)))
   for i in 0..count {
     id = "{auditor} {i}"
-    state.open_audit(id, audit_of("Acme"), auditor, partner)
+    state.open_audit(id, audit_for("Acme"), auditor, partner)
     state.inventories.put(id, Private(id, laid))
   }
 }
@@ -99,7 +89,7 @@ test "an auditor has at most 500,000 lines, apart from those that she's the part
   open_largest(edit full, 1, auditor: "eve", partner: "ann")
   expect refusal(full, "ann", state => load(edit state, List.filled(50_000, 1))) is none
 
-  full.open_audit("b", audit_of("Acme"), "ann", "pat")
+  full.open_audit("b", audit_for("Acme"), "ann", "pat")
   full.inventories.put("b", Private("b", Frozen.of(fixtures.inventory_of([1]))))
   expect refusal(full, "ann", state => load(edit state, List.filled(50_000, 1)))
     == "Your audits have too many lines in all."
@@ -201,7 +191,7 @@ test "an auditor has at most 100,000 findings, across her audits" {
   var full = drawn()
   find_missing(edit full, 0)
   finding = full.findings.get(("a", 0, 1)) else panic("it was just added")
-  full.open_audit("b", audit_of("Acme"), "ann", "pat")
+  full.open_audit("b", audit_for("Acme"), "ann", "pat")
   for index in 0..99_998 { full.findings.insert(("b", index, 1), finding) }
 
   expect refusal(full, "ann", state => find_missing(edit state, 1)) is none
@@ -242,7 +232,7 @@ fn reported() -> State {
 }
 
 fn correct(edit state: State, client: ClientName) {
-  state.correct_client("a", audit_of("Acme"), client)
+  state.correct_client("a", audit_for("Acme"), client)
 }
 
 test "only its auditor corrects a client's name, at any stage" {
@@ -255,11 +245,11 @@ test "only its auditor corrects a client's name, at any stage" {
 
 test "a report keeps the client's name that it was issued with" {
   rule = "a report keeps the client's name that it was issued with"
-  expect refusal(reported(), "ann", state => overwrite(edit state, audit_of("Other"))) == rule
+  expect refusal(reported(), "ann", state => overwrite(edit state, audit_for("Other"))) == rule
 
   var corrected = reported()
   correct(edit corrected, "Other")
-  again = Audit { ..audit_of("Third"), reported_client: "Other" }
+  again = Audit { ..audit_for("Third"), reported_client: "Other" }
   expect refusal(corrected, "ann", state => overwrite(edit state, again)) == rule
 
   // Nor can a name be set aside for a report that's still to come.
@@ -267,7 +257,7 @@ test "a report keeps the client's name that it was issued with" {
 }
 
 test "an audit has at most ten names from its draw on" {
-  nine = Audit { ..audit_of("Acme"), former_clients: List.filled_by(9, n => ClientName("N{n}")) }
+  nine = Audit { ..audit_for("Acme"), former_clients: List.filled_by(9, n => ClientName("N{n}")) }
   var full = drawn()
   overwrite(edit full, nine)
   expect refusal(full, "ann", state => state.correct_client("a", nine, "n0")) is none
@@ -276,7 +266,7 @@ test "an audit has at most ten names from its draw on" {
 }
 
 test "going back and forth between names doesn't make an audit's row grow" {
-  var state = drawn(), audit = audit_of("Acme")
+  var state = drawn(), audit = audit_for("Acme")
   for name in ["Zed", "ACME", "zed", "acme ", "Zed"] {
     state.correct_client("a", audit, ClientName(name))
     audit = state.audits.get("a")?.read(private_rows.read_as("a")) else panic("it was just saved")
