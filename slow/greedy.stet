@@ -1,10 +1,9 @@
 // One member uses all of her keys and fills every table with the largest rows, until she's refused.
 // A server with 2 GB has to have room for all of that, and for another auditor's work.
-import exec
 import json { RawJson }
 import tasks
 import web
-import /test/served { correct, missing, open_audit, post, report_missing, sign_up, terms }
+import /test/served { correct, kill, missing, open_audit, opening, post, report_missing, sign_up }
 import ./largest { drawn_audit, finding, is_saved, start_with_2_gb }
 
 // Returns false if the line can't even have one.
@@ -58,7 +57,7 @@ fn store_everything(api: web.Client) {
 
   var number = 991
   while fill_with_findings(api, id, number) { number += 1 }
-  while is_saved(api, "/audits", post(terms)) {}
+  while is_saved(api, "/audits", post(opening)) {}
 }
 
 fn main() {
@@ -69,5 +68,5 @@ fn main() {
   id = drawn_audit(ann, 1) else panic("another auditor's inventory was refused")
   _ = ann.post_json<RawJson>("/audits/{id}/picks/1/findings", missing)
   _ = ann.post_json<RawJson>("/audits/{id}/report", "\{}")
-  _ = exec.stop(server, :kill, 0s)
+  kill(server)
 }

@@ -1,10 +1,9 @@
 // One member sends her largest findings, each with a key, and then fills up with lines. A server
 // with 2 GB has to have room for that, and for another auditor's 100,000 findings with their keys.
-import exec
 import json { Json, RawJson }
 import tasks
 import web
-import /test/served { missing, post, sign_up, terms }
+import /test/served { kill, missing, opening, post, sign_up }
 import ./largest { drawn_audit, finding, is_saved, start_with_2_gb }
 
 data Findings is Json { items: List<RawJson> }
@@ -27,7 +26,7 @@ fn send_findings(api: web.Client, id: Str, body: Str) {
 
 fn check_room(api: web.Client, id: Str) {
   if not is_saved(api, "/audits/{id}/picks/1/findings", post(missing))
-      or not is_saved(api, "/audits", post(terms)) {
+      or not is_saved(api, "/audits", post(opening)) {
     panic("another auditor was refused")
   }
 }
@@ -45,19 +44,19 @@ fn main() {
   check_room(ann, own)
 
   // Sam's other writes have keys too, and his last finding is sent again after the restart.
-  for n in 0..100 { _ = send(sam, "/audits", "audit {n}", terms) }
+  for n in 0..100 { _ = send(sam, "/audits", "audit {n}", opening) }
   id = drawn_audit(sam, 1_001) else panic("another auditor's inventory was refused")
   ordinary = finding("n".repeat(200))
   send_findings(sam, id, ordinary)
   last: Url = "/audits/{id}/picks/1001/findings"
   kept = sam.get_json<Findings>(last).items
 
-  _ = exec.stop(server, :kill, 0s)
+  kill(server)
   server = start_with_2_gb()
   check_room(ann, own)
   if not send(sam, last, "1001.99", ordinary).contains(kept[99].json()) {
     panic("a retry didn't get its finding")
   }
 
-  _ = exec.stop(server, :kill, 0s)
+  kill(server)
 }

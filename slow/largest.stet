@@ -2,7 +2,7 @@
 import exec
 import json { RawJson }
 import web
-import /test/served { open_audit, put, start }
+import /test/served { Row, csv_of, open_audit, put, start }
 
 pub fn start_with_2_gb() -> exec.Child { start([exec.EnvVar { name: "STET_MEMORY", value: "2G" }]) }
 
@@ -19,9 +19,8 @@ pub fn is_saved(api: web.Client, path: Url, request: web.Request) -> Bool {
 fn load(api: web.Client, id: Str, lines: Size) -> Bool {
   // This character takes three times as much room in a line's group.
   activity = "\u{1d160}".repeat(25)
-  row = "{"d".repeat(200)},{activity},1,{"u".repeat(40)},2026-01-01,2026-01-31,1\n"
-  file = "document,activity,quantity,unit,from,to,factor\n" + row.repeat(lines)
-  is_saved(api, "/audits/{id}/inventory.csv", put("text/csv", file))
+  row = Row { kg: 1, document: "d".repeat(200), activity, unit: "u".repeat(40) }
+  is_saved(api, "/audits/{id}/inventory.csv", put("text/csv", csv_of(row, lines)))
 }
 
 // Every line is picked. Returns none if the inventory is refused.

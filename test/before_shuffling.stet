@@ -2,20 +2,18 @@
 // before_shuffling/, and the paths and replies in before_shuffling.txt. Ann has three audits of
 // "Acme", each with four lines of 500 kg: one reported, one drawn at 1,000 kg, and one only loaded.
 // A member who signed up as pat@firm.example has loaded one too.
-import exec
-import io
 import json { Json, RawJson }
 import web
 import ./served {
-  OtherDraw, Picks, correct, log_in, missing, open_audit, put, report_missing, start,
+  OtherDraw, Picks, Row, correct, kill, log_in, missing, open_audit, open_loaded, report_missing,
+  restart,
 }
+import ./upgrading { audits_of, start_on }
 
 const old_data = embed "before_shuffling/"
 const old_replies: Str = embed "before_shuffling.txt"
 
 type Kg = Decimal(3)
-data Audit is Json { id: Text }
-data Audits is Json { items: List<Audit> }
 data Sample is Json { start_kg: Kg }
 data Line is Json { number: Int, offset_kg: Kg }
 data Lines is Json { items: List<Line> }
@@ -62,9 +60,7 @@ fn check_picks_follow(api: web.Client, id: Str) {
 // The name that an old draw had at the upgrade still counts once it's replaced.
 fn check_renamed(api: web.Client, drawn: Str) {
   correct(api, drawn, "Zed")
-  id = open_audit(api)
-  file = "document,activity,quantity,unit,from,to,factor\nbill,gas,1,kWh,2026-01-01,2026-01-31,1"
-  _ = api.request("/audits/{id}/inventory.csv", put("text/csv", file))
+  id = open_loaded(api, Row { kg: 1 }, 1)
   _ = api.post_json<Sample>("/audits/{id}/sample", `{"interval_kg":1}`)
   if not report_missing(api, id).has(OtherDraw { id: drawn, errors: 2 }) {
     panic("a new name hides an old draw")
@@ -73,30 +69,25 @@ fn check_renamed(api: web.Client, drawn: Str) {
 
 fn check_old_address() {
   api = log_in("pat@firm.example")
-  [own] = api.get_json<Audits>("/audits").items else panic("an old account's audit is lost")
+  [own] = audits_of(api) else panic("an old account's audit is lost")
   _ = api.post_json<Sample>("/audits/{own.id}/sample", `{"interval_kg":1000}`)
   finish(api, own.id)
   _ = open_audit(api)
 }
 
 fn main() {
-  io.make_folders("data")
-  for (name, bytes) in old_data { io.save("data/{name}", bytes) }
-
-  var server = start()
-  (ann, pat) = (log_in("ann"), log_in("pat"))
-  audits = ann.get_json<Audits>("/audits").items
+  var (server, ann, pat) = start_on(old_data)
+  audits = audits_of(ann)
   [loaded, drawn, reported] = audits else panic("an old audit is lost")
   for audit in audits { check_unchanged(pat, audit.id) }
 
   finish(ann, drawn.id)
   _ = ann.post_json<Sample>("/audits/{loaded.id}/sample", `{"interval_kg":1000}`)
 
-  _ = exec.stop(server, :kill, 0s)
-  server = start()
+  restart(edit server)
   check_unchanged(pat, reported.id)
   for audit in audits { check_picks_follow(pat, audit.id) }
   check_renamed(ann, drawn.id)
   check_old_address()
-  _ = exec.stop(server, :kill, 0s)
+  kill(server)
 }

@@ -1,26 +1,16 @@
 // Starts the built server on data from before draws had terms. That server wrote before_terms/ and
 // before_terms.json, when Ann drew two audits at an interval of 1,000 kg and reported the second.
 // The first has a line of 2,000 kg and ten of 100 kg, all diesel.
-import exec
-import io
 import json { Json, RawJson }
 import web
-import ./served { Line, Picks, log_in, seen, start }
+import ./served { Line, Picks, kill, restart, seen }
+import ./upgrading { audits_of, check_report, start_on }
 
 const old_data = embed "before_terms/"
 const old_report: Str = embed "before_terms.json"
 
-data Audit is Json { id: Text }
-data Audits is Json { items: List<Audit> }
 data Recorded is Json { extra_lines: List<Line> }
 data Report is Json { conclusion: RawJson }
-
-fn check_old_report(api: web.Client, id: Str) {
-  expected = old_report.replace(`"large"`, `"conclusion":null,"large"`)
-  if api.get_json<RawJson>("/audits/{id}/report").json() != expected {
-    panic("the old report has changed")
-  }
-}
 
 // Returns the lines that it adds.
 fn record(api: web.Client, id: Str, number: Int, litres: Str) -> List<Line> {
@@ -40,17 +30,14 @@ fn finish_old_draw(api: web.Client, id: Str) {
 }
 
 fn main() {
-  io.make_folders("data")
-  for (name, bytes) in old_data { io.save("data/{name}", bytes) }
+  expected = old_report.replace(`"large"`, `"conclusion":null,"large"`)
 
-  var server = start()
-  (ann, pat) = (log_in("ann"), log_in("pat"))
-  [reported, drawn] = ann.get_json<Audits>("/audits").items else panic("an old audit is lost")
-  check_old_report(pat, reported.id)
+  var (server, ann, pat) = start_on(old_data)
+  [reported, drawn] = audits_of(ann) else panic("an old audit is lost")
+  check_report(pat, reported.id, expected)
   finish_old_draw(ann, drawn.id)
 
-  _ = exec.stop(server, :kill, 0s)
-  server = start()
-  check_old_report(pat, reported.id)
-  _ = exec.stop(server, :kill, 0s)
+  restart(edit server)
+  check_report(pat, reported.id, expected)
+  kill(server)
 }

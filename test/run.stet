@@ -6,7 +6,8 @@ import json { Json }
 import unix
 import web
 import ./served {
-  OtherDraw, Picks, correct, missing, open_audit, put, report_missing, seen, sign_up, start,
+  OtherDraw, Picks, Row, correct, missing, open_audit, open_loaded, put, report_missing, restart,
+  seen, sign_up, start,
 }
 
 const lines = 50_000
@@ -16,18 +17,20 @@ data Misstatement is Json { net_kg: json.RawJson }
 data Report is Json { projected: Misstatement }
 data Concluded is Json { conclusion: json.RawJson }
 
-// Every line claims 10 kg, and has the longest texts that are allowed.
-fn csv_of(count: Size) -> Text {
-  row = "{"d".repeat(200)},{"a".repeat(100)},10,{"u".repeat(40)},2026-01-01,2026-01-31,1\n"
-  "document,activity,quantity,unit,from,to,factor\n" + row.repeat(count)
+// It has the longest texts that are allowed.
+const row = Row {
+  kg: 10,
+  document: "d".repeat(200),
+  activity: "a".repeat(100),
+  unit: "u".repeat(40),
 }
 
 fn largest_json() -> Text {
   line = json.object()
-    .put("document", "d".repeat(200))
-    .put("activity", "a".repeat(100))
-    .put("quantity", 10)
-    .put("unit", "u".repeat(40))
+    .put("document", row.document)
+    .put("activity", row.activity)
+    .put("quantity", row.kg)
+    .put("unit", row.unit)
     .object("period", json.object().put("from", "2026-01-01").put("to", "2026-01-31"))
     .put("factor", 1)
     .finish()
@@ -49,8 +52,7 @@ fn draw_every_line(api: web.Client) {
 
 // Takes a sample of 100 lines to its report, with the first one's evidence missing.
 fn audit_a_sample(api: web.Client) -> Text {
-  id = open_audit(api)
-  _ = api.request("/audits/{id}/inventory.csv", put("text/csv", csv_of(lines)))
+  id = open_loaded(api, row, lines)
   _ = api.post_json<Sample>("/audits/{id}/sample", `{"interval_kg":5000}`)
   first = api.get_json<Picks>("/audits/{id}/picks").items[0].line.number
   _ = api.post_json<json.RawJson>("/audits/{id}/picks/{first}/findings", missing)
@@ -60,7 +62,7 @@ fn audit_a_sample(api: web.Client) -> Text {
   for pick in rest {
     _ = api.post_json<json.RawJson>(
       "/audits/{id}/picks/{pick.line.number}/findings",
-      seen("10", "u".repeat(40)),
+      seen("10", row.unit),
     )
   }
 
@@ -71,8 +73,7 @@ fn audit_a_sample(api: web.Client) -> Text {
 // Plans a sample of 100 lines, and takes it to its conclusion. Every line is 0.03% out, which
 // without a trivial amount would lead to all 50,000.
 fn audit_by_terms(api: web.Client) {
-  id = open_audit(api)
-  _ = api.request("/audits/{id}/inventory.csv", put("text/csv", csv_of(lines)))
+  id = open_loaded(api, row, lines)
   plan = api.get_json<json.RawJson>(
     "/audits/{id}/plan?materiality_kg=15800&confidence=95&expected_kg=500"
   )
@@ -86,7 +87,7 @@ fn audit_by_terms(api: web.Client) {
     for pick in left {
       _ = api.post_json<json.RawJson>(
         "/audits/{id}/picks/{pick.line.number}/findings",
-        seen("9.997", "u".repeat(40)),
+        seen("9.997", row.unit),
       )
     }
   }
@@ -103,8 +104,7 @@ fn audit_by_terms(api: web.Client) {
 fn draw_most_audits(api: web.Client) {
   var ids = List<Text>()
   for _ in 0..1_000 {
-    id = open_audit(api)
-    _ = api.request("/audits/{id}/inventory.csv", put("text/csv", csv_of(1)))
+    id = open_loaded(api, row, 1)
     _ = api.post_json<Sample>("/audits/{id}/sample", `{"interval_kg":10}`)
     ids.push(id)
   }
@@ -127,8 +127,7 @@ fn main() {
   draw_most_audits(sign_up("sam"))
 
   // The report is really on the disk.
-  _ = exec.stop(server, :kill, 0s)
-  server = start()
+  restart(edit server)
   report = partner.get_json<Report>("/audits/{id}/report")
   if report.projected.net_kg.text() != "5000.000" { panic("the projection isn't one interval") }
 

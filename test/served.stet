@@ -21,6 +21,14 @@ pub fn start(take variables: List<exec.EnvVar> = []) -> exec.Child {
   server
 }
 
+pub fn kill(server: exec.Child) { _ = exec.stop(server, :kill, 0s) }
+
+// Whatever the server says afterward was really on the disk.
+pub fn restart(edit server: exec.Child) {
+  kill(server)
+  server = start()
+}
+
 pub fn sign_up(name: Str) -> web.Client { client_from("/join", name) }
 pub fn log_in(name: Str) -> web.Client { client_from("/login", name) }
 
@@ -36,10 +44,11 @@ fn client_from(path: Url, name: Str) -> web.Client {
 data Joined is Json { token: Text }
 data Audit is Json { id: Text }
 
-pub const terms =
+// The details that each audit is opened with.
+pub const opening =
   `{"client":"Acme","period":{"from":"2026-01-01","to":"2026-12-31"},"partner":"pat"}`
 
-pub fn open_audit(api: web.Client) -> Text { api.post_json<Audit>("/audits", terms).id }
+pub fn open_audit(api: web.Client) -> Text { api.post_json<Audit>("/audits", opening).id }
 
 pub fn correct(api: web.Client, id: Str, client: Str) {
   body = json.object().put("client", client).finish()
@@ -54,6 +63,22 @@ pub fn put(content_type: Str, body: Str) -> web.Request {
 
 pub fn post(body: Str) -> web.Request {
   web.Request { method: "POST", body: :bytes("application/json", body.bytes) }
+}
+
+// A line for January whose factor is 1, so that it claims `kg`.
+pub data Row { kg: Int, document: Text = "bill", activity: Text = "gas", unit: Text = "kWh" }
+
+// An inventory of this many copies of the row.
+pub fn csv_of(row: Row, count: Size) -> Text {
+  line = "{row.document},{row.activity},{row.kg},{row.unit},2026-01-01,2026-01-31,1\n"
+  "document,activity,quantity,unit,from,to,factor\n" + line.repeat(count)
+}
+
+// Opens an audit, loads this many copies of the row and returns the audit's id.
+pub fn open_loaded(api: web.Client, row: Row, count: Size) -> Text {
+  id = open_audit(api)
+  _ = api.request("/audits/{id}/inventory.csv", put("text/csv", csv_of(row, count)))
+  id
 }
 
 pub const missing = `{"evidence":{"status":"missing"}}`
