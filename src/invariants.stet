@@ -51,32 +51,32 @@ spec fn former_names_were_held(before: State, after: State) -> Bool {
   }
 }
 
-// The sampled lines are just those that the recorded plan selects from the stored inventory.
+// The sampled lines are just those that the recorded draw selects from the stored inventory.
 spec fn State.samples_are_exact(self) -> Bool {
   every id: Text {
     (@samples.row(id) is none or @inventory_of(id) is not none)
-      and @plans_every_line(id)
-      and every index: Size { @sampled_as(id, index) == @planned_as(id, index) }
+      and @has_offset_for_every_line(id)
+      and every index: Size { @sampled_as(id, index) == @selected_as(id, index) }
   }
 }
 
-spec fn State.plans_every_line(self, id: AuditId) -> Bool {
-  if @sample_of(id)?.plan.offsets is some(offsets) { @inventory_of(id)?.lines.size == offsets.size }
+spec fn State.has_offset_for_every_line(self, id: AuditId) -> Bool {
+  if @sample_of(id)?.draw.offsets is some(offsets) { @inventory_of(id)?.lines.size == offsets.size }
 }
 
 spec fn State.sampled_as(self, id: AuditId, index: Size) -> Selection? {
   if @picks.row((id, index)) is some(:sampled(selection)) { selection } else { none }
 }
 
-spec fn State.planned_as(self, id: AuditId, index: Size) -> Selection? {
-  (try @sample_of(id)).plan.selection_at(try @inventory_of(id), index)
+spec fn State.selected_as(self, id: AuditId, index: Size) -> Selection? {
+  (try @sample_of(id)).draw.selection_at(try @inventory_of(id), index)
 }
 
 // A new sample's offsets lay the stored inventory's lines end to end, in some order.
 spec fn draws_lay_every_line(before: State, after: State) -> Bool {
   every id: Text {
     if before.samples.row(id) is none and after.sample_of(id) is some(sample) {
-      after.inventory_of(id) is some(laid) and sample.plan.lays_out(laid)
+      after.inventory_of(id) is some(laid) and sample.draw.lays_out(laid)
     }
   }
 }
@@ -87,7 +87,7 @@ spec fn intervals_follow_terms(before: State, after: State) -> Bool {
     if before.samples.row(id) is none
         and after.sample_of(id) is some(sample)
         and sample.terms is some(terms) {
-      after.inventory_of(id) is some(laid) and terms.gives(laid.total, sample.plan.interval)
+      after.inventory_of(id) is some(laid) and terms.gives(laid.total, sample.draw.interval)
     }
   }
 }
@@ -175,8 +175,8 @@ pub spec fn State.is_true_report(self, id: AuditId, issued: Report) -> Bool {
     and @sample_of(id) is some(sample)
     and any outcomes: List<Outcome> {
       @are_outcomes(id, laid, outcomes)
-        and report.is_report_of(issued, laid, sample.plan.interval, outcomes)
-        and report.is_concluded_from(issued, sample.plan.interval, sample.terms, outcomes)
+        and report.is_report_of(issued, laid, sample.draw.interval, outcomes)
+        and report.is_concluded_from(issued, sample.draw.interval, sample.terms, outcomes)
     }
 }
 
@@ -225,7 +225,7 @@ spec fn reports_cover_large_lines(before: State, after: State) -> Bool {
           and after.reports.row(id) is not none
           and before.line_at(id, index) is some(line) {
         before.sample_of(id) is some(sample)
-          and (line.claimed < sample.plan.interval or before.latest_finding(id, index) is not none)
+          and (line.claimed < sample.draw.interval or before.latest_finding(id, index) is not none)
       }
     }
   }

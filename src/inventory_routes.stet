@@ -76,7 +76,7 @@ pub LineView is Json
 pub fn line_view(laid: Inventory, sample: Sample?, index: Size) -> LineView {
   line = laid.lines[index]
   offset = match sample {
-    some(drawn) => drawn.plan.span_of(laid, index)?.offset else panic("a draw lays every line")
+    some(saved) => saved.draw.span_of(laid, index)?.offset else panic("a draw lays every line")
     none => line.offset
   }
 

@@ -32,7 +32,7 @@ claim never uses private_rows.Private.read_for_index except [state.InventoryInde
 
 // No route draws a sample from a start or an order that was chosen.
 claim before state.State.draw_sample(_, _, _, sample) {
-  any sample_routes.random_plan returned plan { plan == sample.plan }
+  any sample_routes.random_draw returned draw { draw == sample.draw }
 }
 
 fn add_routes(edit router: http.Router<Text>) {

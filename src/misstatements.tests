@@ -1,6 +1,6 @@
 import ./emissions { Kg }
 import ./fixtures { inventory_of }
-import ./sampling { Plan }
+import ./sampling { Draw }
 
 fn line(pick: Pick, claimed: Emissions, supported: Emissions) -> Examined {
   Examined { pick, claimed, supported }
@@ -38,7 +38,7 @@ test "averaged over all starts, the projection is the inventory's true misstatem
   laid = inventory_of(claims)
   var net: i128 = 0, random_picks = 0
   for start in 0..interval {
-    sample = sampling.draw(laid, Plan { interval: Kg(interval), start: Kg(start) })
+    sample = sampling.select(laid, Draw { interval: Kg(interval), start: Kg(start) })
     lines = sample.map(
       chosen => line(
         :sampled(chosen.selection),

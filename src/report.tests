@@ -1,7 +1,7 @@
 import random
 import ./emissions { Kg }
 import ./fixtures
-import ./sampling { Plan }
+import ./sampling { Draw }
 
 // This is what the partner signs on. The inventory has 1,200 lines of 50 kg, of which 76 (6.3%)
 // have no evidence, and each draw picks 60 against a materiality of 5%.
@@ -13,7 +13,7 @@ test "a material error is called acceptable no more often than the confidence al
   for _ in 0..20 {
     rng.shuffle(edit is_missing)
     for start in 0..1_000 by 50 {
-      outcomes = sampling.draw(laid, Plan { interval: 1_000, start: Kg(start) }).map(chosen => {
+      outcomes = sampling.select(laid, Draw { interval: 1_000, start: Kg(start) }).map(chosen => {
         assessment = if is_missing[chosen.index] {
           Assessment { faults: [:missing_evidence], supported: 0 }
         } else {

@@ -56,7 +56,7 @@ fn compile(state: State, tx: Tx, viewer: Viewer) -> Report {
   sample = viewer.sample(state) else panic("an audit in testing has a sample")
   examined = outcomes(state, viewer, laid)
   others = other_draws.find(state, tx, viewer)
-  report.compile(laid, sample.plan.interval, sample.terms, examined, others, tx.now)
+  report.compile(laid, sample.draw.interval, sample.terms, examined, others, tx.now)
 }
 
 // Fails unless every picked line has been examined.

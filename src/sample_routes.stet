@@ -9,12 +9,12 @@ import ./emissions { Emissions, Kg }
 import ./inventory { Inventory }
 import ./layout
 import ./planning { Materiality, Terms, Workload }
-import ./sampling { Interval, Plan }
+import ./sampling { Interval, Draw }
 import ./state { Sample, State, database }
 
 pub fn add_routes(edit router: http.Router<Text>) {
-  router.read("GET /audits/:id/plan", preview)
-  router.write("POST /audits/:id/sample", draw)
+  router.read("GET /audits/:id/plan", plan)
+  router.write("POST /audits/:id/sample", draw_sample)
   router.read("GET /audits/:id/sample", show)
 }
 
@@ -32,10 +32,10 @@ pub data SampleView is Json {
 }
 
 pub fn view(state: State, viewer: Viewer) -> SampleView {
-  Sample { plan, drawn_at, terms } = error.found(viewer.sample(state))
+  Sample { draw, drawn_at, terms } = error.found(viewer.sample(state))
   SampleView {
-    interval_kg: plan.interval,
-    start_kg: plan.start,
+    interval_kg: draw.interval,
+    start_kg: draw.start,
     materiality_kg: terms?.materiality,
     confidence: terms?.confidence,
     expected_kg: terms?.expected,
@@ -113,26 +113,26 @@ data PlanQuery {
 
 PlanQuery is http.Query { null_is_none = false }
 
-data Preview is Json { interval_kg: Interval, large: Int, random: Int }
+data PlanView is Json { interval_kg: Interval, large: Int, random: Int }
 
-fn preview(caller: SignedIn<Text>, request: Request, id: Str, query: PlanQuery) -> Preview {
+fn plan(caller: SignedIn<Text>, request: Request, id: Str, query: PlanQuery) -> PlanView {
   PlanQuery { interval_kg, materiality_kg, confidence, expected_kg, trivial_kg } = query
   basis = NewSample { interval_kg, materiality_kg, confidence, expected_kg, trivial_kg }.basis()
   database.read(request, state => {
     laid = access.viewer_for(state, caller, id).inventory(state)
     interval = basis.interval_for(laid.total)
     Workload { large, random } = planning.workload(laid, interval)
-    Preview { interval_kg: interval, large, random }
+    PlanView { interval_kg: interval, large, random }
   })
 }
 
-fn draw(caller: SignedIn<Text>, request: Request, id: Str, new: NewSample) -> Response {
+fn draw_sample(caller: SignedIn<Text>, request: Request, id: Str, new: NewSample) -> Response {
   database.write(request, caller, (state, tx) => {
-    // It saves the first plan that it draws, for the interval or the terms that were asked for.
-    claim random_plan.calls.size <= 1
+    // It saves the first draw that it makes, for the interval or the terms that were asked for.
+    claim random_draw.calls.size <= 1
     claim before State.draw_sample(_, _, _, sample) {
-      new.asks_for(sample) and any random_plan(_, interval) returned plan {
-        interval == plan.interval and plan == sample.plan
+      new.asks_for(sample) and any random_draw(_, interval) returned made {
+        interval == made.interval and made == sample.draw
       }
     }
 
@@ -141,7 +141,7 @@ fn draw(caller: SignedIn<Text>, request: Request, id: Str, new: NewSample) -> Re
     state.check_stage(id, :planning)
     laid = auditor.inventory(state)
     state.draw_sample(id, laid, Sample {
-      plan: random_plan(laid, basis.interval_for(laid.total)),
+      draw: random_draw(laid, basis.interval_for(laid.total)),
       drawn_at: tx.now,
       terms: if basis is :terms(terms) { terms } else { none },
     })
@@ -151,7 +151,7 @@ fn draw(caller: SignedIn<Text>, request: Request, id: Str, new: NewSample) -> Re
 }
 
 spec fn NewSample.asks_for(self, sample: Sample) -> Bool {
-  terms = sample.terms else return @interval_kg == sample.plan.interval
+  terms = sample.terms else return @interval_kg == sample.draw.interval
   @interval_kg is none
     and @materiality_kg == terms.materiality
     and @confidence == terms.confidence
@@ -159,7 +159,7 @@ spec fn NewSample.asks_for(self, sample: Sample) -> Bool {
     and (@trivial_kg else 0) == terms.trivial
 }
 
-fn random_plan(laid: Inventory, interval: Interval) -> Plan {
+fn random_draw(laid: Inventory, interval: Interval) -> Draw {
   // The order and the start are each drawn once, and used as they come.
   claim result.interval == interval and result.lays_out(laid)
   claim layout.random_order.calls.size == 1 and random_start.calls.size == 1
@@ -170,7 +170,7 @@ fn random_plan(laid: Inventory, interval: Interval) -> Plan {
   claim any random_start(under) returned start { under == interval and start == result.start }
 
   offsets = layout.offsets_in(laid, layout.random_order(laid.lines.size))
-  Plan { interval, start: random_start(interval), offsets: Frozen.of(offsets) }
+  Draw { interval, start: random_start(interval), offsets: Frozen.of(offsets) }
 }
 
 fn random_start(interval: Interval) -> Emissions {

@@ -5,8 +5,9 @@ import ./layout
 
 pub type Interval = Emissions where it > 0
 
-// The sample's points are at `start`, `start + interval`, `start + 2 * interval` and so on.
-pub data Plan {
+// All that's needed to redo a sample's picks. Its points are at `start`, `start + interval`,
+// `start + 2 * interval` and so on.
+pub data Draw {
   interval: Interval,
   start: Emissions,
   // Where each line began, by its index. It's none in a draw from before lines were shuffled, which
@@ -18,7 +19,7 @@ pub data Plan {
 pub data Span { offset: Emissions, claimed: Emissions }
 
 // Returns none if the draw has no such line.
-pub fn Plan.span_of(self, laid: Inventory, index: Size) -> Span? {
+pub fn Draw.span_of(self, laid: Inventory, index: Size) -> Span? {
   claim if result is some(span) {
     laid.lines.get(index)?.claimed == span.claimed
       and if @offsets is some(offsets) {
@@ -33,7 +34,7 @@ pub fn Plan.span_of(self, laid: Inventory, index: Size) -> Span? {
   Span { offset, claimed: line.claimed }
 }
 
-pub spec fn Plan.lays_out(self, laid: Inventory) -> Bool {
+pub spec fn Draw.lays_out(self, laid: Inventory) -> Bool {
   @offsets is some(offsets) and any order: List<Size> { layout.is_end_to_end(laid, order, offsets) }
 }
 
@@ -45,9 +46,9 @@ pub type Selection = large | random
 pub type Pick = sampled(Selection) | extra(cause: Size)
 
 // Whether point number `k` falls on one of the line's grams.
-spec fn falls_on(plan: Plan, k: Int, line: Span) -> Bool {
+spec fn falls_on(draw: Draw, k: Int, line: Span) -> Bool {
   line.offset.units
-    <= plan.start.units + k * plan.interval.units
+    <= draw.start.units + k * draw.interval.units
     < line.offset.units + line.claimed.units
 }
 
@@ -56,7 +57,7 @@ spec fn is_hit(start: Int, interval: Int, line: Span) -> Bool {
   interval > 0 and (start - line.offset.units).floor_mod(interval) < line.claimed.units
 }
 
-pub fn Plan.selection(self, line: Span) -> Selection? {
+pub fn Draw.selection(self, line: Span) -> Selection? {
   claim (result is not none) == any k: Int { k >= 0 and falls_on(self, k, line) }
   claim (result is not none) == is_hit(@start.units, @interval.units, line)
   claim (result == :large) == (line.claimed >= @interval)
@@ -95,23 +96,23 @@ proof fn hits_below(n: Int, interval: Int, line: Span) {
   }
 }
 
-pub spec fn Plan.selection_at(self, laid: Inventory, index: Size) -> Selection? {
+pub spec fn Draw.selection_at(self, laid: Inventory, index: Size) -> Selection? {
   @selection(try @span_of(laid, index))
 }
 
 pub data Selected { index: Size, selection: Selection }
 
 // The lines to examine, in the inventory's order.
-pub fn draw(laid: Inventory, plan: Plan) -> List<Selected> {
-  claim every chosen in result { plan.selection_at(laid, chosen.index) == chosen.selection }
+pub fn select(laid: Inventory, draw: Draw) -> List<Selected> {
+  claim every chosen in result { draw.selection_at(laid, chosen.index) == chosen.selection }
   claim every i in 0..laid.lines.size {
-    if plan.selection_at(laid, i) is not none { result.any(chosen => chosen.index == i) }
+    if draw.selection_at(laid, i) is not none { result.any(chosen => chosen.index == i) }
   }
 
   var sample = List<Selected>()
   for index in 0..laid.lines.size {
-    line = plan.span_of(laid, index) else panic("a draw lays every line")
-    if plan.selection(line) is some(selection) { sample.push(Selected { index, selection }) }
+    line = draw.span_of(laid, index) else panic("a draw lays every line")
+    if draw.selection(line) is some(selection) { sample.push(Selected { index, selection }) }
   }
 
   sample

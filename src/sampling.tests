@@ -2,7 +2,7 @@ import ./emissions { Kg }
 import ./fixtures { inventory_of }
 
 fn drawn(sizes: [Int], interval: Interval, start: Emissions) -> List<Text> {
-  draw(inventory_of(sizes), Plan { interval, start })
+  select(inventory_of(sizes), Draw { interval, start })
     .map(chosen => "{chosen.index} {chosen.selection}")
 }
 
@@ -38,7 +38,7 @@ test "the picks are the lines that a walk from point to point reaches" (
   interval = Int(step) + 1
   start = Int(seed) % interval
   wide = sizes.map(size => Int(size))
-  picked = draw(inventory_of(wide), Plan { interval: Kg(interval), start: Kg(start) })
+  picked = select(inventory_of(wide), Draw { interval: Kg(interval), start: Kg(start) })
   expect picked.map(chosen => chosen.index) == lines_under_points(wide, interval, start)
 }
 
@@ -47,7 +47,7 @@ test "over all starts, each line is picked in proportion to its claim" (sizes: L
   laid = inventory_of(sizes.map(size => Int(size)))
   var times = List.filled(sizes.size, 0)
   for start in 0..interval {
-    for chosen in draw(laid, Plan { interval: Kg(interval), start: Kg(start) }) {
+    for chosen in select(laid, Draw { interval: Kg(interval), start: Kg(start) }) {
       times[chosen.index] += 1
     }
   }

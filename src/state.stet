@@ -10,7 +10,7 @@ import ./inventory { Inventory, Line }
 import ./period { Period }
 import ./planning { Terms }
 import ./report { OtherDraw, Outcome, Report }
-import ./sampling { Pick, Plan, Selection }
+import ./sampling { Pick, Draw, Selection }
 import ./spelling
 import ./widening
 
@@ -55,7 +55,8 @@ pub fn Audit.shares_name_with(self, other: Audit) -> Bool {
 pub fn Audit.client_in_report(self) -> ClientName { @reported_client else @client }
 
 // It has no terms if the auditor gave the interval herself.
-pub data Sample { plan: Plan, drawn_at: Moment, terms: Terms? = none }
+pub data Sample { draw: Draw, drawn_at: Moment, terms: Terms? = none }
+pub Sample is store.Row { draw as "plan" }
 
 pub type Note = Text where it.size <= 2_000
 pub data Finding { evidence: Evidence, note: Note, assessment: Assessment, recorded_at: Moment }
@@ -180,17 +181,17 @@ pub fn State.discard_audit(edit self, id: Str) {
 
 pub fn State.draw_sample(edit self, id: Str, laid: Inventory, sample: Sample) {
   claim every index in 0..laid.lines.size {
-    if sample.plan.selection_at(laid, index) is some(selection) {
+    if sample.draw.selection_at(laid, index) is some(selection) {
       @picks.row((id, index)) == :sampled(selection)
     }
   }
 
-  claim only_adds_selected(old @picks, @picks, id, laid, sample.plan)
+  claim only_adds_selected(old @picks, @picks, id, laid, sample.draw)
   claim @sample_of(id) == sample
 
   @samples.insert(id, Private(id, sample))
-  for chosen in sampling.draw(laid, sample.plan) {
-    invariant only_adds_selected(old @picks, @picks, id, laid, sample.plan)
+  for chosen in sampling.select(laid, sample.draw) {
+    invariant only_adds_selected(old @picks, @picks, id, laid, sample.draw)
 
     @picks.insert((id, chosen.index), :sampled(chosen.selection))
   }
@@ -201,14 +202,14 @@ spec fn only_adds_selected(
   after: Picks,
   id: Str,
   laid: Inventory,
-  plan: Plan,
+  draw: Draw,
 ) -> Bool {
   every key: (Text, Size) {
     after.row(key) == before.row(key)
       or (key.0 == id
         and before.row(key) is none
         and after.row(key) is some(:sampled(selection))
-        and plan.selection_at(laid, key.1) == selection)
+        and draw.selection_at(laid, key.1) == selection)
   }
 }
 
@@ -330,7 +331,7 @@ pub State is saved_state.Stored {
       tx.keeps_rule("a report and its findings are final", keeps_reports(before, after))
     proved require kept_reports
 
-    kept_terms = tx.keeps_rule(
+    kept_opening = tx.keeps_rule(
       "an audit's period and people never change",
       keeps_seats(before, after)
         and all_audit_edits(before, after, private_rows.read_as, (_, was, now) => {
@@ -338,7 +339,7 @@ pub State is saved_state.Stored {
           Audit { ..now, client, reported_client, former_clients } == was
         }),
     )
-    proved require kept_terms
+    proved require kept_opening
 
     kept_name = tx.keeps_rule(
       "a report keeps the client's name that it was issued with",

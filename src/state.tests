@@ -117,7 +117,7 @@ test "a discarded audit leaves nothing behind" {
 }
 
 fn draw(edit state: State) {
-  sample = Sample { plan: Plan { interval: 10, start: 0 }, drawn_at: Moment.epoch() }
+  sample = Sample { draw: Draw { interval: 10, start: 0 }, drawn_at: Moment.epoch() }
   state.draw_sample("a", fixtures.inventory_of([10, 5, 5]), sample)
 }
 
@@ -137,7 +137,7 @@ test "only its auditor draws a sample" {
 test "a sample is drawn once, and its audit and inventory then stay" {
   rule = "a sample is drawn once, and its audit and inventory then stay"
   expect refusal(drawn(), "ann", state => state.samples.remove("a")) == rule
-  redrawn = Sample { plan: Plan { interval: 10, start: 7 }, drawn_at: Moment.epoch() }
+  redrawn = Sample { draw: Draw { interval: 10, start: 7 }, drawn_at: Moment.epoch() }
   expect refusal(drawn(), "ann", state => state.samples.put("a", Private("a", redrawn))) == rule
   expect refusal(drawn(), "ann", state => load(edit state, [1])) == rule
   expect refusal(drawn(), "ann", state => state.discard_audit("a")) == rule
