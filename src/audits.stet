@@ -31,7 +31,7 @@ pub data AuditView is Json {
 
 pub fn view(state: State, viewer: Viewer) -> AuditView {
   Audit { client, period, auditor, partner, opened_at, .. } = viewer.audit(state)
-  laid = viewer.inventory(state)
+  inventory = viewer.inventory(state)
   AuditView {
     id: viewer.audit_id(),
     client,
@@ -40,8 +40,8 @@ pub fn view(state: State, viewer: Viewer) -> AuditView {
     partner,
     opened_at,
     stage: state.stage(viewer.audit_id()),
-    lines: laid.lines.size,
-    claimed_kg: laid.total,
+    lines: inventory.lines.size,
+    claimed_kg: inventory.total,
   }
 }
 

@@ -31,11 +31,11 @@ test "each of quantity, unit, period and factor is compared" {
 
 // The line and its evidence agree with each other here.
 fn assessed_for(from: Str, to: Str) -> Assessment? {
-  laid = Inventory.of([Entry { ..fixtures.entry(100), period: period(from, to) }]) catch _ {
+  inventory = Inventory.of([Entry { ..fixtures.entry(100), period: period(from, to) }]) catch _ {
     return none
   }
 
-  assess(laid.lines[0], :seen(Seen { ..seen(100), period: period(from, to) }), year())
+  assess(inventory.lines[0], :seen(Seen { ..seen(100), period: period(from, to) }), year())
 }
 
 test "only the days in the reporting period count" {

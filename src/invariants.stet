@@ -76,7 +76,7 @@ spec fn State.selected_as(self, id: AuditId, index: Size) -> Selection? {
 spec fn draws_lay_every_line(before: State, after: State) -> Bool {
   every id: Text {
     if before.samples.row(id) is none and after.sample_of(id) is some(sample) {
-      after.inventory_of(id) is some(laid) and sample.draw.lays_out(laid)
+      after.inventory_of(id) is some(inventory) and sample.draw.lays_out(inventory)
     }
   }
 }
@@ -87,7 +87,8 @@ spec fn intervals_follow_terms(before: State, after: State) -> Bool {
     if before.samples.row(id) is none
         and after.sample_of(id) is some(sample)
         and sample.terms is some(terms) {
-      after.inventory_of(id) is some(laid) and terms.gives(laid.total, sample.draw.interval)
+      after.inventory_of(id) is some(inventory)
+        and terms.gives(inventory.total, sample.draw.interval)
     }
   }
 }
@@ -121,8 +122,8 @@ spec fn only_errors_widen(before: State, after: State) -> Bool {
           and after.picks.row((id, index)) is some(:extra(cause)) {
         any revision: Int { calls_for_widening(before, after, (id, cause, revision)) }
           and not has_extra(before.picks, id, cause)
-          and before.inventory_of(id) is some(laid)
-          and widening.is_similar(laid, cause, index)
+          and before.inventory_of(id) is some(inventory)
+          and widening.is_similar(inventory, cause, index)
       }
     }
   }
@@ -134,8 +135,8 @@ spec fn every_error_widens(before: State, after: State) -> Bool {
   every key: FindingKey {
     (id, cause, _) = key
     if calls_for_widening(before, after, key) and not has_extra(before.picks, id, cause) {
-      before.inventory_of(id) is some(laid)
-        and any extra: List<Size> { is_widened(after.picks, id, laid, cause, extra) }
+      before.inventory_of(id) is some(inventory)
+        and any extra: List<Size> { is_widened(after.picks, id, inventory, cause, extra) }
     }
   }
 }
@@ -171,22 +172,27 @@ spec fn reports_are_true(before: State, after: State) -> Bool {
 
 pub spec fn State.is_true_report(self, id: AuditId, issued: Report) -> Bool {
   opaque
-  @inventory_of(id) is some(laid)
+  @inventory_of(id) is some(inventory)
     and @sample_of(id) is some(sample)
     and any outcomes: List<Outcome> {
-      @are_outcomes(id, laid, outcomes)
-        and report.is_report_of(issued, laid, sample.draw.interval, outcomes)
+      @are_outcomes(id, inventory, outcomes)
+        and report.is_report_of(issued, inventory, sample.draw.interval, outcomes)
         and report.is_concluded_from(issued, sample.draw.interval, sample.terms, outcomes)
     }
 }
 
 // There's exactly one outcome for each pick.
-pub spec fn State.are_outcomes(self, id: AuditId, laid: Inventory, outcomes: [Outcome]) -> Bool {
+pub spec fn State.are_outcomes(
+  self,
+  id: AuditId,
+  inventory: Inventory,
+  outcomes: [Outcome],
+) -> Bool {
   opaque
   any keys: List<(Text, Size)> {
     @are_pick_keys(id, keys)
       and outcomes.size == keys.size
-      and every i, key in keys { @is_outcome(key, laid, outcomes[i]) }
+      and every i, key in keys { @is_outcome(key, inventory, outcomes[i]) }
   }
 }
 
@@ -196,10 +202,15 @@ pub spec fn State.are_pick_keys(self, id: AuditId, keys: [(Text, Size)]) -> Bool
   }
 }
 
-pub spec fn State.is_outcome(self, key: (Text, Size), laid: Inventory, outcome: Outcome) -> Bool {
+pub spec fn State.is_outcome(
+  self,
+  key: (Text, Size),
+  inventory: Inventory,
+  outcome: Outcome,
+) -> Bool {
   (id, index) = key
   @picks.row(key) == outcome.pick
-    and laid.lines.get(index)?.claimed == outcome.claimed
+    and inventory.lines.get(index)?.claimed == outcome.claimed
     and @latest_finding(id, index)?.assessment == outcome.assessment
 }
 

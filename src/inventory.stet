@@ -1,4 +1,4 @@
-// A client's inventory, with the lines' claimed kilograms laid end to end.
+// A client's inventory, with what each line claims, in the order that the client listed them.
 import error
 import json { Json }
 import server/store
@@ -36,14 +36,14 @@ pub Entry is Json
 pub data Line { entry: Entry, group: Text, claimed: Emissions, offset: Emissions }
 
 pub type Inventory { pub readonly lines: List<Line> = [], pub readonly total: Emissions = 0 }
-  claim is_end_to_end(@lines, @total)
+  claim has_running_totals(@lines, @total)
 
-// Each line begins where the one before it ends, from 0 up to `total`.
-pub fn is_end_to_end(lines: [Line], total: Emissions) -> Bool {
-  total == end_of(lines) and every i in 0..lines.size { lines[i].offset == end_of(lines[..i]) }
+// Each line's `offset` is what those before it claim, and `total` is what they all claim.
+pub fn has_running_totals(lines: [Line], total: Emissions) -> Bool {
+  total == total_of(lines) and every i in 0..lines.size { lines[i].offset == total_of(lines[..i]) }
 }
 
-fn end_of(lines: [Line]) -> Kg {
+fn total_of(lines: [Line]) -> Kg {
   if lines.last() is some(last) { last.offset + last.claimed } else { 0 }
 }
 
@@ -70,7 +70,7 @@ pub fn Inventory.of(entries: [Entry]) -> Inventory {
 
   var lines = List<Line>(), total: Emissions = 0
   for index, entry in entries {
-    invariant lines.size == index and is_end_to_end(lines, total)
+    invariant lines.size == index and has_running_totals(lines, total)
 
     claimed = emissions.emissions_of(entry.quantity, entry.factor) else fail TooLarge { index }
     lines.push(Line { entry, group: spelling.name_key(entry.activity), claimed, offset: total })

@@ -1,10 +1,10 @@
 import ./fixtures { entry, inventory_of }
 
-test "lines are laid end to end in the order given" {
-  laid = Inventory.of([entry(30), entry(0), Entry { ..entry(10), factor: 2.5 }, entry(5)])
-  expect laid.lines.map(line => "{line.offset}+{line.claimed}")
+test "each line has the total of those that are listed before it" {
+  inventory = Inventory.of([entry(30), entry(0), Entry { ..entry(10), factor: 2.5 }, entry(5)])
+  expect inventory.lines.map(line => "{line.offset}+{line.claimed}")
     == ["0.000+30.000", "30.000+0.000", "30.000+25.000", "55.000+5.000"]
-  expect laid.total == 60
+  expect inventory.total == 60
 }
 
 test "an inventory claims at most a billion tonnes" {

@@ -6,7 +6,7 @@ import server/private_rows { Private }
 import server/verbs { Verbs }
 import ./access
 import ./emissions { Emissions, Factor, Quantity }
-import ./inventory { Entry, Inventory, LineNumber }
+import ./inventory { Entry, Inventory, LineNumber, check_size, index_of, number_of }
 import ./inventory_csv
 import ./paging { Page, PageSize }
 import ./period { Period }
@@ -25,19 +25,19 @@ data NewInventory is Json { lines: List<Entry> }
 data Loaded is Json { lines: Int, claimed_kg: Emissions }
 
 fn load_json(caller: SignedIn<Text>, request: Request, id: Str, new: NewInventory) -> Response {
-  replace_inventory(caller, request, id, request.compute(() => lay_out(new.lines)))
+  replace_inventory(caller, request, id, request.compute(() => checked_inventory(new.lines)))
 }
 
 fn load_csv(caller: SignedIn<Text>, request: Request, id: Str, file: http.Body) -> Response {
-  laid = request.compute(() => lay_out(inventory_csv.entries_in(file.bytes)))
-  replace_inventory(caller, request, id, laid)
+  inventory = request.compute(() => checked_inventory(inventory_csv.entries_in(file.bytes)))
+  replace_inventory(caller, request, id, inventory)
 }
 
-fn lay_out(entries: [Entry]) -> Frozen<Inventory> {
-  inventory.check_size(entries.size)
+fn checked_inventory(entries: [Entry]) -> Frozen<Inventory> {
+  check_size(entries.size)
   Frozen.of(Inventory.of(entries)) catch e {
     fail error.bad_request(
-      "Line {inventory.number_of(e.index)} takes the inventory over a billion tonnes.",
+      "Line {number_of(e.index)} takes the inventory over a billion tonnes.",
       code: "too_large",
     )
   }
@@ -48,13 +48,13 @@ fn replace_inventory(
   caller: SignedIn<Text>,
   request: Request,
   id: Str,
-  laid: Frozen<Inventory>,
+  inventory: Frozen<Inventory>,
 ) -> Response {
   database.write(request, caller, (state, tx) => {
     _ = access.auditor_for(state, tx, id)
     state.check_stage(id, :planning)
-    state.inventories.put(id, Private(id, laid))
-    http.json_of(200, Loaded { lines: laid.lines.size, claimed_kg: laid.total })
+    state.inventories.put(id, Private(id, inventory))
+    http.json_of(200, Loaded { lines: inventory.lines.size, claimed_kg: inventory.total })
   })
 }
 
@@ -73,16 +73,16 @@ pub data LineView {
 pub LineView is Json
 
 // Until the draw, the lines lie as they're listed.
-pub fn line_view(laid: Inventory, sample: Sample?, index: Size) -> LineView {
-  line = laid.lines[index]
+pub fn line_view(inventory: Inventory, sample: Sample?, index: Size) -> LineView {
+  line = inventory.lines[index]
   offset = match sample {
-    some(saved) => saved.draw.span_of(laid, index)?.offset else panic("a draw lays every line")
+    some(saved) => saved.draw.span_of(inventory, index)?.offset else panic("a draw lays every line")
     none => line.offset
   }
 
   Entry { document, activity, quantity, unit, period, factor } = line.entry
   LineView {
-    number: inventory.number_of(index),
+    number: number_of(index),
     document,
     activity,
     quantity,
@@ -99,11 +99,11 @@ data LinesQuery is http.Query { from: LineNumber = 1, limit: PageSize = paging.u
 fn list(caller: SignedIn<Text>, request: Request, id: Str, query: LinesQuery) -> Page<LineView> {
   database.read(request, state => {
     viewer = access.viewer_for(state, caller, id)
-    (laid, sample) = (viewer.inventory(state), viewer.sample(state))
-    first = inventory.index_of(query.from)
-    end = min(first + query.limit, laid.lines.size)
+    (inventory, sample) = (viewer.inventory(state), viewer.sample(state))
+    first = index_of(query.from)
+    end = min(first + query.limit, inventory.lines.size)
     var items = List<LineView>()
-    for index in first..end { items.push(line_view(laid, sample, index)) }
-    Page { items, next: if end < laid.lines.size { "{inventory.number_of(end)}" } else { none } }
+    for index in first..end { items.push(line_view(inventory, sample, index)) }
+    Page { items, next: if end < inventory.lines.size { "{number_of(end)}" } else { none } }
   })
 }

@@ -15,19 +15,21 @@ pub fn random_order(count: Size) -> List<Size> {
 }
 
 // Returns where each line begins, by its index, when they're laid in this order.
-pub fn offsets_in(laid: Inventory, order: [Size]) -> List<Emissions> {
-  proved require is_order(order, laid.lines.size)
-  claim is_end_to_end(laid, order, result)
+pub fn offsets_in(inventory: Inventory, order: [Size]) -> List<Emissions> {
+  proved require is_order(order, inventory.lines.size)
+  claim is_end_to_end(inventory, order, result)
 
   var offsets = List.filled(order.size, Emissions(0)), end: Emissions = 0
   for done, index in order {
-    invariant offsets.size == order.size and end.units == end_of(laid, order[..done], offsets)
+    invariant offsets.size == order.size and end.units == end_of(inventory, order[..done], offsets)
 
     // No index comes twice, so a line that has been laid stays where it is.
-    invariant every i in 0..done { offsets[order[i]].units == end_of(laid, order[..i], offsets) }
+    invariant every i in 0..done {
+      offsets[order[i]].units == end_of(inventory, order[..i], offsets)
+    }
 
     offsets[index] = end
-    end += laid.lines[index].claimed
+    end += inventory.lines[index].claimed
   }
 
   offsets
@@ -41,16 +43,18 @@ spec fn is_order(order: [Size], count: Int) -> Bool {
 }
 
 // The first line in this order begins at 0, and each of the others where the one before it ends.
-pub spec fn is_end_to_end(laid: Inventory, order: [Size], offsets: [Emissions]) -> Bool {
-  is_order(order, laid.lines.size)
+pub spec fn is_end_to_end(inventory: Inventory, order: [Size], offsets: [Emissions]) -> Bool {
+  is_order(order, inventory.lines.size)
     and offsets.size == order.size
-    and every i in 0..order.size { offsets[order[i]].units == end_of(laid, order[..i], offsets) }
+    and every i in 0..order.size {
+      offsets[order[i]].units == end_of(inventory, order[..i], offsets)
+    }
 }
 
-spec fn end_of(laid: Inventory, order: [Size], offsets: [Emissions]) -> Int {
+spec fn end_of(inventory: Inventory, order: [Size], offsets: [Emissions]) -> Int {
   if order.last() is some(last)
       and offsets.get(last) is some(offset)
-      and laid.lines.get(last) is some(line) {
+      and inventory.lines.get(last) is some(line) {
     offset.units + line.claimed.units
   } else {
     0

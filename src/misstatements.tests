@@ -35,10 +35,10 @@ test "averaged over all starts, the projection is the inventory's true misstatem
 ) {
   interval = Int(step) + 1
   claims = pairs.map(((claimed, _)) => Int(claimed) + 1)
-  laid = inventory_of(claims)
+  inventory = inventory_of(claims)
   var net: i128 = 0, random_picks = 0
   for start in 0..interval {
-    sample = sampling.select(laid, Draw { interval: Kg(interval), start: Kg(start) })
+    sample = sampling.select(inventory, Draw { interval: Kg(interval), start: Kg(start) })
     lines = sample.map(
       chosen => line(
         :sampled(chosen.selection),

@@ -7,7 +7,7 @@ import server/verbs { Verbs }
 import ./access { Viewer }
 import ./emissions { Emissions, Kg }
 import ./evidence { Evidence, Fault }
-import ./inventory { Inventory, Line, LineNumber }
+import ./inventory { Inventory, Line, LineNumber, index_of, number_of }
 import ./inventory_routes { LineView, line_view }
 import ./paging { Page, PageQuery, PageSize }
 import ./repeats
@@ -46,7 +46,7 @@ fn finding_view(line: Line, finding: Finding) -> FindingView {
 data PickView is Json { reason: Text, because_of: Int?, line: LineView, finding: FindingView? }
 
 fn pick_view(
-  laid: Inventory,
+  inventory: Inventory,
   sample: Sample?,
   index: Size,
   pick: Pick,
@@ -54,14 +54,14 @@ fn pick_view(
 ) -> PickView {
   (reason, because_of): (Str, Int?) = match pick {
     :sampled(selection) => (selection.name, none)
-    :extra(cause) => ("extra", some(inventory.number_of(cause)))
+    :extra(cause) => ("extra", some(number_of(cause)))
   }
 
   PickView {
     reason,
     because_of,
-    line: line_view(laid, sample, index),
-    finding: finding.map(latest => finding_view(laid.lines[index], latest)),
+    line: line_view(inventory, sample, index),
+    finding: finding.map(latest => finding_view(inventory.lines[index], latest)),
   }
 }
 
@@ -84,11 +84,11 @@ fn Filter.includes(self, finding: Finding?) -> Bool {
 fn list(caller: SignedIn<Text>, request: Request, id: Str, query: PicksQuery) -> Page<PickView> {
   database.read(request, state => {
     viewer = access.viewer_for(state, caller, id)
-    (laid, sample) = (viewer.inventory(state), viewer.sample(state))
+    (inventory, sample) = (viewer.inventory(state), viewer.sample(state))
     page = state.picks.all().under(id).page(query.from, query.limit, ((_, index), pick) => {
       finding = viewer.latest_finding(state, index)
       if query.show.includes(finding) {
-        pick_view(laid, sample, index, pick, finding)
+        pick_view(inventory, sample, index, pick, finding)
       } else {
         none
       }
@@ -100,7 +100,7 @@ fn list(caller: SignedIn<Text>, request: Request, id: Str, query: PicksQuery) ->
 
 // A line that wasn't picked gets 404, so the auditor can't examine one in place of another.
 fn picked_index(state: State, viewer: Viewer, number: LineNumber) -> Size {
-  index = inventory.index_of(number)
+  index = index_of(number)
   _ = error.found(state.picks.get((viewer.audit_id(), index)))
   index
 }
@@ -123,8 +123,8 @@ fn record(
     auditor = access.auditor_for(state, tx, id)
     state.check_stage(id, :testing)
     index = picked_index(state, auditor, number)
-    laid = auditor.inventory(state)
-    assessment = evidence.assess(laid.lines[index], new.evidence, auditor.audit(state).period)
+    inventory = auditor.inventory(state)
+    assessment = evidence.assess(inventory.lines[index], new.evidence, auditor.audit(state).period)
       else fail error.bad_request("The evidence comes to over a billion tonnes.", code: "too_large")
 
     finding = Finding { evidence: new.evidence, note: new.note, assessment, recorded_at: tx.now }
@@ -132,8 +132,8 @@ fn record(
 
     pick = state.picks.get((id, index)) else panic("it was just found")
     sample = auditor.sample(state) else panic("an audit in testing has a sample")
-    widens = widening.is_needed(pick, laid.lines[index].claimed, assessment, sample.terms)
-    extra = if widens { state.widen(id, laid, index) } else { [] }
+    widens = widening.is_needed(pick, inventory.lines[index].claimed, assessment, sample.terms)
+    extra = if widens { state.widen(id, inventory, index) } else { [] }
     Created(Receipt { revision: state.findings.count_under((id, index)), extra }).respond()
   })
 
@@ -141,17 +141,17 @@ fn record(
   body = kept.bytes()?.utf8() else panic("a finding's write returns JSON")
   receipt = json.try_decode<Receipt>(body) else return kept
   saved = database.state()
-  shown = recorded(saved, access.viewer_for(saved, caller, id), inventory.index_of(number), receipt)
+  shown = recorded(saved, access.viewer_for(saved, caller, id), index_of(number), receipt)
   repeats.in_place_of(kept, Created(shown).respond())
 }
 
 fn recorded(state: State, viewer: Viewer, index: Size, receipt: Receipt) -> Recorded {
-  (laid, sample) = (viewer.inventory(state), viewer.sample(state))
+  (inventory, sample) = (viewer.inventory(state), viewer.sample(state))
   stored = state.findings.get((viewer.audit_id(), index, receipt.revision))
     else panic("no finding is ever lost")
   Recorded {
-    finding: finding_view(laid.lines[index], viewer.open(stored)),
-    extra_lines: receipt.extra.map(added => line_view(laid, sample, added)),
+    finding: finding_view(inventory.lines[index], viewer.open(stored)),
+    extra_lines: receipt.extra.map(added => line_view(inventory, sample, added)),
   }
 }
 
@@ -166,13 +166,13 @@ fn history(
   database.read(request, state => {
     viewer = access.viewer_for(state, caller, id)
     index = picked_index(state, viewer, number)
-    laid = viewer.inventory(state)
+    inventory = viewer.inventory(state)
     findings = state.findings.all().under((id, index))
     paging.page_of(
       findings.page(
         query.from,
         query.limit,
-        (_, stored) => finding_view(laid.lines[index], viewer.open(stored)),
+        (_, stored) => finding_view(inventory.lines[index], viewer.open(stored)),
       )
     )
   })

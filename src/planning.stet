@@ -52,9 +52,9 @@ spec fn Terms.allows(self, grams: Int) -> Bool {
 // How many lines a draw would pick. `random` is an estimate, since the count depends on the start.
 pub data Workload { large: Size, random: Size }
 
-pub fn workload(laid: Inventory, interval: Interval) -> Workload {
+pub fn workload(inventory: Inventory, interval: Interval) -> Workload {
   Workload {
-    large: laid.lines.count(line => line.claimed >= interval),
-    random: sampling.small_lines_claim(laid, interval).units.ceil_div(interval.units),
+    large: inventory.lines.count(line => line.claimed >= interval),
+    random: sampling.small_lines_claim(inventory, interval).units.ceil_div(interval.units),
   }
 }

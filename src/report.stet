@@ -37,19 +37,19 @@ pub data Report {
 pub data Outcome { pick: Pick, claimed: Emissions, assessment: Assessment }
 
 pub fn compile(
-  laid: Inventory,
+  inventory: Inventory,
   interval: Interval,
   terms: Terms?,
   outcomes: [Outcome],
   take other_draws: List<OtherDraw>,
   now: Moment,
 ) -> Report {
-  claim is_report_of(result, laid, interval, outcomes) and result.issued_at == now
+  claim is_report_of(result, inventory, interval, outcomes) and result.issued_at == now
   claim is_concluded_from(result, interval, terms, outcomes)
   claim is_prudent(result, terms)
   claim result.other_draws == some(other_draws)
 
-  small_lines_claim = sampling.small_lines_claim(laid, interval)
+  small_lines_claim = sampling.small_lines_claim(inventory, interval)
   (known, projected) = (known_in(outcomes), projected_from(outcomes, interval))
   concluded = terms.map(agreed => {
     upper_limit = Misstatement {
@@ -72,7 +72,7 @@ pub fn compile(
     known,
     projected,
     small_lines_claim,
-    lines_claiming_nothing: laid.lines.count(line => line.claimed == 0),
+    lines_claiming_nothing: inventory.lines.count(line => line.claimed == 0),
     issued_at: now,
     other_draws,
     conclusion: concluded,
@@ -162,7 +162,7 @@ fn project_each(random: [Outcome], interval: Interval, direction: Direction) -> 
 // What each figure has to be. These definitions share no arithmetic with the code that they check.
 pub spec fn is_report_of(
   report: Report,
-  laid: Inventory,
+  inventory: Inventory,
   interval: Interval,
   outcomes: [Outcome],
 ) -> Bool {
@@ -173,8 +173,8 @@ pub spec fn is_report_of(
     and is_known_in(report.known, outcomes)
     and is_projected_from(report.projected, outcomes, interval)
     and report.small_lines_claim.units
-      == laid.lines.filter(line => line.claimed < interval).sum(line => line.claimed.units)
-    and report.lines_claiming_nothing == laid.lines.count(line => line.claimed == 0)
+      == inventory.lines.filter(line => line.claimed < interval).sum(line => line.claimed.units)
+    and report.lines_claiming_nothing == inventory.lines.count(line => line.claimed == 0)
 }
 
 spec fn is_tally_of(counts: Tally, outcomes: [Outcome]) -> Bool {
@@ -292,7 +292,7 @@ pub spec fn is_prudent(report: Report, terms: Terms?) -> Bool {
 // However many extra lines there are, and whatever is found in them, the projection and the limits
 // are the same.
 pub proof fn extra_lines_never_move_the_projection(
-  laid: Inventory,
+  inventory: Inventory,
   interval: Interval,
   terms: Terms?,
   outcomes: [Outcome],
@@ -301,8 +301,8 @@ pub proof fn extra_lines_never_move_the_projection(
   now: Moment,
 ) {
   require in_sample(outcomes) == in_sample(others)
-  claim if compile(laid, interval, terms, outcomes, draws, now) returns one
-      and compile(laid, interval, terms, others, draws, now) returns other {
+  claim if compile(inventory, interval, terms, outcomes, draws, now) returns one
+      and compile(inventory, interval, terms, others, draws, now) returns other {
     one.projected == other.projected
       and one.conclusion?.upper_limit == other.conclusion?.upper_limit
   }

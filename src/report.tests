@@ -6,24 +6,25 @@ import ./sampling { Draw }
 // This is what the partner signs on. The inventory has 1,200 lines of 50 kg, of which 76 (6.3%)
 // have no evidence, and each draw picks 60 against a materiality of 5%.
 test "a material error is called acceptable no more often than the confidence allows" {
-  laid = fixtures.inventory_of(List.filled(1_200, 50))
+  inventory = fixtures.inventory_of(List.filled(1_200, 50))
   terms = Terms { materiality: 3_000, confidence: 95, expected: 0, trivial: 0 }
   var is_missing = List.filled_by(1_200, index => index < 76), rng = random.new(1)
   var reports = List<Report>()
   for _ in 0..20 {
     rng.shuffle(edit is_missing)
     for start in 0..1_000 by 50 {
-      outcomes = sampling.select(laid, Draw { interval: 1_000, start: Kg(start) }).map(chosen => {
-        assessment = if is_missing[chosen.index] {
-          Assessment { faults: [:missing_evidence], supported: 0 }
-        } else {
-          Assessment { faults: [], supported: 50 }
-        }
+      outcomes = sampling.select(inventory, Draw { interval: 1_000, start: Kg(start) })
+        .map(chosen => {
+          assessment = if is_missing[chosen.index] {
+            Assessment { faults: [:missing_evidence], supported: 0 }
+          } else {
+            Assessment { faults: [], supported: 50 }
+          }
 
-        Outcome { pick: :sampled(chosen.selection), claimed: 50, assessment }
-      })
+          Outcome { pick: :sampled(chosen.selection), claimed: 50, assessment }
+        })
 
-      reports.push(compile(laid, 1_000, terms, outcomes, [], Moment.epoch()))
+      reports.push(compile(inventory, 1_000, terms, outcomes, [], Moment.epoch()))
     }
   }
 

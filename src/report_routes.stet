@@ -8,7 +8,7 @@ import ./access { Viewer }
 import ./audits { AuditView }
 import ./conclusion { Conclusion, Verdict }
 import ./emissions { Emissions }
-import ./inventory { Inventory }
+import ./inventory { Inventory, number_of }
 import ./misstatements { Misstatement }
 import ./other_draws
 import ./repeats
@@ -52,16 +52,16 @@ fn compile(state: State, tx: Tx, viewer: Viewer) -> Report {
     }
   }
 
-  laid = viewer.inventory(state)
+  inventory = viewer.inventory(state)
   sample = viewer.sample(state) else panic("an audit in testing has a sample")
-  examined = outcomes(state, viewer, laid)
+  examined = outcomes(state, viewer, inventory)
   others = other_draws.find(state, tx, viewer)
-  report.compile(laid, sample.draw.interval, sample.terms, examined, others, tx.now)
+  report.compile(inventory, sample.draw.interval, sample.terms, examined, others, tx.now)
 }
 
 // Fails unless every picked line has been examined.
-fn outcomes(state: State, viewer: Viewer, laid: Inventory) -> List<Outcome> {
-  claim if succeeds { state.are_outcomes(viewer.audit_id(), laid, result) }
+fn outcomes(state: State, viewer: Viewer, inventory: Inventory) -> List<Outcome> {
+  claim if succeeds { state.are_outcomes(viewer.audit_id(), inventory, result) }
   claim succeeds == every index: Size {
     state.picks.row((viewer.audit_id(), index)) is none
       or state.latest_finding(viewer.audit_id(), index) is not none
@@ -72,16 +72,14 @@ fn outcomes(state: State, viewer: Viewer, laid: Inventory) -> List<Outcome> {
   var found = List<Outcome>()
   for done, key in keys {
     invariant found.size == done
-    invariant every i in 0..done { state.is_outcome(keys[i], laid, found[i]) }
+    invariant every i in 0..done { state.is_outcome(keys[i], inventory, found[i]) }
 
     (_, index) = key
-    finding = viewer.latest_finding(state, index) else fail error.conflict(
-      "Line {inventory.number_of(index)} hasn't been examined.",
-      code: "unexamined",
-    )
+    finding = viewer.latest_finding(state, index)
+      else fail error.conflict("Line {number_of(index)} hasn't been examined.", code: "unexamined")
     found.push(Outcome {
       pick: state.picks.get(key) else panic("its key was just listed"),
-      claimed: laid.lines[index].claimed,
+      claimed: inventory.lines[index].claimed,
       assessment: finding.assessment,
     })
   }

@@ -119,9 +119,9 @@ fn plan(caller: SignedIn<Text>, request: Request, id: Str, query: PlanQuery) -> 
   PlanQuery { interval_kg, materiality_kg, confidence, expected_kg, trivial_kg } = query
   basis = NewSample { interval_kg, materiality_kg, confidence, expected_kg, trivial_kg }.basis()
   database.read(request, state => {
-    laid = access.viewer_for(state, caller, id).inventory(state)
-    interval = basis.interval_for(laid.total)
-    Workload { large, random } = planning.workload(laid, interval)
+    inventory = access.viewer_for(state, caller, id).inventory(state)
+    interval = basis.interval_for(inventory.total)
+    Workload { large, random } = planning.workload(inventory, interval)
     PlanView { interval_kg: interval, large, random }
   })
 }
@@ -139,9 +139,9 @@ fn draw_sample(caller: SignedIn<Text>, request: Request, id: Str, new: NewSample
     basis = new.basis()
     auditor = access.auditor_for(state, tx, id)
     state.check_stage(id, :planning)
-    laid = auditor.inventory(state)
-    state.draw_sample(id, laid, Sample {
-      draw: random_draw(laid, basis.interval_for(laid.total)),
+    inventory = auditor.inventory(state)
+    state.draw_sample(id, inventory, Sample {
+      draw: random_draw(inventory, basis.interval_for(inventory.total)),
       drawn_at: tx.now,
       terms: if basis is :terms(terms) { terms } else { none },
     })
@@ -159,17 +159,17 @@ spec fn NewSample.asks_for(self, sample: Sample) -> Bool {
     and (@trivial_kg else 0) == terms.trivial
 }
 
-fn random_draw(laid: Inventory, interval: Interval) -> Draw {
+fn random_draw(inventory: Inventory, interval: Interval) -> Draw {
   // The order and the start are each drawn once, and used as they come.
-  claim result.interval == interval and result.lays_out(laid)
+  claim result.interval == interval and result.lays_out(inventory)
   claim layout.random_order.calls.size == 1 and random_start.calls.size == 1
   claim any layout.random_order(_) returned order {
-    result.offsets is some(offsets) and layout.is_end_to_end(laid, order, offsets)
+    result.offsets is some(offsets) and layout.is_end_to_end(inventory, order, offsets)
   }
 
   claim any random_start(under) returned start { under == interval and start == result.start }
 
-  offsets = layout.offsets_in(laid, layout.random_order(laid.lines.size))
+  offsets = layout.offsets_in(inventory, layout.random_order(inventory.lines.size))
   Draw { interval, start: random_start(interval), offsets: Frozen.of(offsets) }
 }
 

@@ -19,23 +19,24 @@ pub data Draw {
 pub data Span { offset: Emissions, claimed: Emissions }
 
 // Returns none if the draw has no such line.
-pub fn Draw.span_of(self, laid: Inventory, index: Size) -> Span? {
+pub fn Draw.span_of(self, inventory: Inventory, index: Size) -> Span? {
   claim if result is some(span) {
-    laid.lines.get(index)?.claimed == span.claimed
+    inventory.lines.get(index)?.claimed == span.claimed
       and if @offsets is some(offsets) {
         offsets.get(index) == span.offset
       } else {
-        laid.lines.get(index)?.offset == span.offset
+        inventory.lines.get(index)?.offset == span.offset
       }
   }
 
-  line = try laid.lines.get(index)
+  line = try inventory.lines.get(index)
   offset = if @offsets is some(offsets) { try offsets.get(index) } else { line.offset }
   Span { offset, claimed: line.claimed }
 }
 
-pub spec fn Draw.lays_out(self, laid: Inventory) -> Bool {
-  @offsets is some(offsets) and any order: List<Size> { layout.is_end_to_end(laid, order, offsets) }
+pub spec fn Draw.lays_out(self, inventory: Inventory) -> Bool {
+  @offsets is some(offsets)
+    and any order: List<Size> { layout.is_end_to_end(inventory, order, offsets) }
 }
 
 // How a line came into the sample. A `large` line claims at least the interval, and a `random` one
@@ -96,22 +97,25 @@ proof fn hits_below(n: Int, interval: Int, line: Span) {
   }
 }
 
-pub spec fn Draw.selection_at(self, laid: Inventory, index: Size) -> Selection? {
-  @selection(try @span_of(laid, index))
+pub spec fn Draw.selection_at(self, inventory: Inventory, index: Size) -> Selection? {
+  @selection(try @span_of(inventory, index))
 }
 
 pub data Selected { index: Size, selection: Selection }
 
 // The lines to examine, in the inventory's order.
-pub fn select(laid: Inventory, draw: Draw) -> List<Selected> {
-  claim every chosen in result { draw.selection_at(laid, chosen.index) == chosen.selection }
-  claim every i in 0..laid.lines.size {
-    if draw.selection_at(laid, i) is not none { result.any(chosen => chosen.index == i) }
+pub fn select(inventory: Inventory, draw: Draw) -> List<Selected> {
+  claim every chosen in result {
+    draw.selection_at(inventory, chosen.index) == chosen.selection
+  }
+
+  claim every i in 0..inventory.lines.size {
+    if draw.selection_at(inventory, i) is not none { result.any(chosen => chosen.index == i) }
   }
 
   var sample = List<Selected>()
-  for index in 0..laid.lines.size {
-    line = draw.span_of(laid, index) else panic("a draw lays every line")
+  for index in 0..inventory.lines.size {
+    line = draw.span_of(inventory, index) else panic("a draw lays every line")
     if draw.selection(line) is some(selection) { sample.push(Selected { index, selection }) }
   }
 
@@ -119,9 +123,9 @@ pub fn select(laid: Inventory, draw: Draw) -> List<Selected> {
 }
 
 // What all of the lines under the interval claim. The random ones stand for these.
-pub fn small_lines_claim(laid: Inventory, interval: Interval) -> Emissions {
+pub fn small_lines_claim(inventory: Inventory, interval: Interval) -> Emissions {
   claim result.units
-    == laid.lines.filter(line => line.claimed < interval).sum(line => line.claimed.units)
+    == inventory.lines.filter(line => line.claimed < interval).sum(line => line.claimed.units)
 
-  laid.lines.sum(line => if line.claimed < interval { line.claimed } else { 0 })
+  inventory.lines.sum(line => if line.claimed < interval { line.claimed } else { 0 })
 }

@@ -44,10 +44,10 @@ test "the picks are the lines that a walk from point to point reaches" (
 
 test "over all starts, each line is picked in proportion to its claim" (sizes: List<u8>, step: u8) {
   interval = Int(step) + 1
-  laid = inventory_of(sizes.map(size => Int(size)))
+  inventory = inventory_of(sizes.map(size => Int(size)))
   var times = List.filled(sizes.size, 0)
   for start in 0..interval {
-    for chosen in select(laid, Draw { interval: Kg(interval), start: Kg(start) }) {
+    for chosen in select(inventory, Draw { interval: Kg(interval), start: Kg(start) }) {
       times[chosen.index] += 1
     }
   }

@@ -43,8 +43,8 @@ fn spellings() -> List<Spelling> {
 }
 
 fn are_similar(one: Str, other: Str) -> Bool {
-  laid = Inventory.of([entry(1, Activity(one)), entry(1, Activity(other))])
-  widening.extra_lines(laid, 0, Set.of([0])) == [1]
+  inventory = Inventory.of([entry(1, Activity(one)), entry(1, Activity(other))])
+  widening.extra_lines(inventory, 0, Set.of([0])) == [1]
 }
 
 fn units_agree(one: Str, other: Str) -> Bool {

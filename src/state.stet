@@ -179,19 +179,19 @@ pub fn State.discard_audit(edit self, id: Str) {
   for key in @seats.all_with_key(it => it.audit, id).keys() { @seats.remove(key) }
 }
 
-pub fn State.draw_sample(edit self, id: Str, laid: Inventory, sample: Sample) {
-  claim every index in 0..laid.lines.size {
-    if sample.draw.selection_at(laid, index) is some(selection) {
+pub fn State.draw_sample(edit self, id: Str, inventory: Inventory, sample: Sample) {
+  claim every index in 0..inventory.lines.size {
+    if sample.draw.selection_at(inventory, index) is some(selection) {
       @picks.row((id, index)) == :sampled(selection)
     }
   }
 
-  claim only_adds_selected(old @picks, @picks, id, laid, sample.draw)
+  claim only_adds_selected(old @picks, @picks, id, inventory, sample.draw)
   claim @sample_of(id) == sample
 
   @samples.insert(id, Private(id, sample))
-  for chosen in sampling.select(laid, sample.draw) {
-    invariant only_adds_selected(old @picks, @picks, id, laid, sample.draw)
+  for chosen in sampling.select(inventory, sample.draw) {
+    invariant only_adds_selected(old @picks, @picks, id, inventory, sample.draw)
 
     @picks.insert((id, chosen.index), :sampled(chosen.selection))
   }
@@ -201,7 +201,7 @@ spec fn only_adds_selected(
   before: Picks,
   after: Picks,
   id: Str,
-  laid: Inventory,
+  inventory: Inventory,
   draw: Draw,
 ) -> Bool {
   every key: (Text, Size) {
@@ -209,7 +209,7 @@ spec fn only_adds_selected(
       or (key.0 == id
         and before.row(key) is none
         and after.row(key) is some(:sampled(selection))
-        and draw.selection_at(laid, key.1) == selection)
+        and draw.selection_at(inventory, key.1) == selection)
   }
 }
 
@@ -223,15 +223,15 @@ pub fn State.add_finding(edit self, id: Str, index: Size, take finding: Finding)
 
 // Picks extra lines for an error in the line at `cause`, and returns their indexes. A line does
 // this only once, however often its finding is corrected.
-pub fn State.widen(edit self, id: Str, laid: Inventory, cause: Size) -> List<Size> {
+pub fn State.widen(edit self, id: Str, inventory: Inventory, cause: Size) -> List<Size> {
   // It adds the lines that it returns, and changes no other pick.
   claim adds_extra(old @picks, @picks, id, cause, result)
-  claim every index in result { widening.is_similar(laid, cause, index) }
+  claim every index in result { widening.is_similar(inventory, cause, index) }
 
   claim if has_extra(old @picks, id, cause) {
     result.is_empty()
   } else {
-    is_widened(@picks, id, laid, cause, result)
+    is_widened(@picks, id, inventory, cause, result)
   }
 
   if @picks.count_by(it => it.cause, (id, cause)) > 0 { return [] }
@@ -239,7 +239,7 @@ pub fn State.widen(edit self, id: Str, laid: Inventory, cause: Size) -> List<Siz
   picked = Set.of(@picks.all().under(id).keys().map(((_, index)) => index))
   prove every index: Size { picked.has(index) == (@picks.row((id, index)) is not none) }
   prove every index: Size { @picks.row((id, index)) != :extra(cause) }
-  extra = widening.extra_lines(laid, cause, picked)
+  extra = widening.extra_lines(inventory, cause, picked)
   for done, index in extra {
     invariant adds_extra(old @picks, @picks, id, cause, extra[..done])
 
@@ -265,7 +265,13 @@ spec fn has_extra(picks: Picks, id: Text, cause: Size) -> Bool {
 
 // These are all of the extra lines for the one at `cause`. There are three, or fewer if no similar
 // line is left, and none that's left should have come before them.
-spec fn is_widened(picks: Picks, id: Text, laid: Inventory, cause: Size, extra: [Size]) -> Bool {
+spec fn is_widened(
+  picks: Picks,
+  id: Text,
+  inventory: Inventory,
+  cause: Size,
+  extra: [Size],
+) -> Bool {
   opaque
   extra.size <= 3
     and every index in extra { extra.count(other => other == index) == 1 }
@@ -273,8 +279,8 @@ spec fn is_widened(picks: Picks, id: Text, laid: Inventory, cause: Size, extra: 
       (picks.row((id, index)) == :extra(cause)) == extra.has(index)
     }
     and every left: Size {
-      if widening.is_similar(laid, cause, left) and picks.row((id, left)) is none {
-        extra.size == 3 and every index in extra { widening.comes_first(laid, index, left) }
+      if widening.is_similar(inventory, cause, left) and picks.row((id, left)) is none {
+        extra.size == 3 and every index in extra { widening.comes_first(inventory, index, left) }
       }
     }
 }

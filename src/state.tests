@@ -75,11 +75,11 @@ test "only its auditor changes an inventory" {
 
 // Opens audits that each have an inventory of 50,000 lines.
 fn open_largest(edit state: State, count: Int, auditor: Str, partner: Str) {
-  laid = Frozen.of(fixtures.inventory_of(List.filled(50_000, 1)))
+  inventory = Frozen.of(fixtures.inventory_of(List.filled(50_000, 1)))
   for i in 0..count {
     id = "{auditor} {i}"
     state.open_audit(id, audit_for("Acme"), auditor, partner)
-    state.inventories.put(id, Private(id, laid))
+    state.inventories.put(id, Private(id, inventory))
   }
 }
 

@@ -19,58 +19,58 @@ pub fn is_needed(pick: Pick, claimed: Emissions, found: Assessment, terms: Terms
 
 // Returns the indexes of the largest lines that are similar to the one at `cause` and aren't picked
 // yet. Of two equal lines, the earlier comes first.
-pub fn extra_lines(laid: Inventory, cause: Size, picked: Set<Size>) -> List<Size> {
-  require cause < laid.lines.size
-  claim every index in result { is_candidate(laid, cause, picked, index) }
+pub fn extra_lines(inventory: Inventory, cause: Size, picked: Set<Size>) -> List<Size> {
+  require cause < inventory.lines.size
+  claim every index in result { is_candidate(inventory, cause, picked, index) }
   claim result.size <= 3 and every index in result { result.count(other => other == index) == 1 }
 
   // It only stops short when there are no more.
-  claim result.size == 3 or every index in 0..laid.lines.size {
-    if is_candidate(laid, cause, picked, index) { result.has(index) }
+  claim result.size == 3 or every index in 0..inventory.lines.size {
+    if is_candidate(inventory, cause, picked, index) { result.has(index) }
   }
 
   // It never passes over a larger line, or an earlier one of the same size.
-  claim every index in 0..laid.lines.size {
-    if is_candidate(laid, cause, picked, index) and not result.has(index) {
-      every chosen in result { comes_first(laid, chosen, index) }
+  claim every index in 0..inventory.lines.size {
+    if is_candidate(inventory, cause, picked, index) and not result.has(index) {
+      every chosen in result { comes_first(inventory, chosen, index) }
     }
   }
 
   var similar = List<Size>()
-  for index, line in laid.lines {
+  for index, line in inventory.lines {
     invariant every seen in similar { seen < index }
     invariant every j in 0..similar.size {
       every i in 0..j { similar[i] < similar[j] }
     }
 
-    if line.group == laid.lines[cause].group and not picked.has(index) { similar.push(index) }
+    if line.group == inventory.lines[cause].group and not picked.has(index) { similar.push(index) }
   }
 
-  similar.sort_by(index => -laid.lines[index].claimed.units)
+  similar.sort_by(index => -inventory.lines[index].claimed.units)
   prove every j in 0..similar.size {
-    every i in 0..j { comes_first(laid, similar[i], similar[j]) }
+    every i in 0..j { comes_first(inventory, similar[i], similar[j]) }
   }
 
-  prove every index in 0..laid.lines.size {
-    if is_candidate(laid, cause, picked, index) { similar.has(index) }
+  prove every index in 0..inventory.lines.size {
+    if is_candidate(inventory, cause, picked, index) { similar.has(index) }
   }
 
   similar.truncate(extra_lines_per_error)
   similar
 }
 
-spec fn is_candidate(laid: Inventory, cause: Size, picked: Set<Size>, index: Size) -> Bool {
-  is_similar(laid, cause, index) and not picked.has(index)
+spec fn is_candidate(inventory: Inventory, cause: Size, picked: Set<Size>, index: Size) -> Bool {
+  is_similar(inventory, cause, index) and not picked.has(index)
 }
 
-pub spec fn is_similar(laid: Inventory, cause: Size, index: Size) -> Bool {
-  cause < laid.lines.size
-    and index < laid.lines.size
-    and laid.lines[index].group == laid.lines[cause].group
+pub spec fn is_similar(inventory: Inventory, cause: Size, index: Size) -> Bool {
+  cause < inventory.lines.size
+    and index < inventory.lines.size
+    and inventory.lines[index].group == inventory.lines[cause].group
 }
 
-pub spec fn comes_first(laid: Inventory, index: Size, other: Size) -> Bool {
-  laid.lines.get(index) is some(line)
-    and laid.lines.get(other) is some(rival)
+pub spec fn comes_first(inventory: Inventory, index: Size, other: Size) -> Bool {
+  inventory.lines.get(index) is some(line)
+    and inventory.lines.get(other) is some(rival)
     and (line.claimed > rival.claimed or (line.claimed == rival.claimed and index < other))
 }
