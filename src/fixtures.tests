@@ -1,9 +1,10 @@
 // Values for the tests of pure functions.
 import time
-import ./emissions { Quantity }
+import ./emissions { Emissions, Quantity }
 import ./evidence { Evidence, Seen }
 import ./inventory { Activity, Entry, Inventory }
 import ./period { Period }
+import ./sampling { Draw, Interval }
 import ./state { Audit, ClientName }
 
 pub fn period(from: Str, to: Str) -> Period {
@@ -39,6 +40,11 @@ pub fn entry(kg: Int, activity: Activity = "diesel") -> Entry {
 }
 
 pub fn inventory_of(sizes: [Int]) -> Inventory { Inventory.of(sizes.map(kg => entry(kg))) }
+
+// A draw whose shuffle happened to leave the lines in order, so that a test knows where they lie.
+pub fn draw_in_order(inventory: Inventory, interval: Interval, start: Emissions) -> Draw {
+  Draw { interval, start, offsets: Frozen.of(inventory.lines.map(line => line.offset)) }
+}
 
 // Evidence that agrees with `entry(kg)`.
 pub fn seen(kg: Int) -> Seen {

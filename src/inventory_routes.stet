@@ -8,6 +8,7 @@ import ./access
 import ./emissions { Emissions, Factor, Quantity }
 import ./inventory { Entry, Inventory, LineNumber, check_size, index_of, number_of }
 import ./inventory_csv
+import ./layout
 import ./paging { Page, PageSize }
 import ./period { Period }
 import ./state { Sample, database }
@@ -72,15 +73,9 @@ pub data LineView {
 
 pub LineView is Json
 
-// Until the draw, the lines lie as they're listed.
 pub fn line_view(inventory: Inventory, sample: Sample?, index: Size) -> LineView {
-  line = inventory.lines[index]
-  offset = match sample {
-    some(saved) => saved.draw.span_of(inventory, index)?.offset else panic("a draw lays every line")
-    none => line.offset
-  }
-
-  Entry { document, activity, quantity, unit, period, factor } = line.entry
+  span = layout.span_of(inventory, sample?.draw.offsets, index) else panic("a draw lays every line")
+  Entry { document, activity, quantity, unit, period, factor } = inventory.lines[index].entry
   LineView {
     number: number_of(index),
     document,
@@ -89,8 +84,8 @@ pub fn line_view(inventory: Inventory, sample: Sample?, index: Size) -> LineView
     unit,
     period,
     factor,
-    claimed_kg: line.claimed,
-    offset_kg: offset,
+    claimed_kg: span.claimed,
+    offset_kg: span.offset,
   }
 }
 

@@ -3,6 +3,29 @@
 import ./emissions { Emissions }
 import ./inventory { Inventory }
 
+// Where each line begins in a draw, by its index.
+pub type Offsets = Frozen<List<Emissions>>
+
+// A line covers the `claimed` kilograms that begin `offset` kilograms into the draw.
+pub data Span { offset: Emissions, claimed: Emissions }
+
+// Where a line lies, or none if there's no such line. Without offsets, the lines lie as they're
+// listed. That's so until the draw, and in a draw from before lines were shuffled.
+pub fn span_of(inventory: Inventory, shuffled: Offsets?, index: Size) -> Span? {
+  claim if result is some(span) {
+    inventory.lines.get(index)?.claimed == span.claimed
+      and if shuffled is some(offsets) {
+        offsets.get(index) == span.offset
+      } else {
+        inventory.lines.get(index)?.offset == span.offset
+      }
+  }
+
+  line = try inventory.lines.get(index)
+  offset = if shuffled is some(offsets) { try offsets.get(index) } else { line.offset }
+  Span { offset, claimed: line.claimed }
+}
+
 // Returns the indexes below `count`, with every order as likely as any other.
 pub fn random_order(count: Size) -> List<Size> {
   claim is_order(result, count)

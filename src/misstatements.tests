@@ -1,6 +1,5 @@
 import ./emissions { Kg }
-import ./fixtures { inventory_of }
-import ./sampling { Draw }
+import ./fixtures { draw_in_order, inventory_of }
 
 fn line(pick: Pick, claimed: Emissions, supported: Emissions) -> Examined {
   Examined { pick, claimed, supported }
@@ -38,7 +37,7 @@ test "averaged over all starts, the projection is the inventory's true misstatem
   inventory = inventory_of(claims)
   var net: i128 = 0, random_picks = 0
   for start in 0..interval {
-    sample = sampling.select(inventory, Draw { interval: Kg(interval), start: Kg(start) })
+    sample = sampling.select(inventory, draw_in_order(inventory, Kg(interval), Kg(start)))
     lines = sample.map(
       chosen => line(
         :sampled(chosen.selection),

@@ -1,7 +1,6 @@
 import random
 import ./emissions { Kg }
-import ./fixtures
-import ./sampling { Draw }
+import ./fixtures { draw_in_order }
 
 // This is what the partner signs on. The inventory has 1,200 lines of 50 kg, of which 76 (6.3%)
 // have no evidence, and each draw picks 60 against a materiality of 5%.
@@ -13,16 +12,16 @@ test "a material error is called acceptable no more often than the confidence al
   for _ in 0..20 {
     rng.shuffle(edit is_missing)
     for start in 0..1_000 by 50 {
-      outcomes = sampling.select(inventory, Draw { interval: 1_000, start: Kg(start) })
-        .map(chosen => {
-          assessment = if is_missing[chosen.index] {
-            Assessment { faults: [:missing_evidence], supported: 0 }
-          } else {
-            Assessment { faults: [], supported: 50 }
-          }
+      draw = draw_in_order(inventory, 1_000, Kg(start))
+      outcomes = sampling.select(inventory, draw).map(chosen => {
+        assessment = if is_missing[chosen.index] {
+          Assessment { faults: [:missing_evidence], supported: 0 }
+        } else {
+          Assessment { faults: [], supported: 50 }
+        }
 
-          Outcome { pick: :sampled(chosen.selection), claimed: 50, assessment }
-        })
+        Outcome { pick: :sampled(chosen.selection), claimed: 50, assessment }
+      })
 
       reports.push(compile(inventory, 1_000, terms, outcomes, [], Moment.epoch()))
     }

@@ -1,7 +1,7 @@
 // Picks lines at regular intervals along an inventory's claimed kilograms.
 import ./emissions { Emissions }
 import ./inventory { Inventory }
-import ./layout
+import ./layout { Offsets, Span }
 
 pub type Interval = Emissions where it > 0
 
@@ -10,29 +10,9 @@ pub type Interval = Emissions where it > 0
 pub data Draw {
   interval: Interval,
   start: Emissions,
-  // Where each line began, by its index. It's none in a draw from before lines were shuffled, which
-  // laid them as they're listed.
-  offsets: Frozen<List<Emissions>>? = none,
+  // It's none only in a draw from before lines were shuffled.
+  offsets: Offsets? = none,
 } where start < interval
-
-// A line covers the `claimed` kilograms that begin `offset` kilograms into the draw.
-pub data Span { offset: Emissions, claimed: Emissions }
-
-// Returns none if the draw has no such line.
-pub fn Draw.span_of(self, inventory: Inventory, index: Size) -> Span? {
-  claim if result is some(span) {
-    inventory.lines.get(index)?.claimed == span.claimed
-      and if @offsets is some(offsets) {
-        offsets.get(index) == span.offset
-      } else {
-        inventory.lines.get(index)?.offset == span.offset
-      }
-  }
-
-  line = try inventory.lines.get(index)
-  offset = if @offsets is some(offsets) { try offsets.get(index) } else { line.offset }
-  Span { offset, claimed: line.claimed }
-}
 
 pub spec fn Draw.lays_out(self, inventory: Inventory) -> Bool {
   @offsets is some(offsets)
@@ -98,7 +78,7 @@ proof fn hits_below(n: Int, interval: Int, line: Span) {
 }
 
 pub spec fn Draw.selection_at(self, inventory: Inventory, index: Size) -> Selection? {
-  @selection(try @span_of(inventory, index))
+  @selection(try layout.span_of(inventory, @offsets, index))
 }
 
 pub data Selected { index: Size, selection: Selection }
@@ -115,7 +95,7 @@ pub fn select(inventory: Inventory, draw: Draw) -> List<Selected> {
 
   var sample = List<Selected>()
   for index in 0..inventory.lines.size {
-    line = draw.span_of(inventory, index) else panic("a draw lays every line")
+    line = layout.span_of(inventory, draw.offsets, index) else panic("a draw lays every line")
     if draw.selection(line) is some(selection) { sample.push(Selected { index, selection }) }
   }
 

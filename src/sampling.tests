@@ -1,8 +1,9 @@
 import ./emissions { Kg }
-import ./fixtures { inventory_of }
+import ./fixtures { draw_in_order, inventory_of }
 
 fn drawn(sizes: [Int], interval: Interval, start: Emissions) -> List<Text> {
-  select(inventory_of(sizes), Draw { interval, start })
+  inventory = inventory_of(sizes)
+  select(inventory, draw_in_order(inventory, interval, start))
     .map(chosen => "{chosen.index} {chosen.selection}")
 }
 
@@ -38,8 +39,14 @@ test "the picks are the lines that a walk from point to point reaches" (
   interval = Int(step) + 1
   start = Int(seed) % interval
   wide = sizes.map(size => Int(size))
-  picked = select(inventory_of(wide), Draw { interval: Kg(interval), start: Kg(start) })
-  expect picked.map(chosen => chosen.index) == lines_under_points(wide, interval, start)
+  inventory = inventory_of(wide)
+  draw = draw_in_order(inventory, Kg(interval), Kg(start))
+
+  // A draw from before lines were shuffled has no offsets, and has to pick the same lines.
+  for saved in [draw, Draw { ..draw, offsets: none }] {
+    expect select(inventory, saved).map(chosen => chosen.index)
+      == lines_under_points(wide, interval, start)
+  }
 }
 
 test "over all starts, each line is picked in proportion to its claim" (sizes: List<u8>, step: u8) {
@@ -47,7 +54,7 @@ test "over all starts, each line is picked in proportion to its claim" (sizes: L
   inventory = inventory_of(sizes.map(size => Int(size)))
   var times = List.filled(sizes.size, 0)
   for start in 0..interval {
-    for chosen in select(inventory, Draw { interval: Kg(interval), start: Kg(start) }) {
+    for chosen in select(inventory, draw_in_order(inventory, Kg(interval), Kg(start))) {
       times[chosen.index] += 1
     }
   }

@@ -1,5 +1,6 @@
 // These tests break each rule that `State.rules` checks, on purpose. The routes never do, so
 // nothing else would notice if a rule were weakened.
+import ./emissions { Emissions }
 import ./fixtures { audit_for }
 
 // Returns the rule that refuses this edit by `user_id`, or none if it's allowed.
@@ -116,10 +117,13 @@ test "a discarded audit leaves nothing behind" {
   expect state.audits.size() + state.seats.size() + state.inventories.size() == 0
 }
 
-fn draw(edit state: State) {
-  sample = Sample { draw: Draw { interval: 10, start: 0 }, drawn_at: Moment.epoch() }
-  state.draw_sample("a", fixtures.inventory_of([10, 5, 5]), sample)
+fn three_lines() -> Inventory { fixtures.inventory_of([10, 5, 5]) }
+
+fn sample_from(start: Emissions) -> Sample {
+  Sample { draw: fixtures.draw_in_order(three_lines(), 10, start), drawn_at: Moment.epoch() }
 }
+
+fn draw(edit state: State) { state.draw_sample("a", three_lines(), sample_from(0)) }
 
 // Its picks are at indexes 0 and 1.
 fn drawn() -> State {
@@ -137,7 +141,7 @@ test "only its auditor draws a sample" {
 test "a sample is drawn once, and its audit and inventory then stay" {
   rule = "a sample is drawn once, and its audit and inventory then stay"
   expect refusal(drawn(), "ann", state => state.samples.remove("a")) == rule
-  redrawn = Sample { draw: Draw { interval: 10, start: 7 }, drawn_at: Moment.epoch() }
+  redrawn = sample_from(7)
   expect refusal(drawn(), "ann", state => state.samples.put("a", Private("a", redrawn))) == rule
   expect refusal(drawn(), "ann", state => load(edit state, [1])) == rule
   expect refusal(drawn(), "ann", state => state.discard_audit("a")) == rule
