@@ -3,10 +3,11 @@
 // Totals are grams in an i128, since a tiny line that's badly understated projects to far more
 // than an Int holds.
 import ./emissions { Emissions }
+import ./evidence { Assessment }
 import ./sampling { Interval, Pick }
 
-// A picked line whose evidence has been assessed.
-pub data Examined { pick: Pick, claimed: Emissions, supported: Emissions }
+// A picked line, with the assessment in its latest finding.
+pub data Outcome { pick: Pick, claimed: Emissions, assessment: Assessment }
   where claimed > 0 or pick is not :sampled(:random)
 
 // The two are kept apart, so that errors which cancel out can still be seen.
@@ -16,34 +17,39 @@ pub type Direction = overstated | understated
 pub data Misstatement { overstated: i128, understated: i128 }
 
 // By how many grams the line is wrong in that direction.
-fn Examined.misstated(self, direction: Direction) -> Int {
+fn Outcome.misstated(self, direction: Direction) -> Int {
   claim (result != 0)
-    == if direction is :overstated { @claimed > @supported } else { @claimed < @supported }
-  claim result == 0 or result == (@claimed - @supported).units.abs()
+    == if direction is :overstated {
+      @claimed > @assessment.supported
+    } else {
+      @claimed < @assessment.supported
+    }
+
+  claim result == 0 or result == (@claimed - @assessment.supported).units.abs()
 
   match direction {
-    :overstated => max(@claimed.units - @supported.units, 0)
-    :understated => max(@supported.units - @claimed.units, 0)
+    :overstated => max(@claimed.units - @assessment.supported.units, 0)
+    :understated => max(@assessment.supported.units - @claimed.units, 0)
   }
 }
 
 // What was actually found, in all of the lines that are given.
-pub fn known(lines: [Examined], direction: Direction) -> i128 {
-  claim result == lines.sum(line => line.misstated(direction))
+pub fn known(outcomes: [Outcome], direction: Direction) -> i128 {
+  claim result == outcomes.sum(outcome => outcome.misstated(direction))
 
-  lines.sum(line => i128(line.misstated(direction)))
+  outcomes.sum(outcome => i128(outcome.misstated(direction)))
 }
 
 // The estimate for the whole inventory. It includes what was found in the large and random lines.
-pub fn projected(lines: [Examined], interval: Interval, direction: Direction) -> i128 {
-  claim result == lines
-    .filter(line => line.pick is not :extra(_))
-    .sum(line => line.projected(interval, direction))
+pub fn projected(outcomes: [Outcome], interval: Interval, direction: Direction) -> i128 {
+  claim result == outcomes
+    .filter(outcome => outcome.pick is not :extra(_))
+    .sum(outcome => outcome.projected(interval, direction))
 
-  lines.sum(line => line.projected(interval, direction))
+  outcomes.sum(outcome => outcome.projected(interval, direction))
 }
 
-pub fn Examined.projected(self, interval: Interval, direction: Direction) -> i128 {
+pub fn Outcome.projected(self, interval: Interval, direction: Direction) -> i128 {
   claim if @pick is :sampled(:large) { result == @misstated(direction) }
 
   // A random line's share in error is applied to a whole interval, to the nearest gram.
@@ -57,7 +63,7 @@ pub fn Examined.projected(self, interval: Interval, direction: Direction) -> i12
   }
 
   // A random line that has no evidence counts for exactly one interval.
-  claim if @pick is :sampled(:random) and @supported == 0 and direction is :overstated {
+  claim if @pick is :sampled(:random) and @assessment.supported == 0 and direction is :overstated {
     result == interval.units
   }
 

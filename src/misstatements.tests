@@ -1,8 +1,10 @@
 import ./emissions { Kg }
+import ./evidence { Fault }
 import ./fixtures { draw_in_order, inventory_of }
 
-fn line(pick: Pick, claimed: Emissions, supported: Emissions) -> Examined {
-  Examined { pick, claimed, supported }
+fn line(pick: Pick, claimed: Emissions, supported: Emissions) -> Outcome {
+  faults: List<Fault> = if supported == claimed { [] } else { [:quantity] }
+  Outcome { pick, claimed, assessment: Assessment { faults, supported } }
 }
 
 test "large lines count as found, random ones for an interval, and extra ones are only known" {

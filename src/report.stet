@@ -3,11 +3,10 @@
 import ./conclusion { Conclusion }
 import ./confidence { Confidence }
 import ./emissions { Emissions }
-import ./evidence { Assessment }
 import ./inventory { Inventory }
-import ./misstatements { Direction, Examined, Misstatement }
+import ./misstatements { Direction, Misstatement, Outcome }
 import ./planning { Terms }
-import ./sampling { Interval, Pick, Selection }
+import ./sampling { Interval, Selection }
 
 // What was found in the lines that were picked for one reason.
 pub data Tally { examined: Size, errors: Size, missing_evidence: Size, known: Misstatement }
@@ -32,9 +31,6 @@ pub data Report {
   // It's none if the draw has no terms.
   conclusion: Conclusion? = none,
 }
-
-// A picked line, with the assessment in its latest finding.
-pub data Outcome { pick: Pick, claimed: Emissions, assessment: Assessment }
 
 pub fn compile(
   inventory: Inventory,
@@ -90,39 +86,29 @@ fn tally(outcomes: [Outcome]) -> Tally {
   }
 }
 
-fn amounts(outcomes: [Outcome]) -> List<Examined> {
-  outcomes.map(outcome => Examined {
-    pick: outcome.pick,
-    claimed: outcome.claimed,
-    supported: outcome.assessment.supported,
-  })
-}
-
 fn known_in(outcomes: [Outcome]) -> Misstatement {
   claim is_known_in(result, outcomes)
 
-  lines = amounts(outcomes)
   Misstatement {
-    overstated: misstatements.known(lines, :overstated),
-    understated: misstatements.known(lines, :understated),
+    overstated: misstatements.known(outcomes, :overstated),
+    understated: misstatements.known(outcomes, :understated),
   }
 }
 
 fn projected_from(outcomes: [Outcome], interval: Interval) -> Misstatement {
   claim is_projected_from(result, outcomes, interval)
 
-  lines = amounts(outcomes)
   prove every direction: Direction {
-    every i, outcome in outcomes {
+    every outcome in outcomes {
       if outcome.pick is :sampled(_) {
-        lines[i].projected(interval, direction) == grams_projected(outcome, interval, direction)
+        outcome.projected(interval, direction) == grams_projected(outcome, interval, direction)
       }
     }
   }
 
   Misstatement {
-    overstated: misstatements.projected(lines, interval, :overstated),
-    understated: misstatements.projected(lines, interval, :understated),
+    overstated: misstatements.projected(outcomes, interval, :overstated),
+    understated: misstatements.projected(outcomes, interval, :understated),
   }
 }
 
@@ -142,7 +128,7 @@ fn limit_from(
     and identical(random, of_kind(outcomes, :random))
   proof sample_has_two_kinds(outcomes, interval, direction)
 
-  found_in_large = misstatements.known(amounts(large), direction)
+  found_in_large = misstatements.known(large, direction)
   projections = project_each(random, interval, direction)
   conclusion.upper_limit(level, interval, small_lines_claim, found_in_large, projections)
 }
@@ -151,12 +137,11 @@ fn project_each(random: [Outcome], interval: Interval, direction: Direction) -> 
   require every outcome in random { outcome.pick is :sampled(:random) }
   claim result == random.map(outcome => grams_projected(outcome, interval, direction))
 
-  lines = amounts(random)
-  prove every i, outcome in random {
-    lines[i].projected(interval, direction) == grams_projected(outcome, interval, direction)
+  prove every outcome in random {
+    outcome.projected(interval, direction) == grams_projected(outcome, interval, direction)
   }
 
-  lines.map(line => line.projected(interval, direction))
+  random.map(outcome => outcome.projected(interval, direction))
 }
 
 // What each figure has to be. These definitions share no arithmetic with the code that they check.

@@ -1,5 +1,6 @@
 import random
 import ./emissions { Kg }
+import ./evidence { Assessment }
 import ./fixtures { draw_in_order }
 
 // This is what the partner signs on. The inventory has 1,200 lines of 50 kg, of which 76 (6.3%)

@@ -9,10 +9,10 @@ import ./audits { AuditView }
 import ./conclusion { Conclusion, Verdict }
 import ./emissions { Emissions }
 import ./inventory { Inventory, number_of }
-import ./misstatements { Misstatement }
+import ./misstatements { Misstatement, Outcome }
 import ./other_draws
 import ./repeats
-import ./report { OtherDraw, Outcome, Report, Tally }
+import ./report { OtherDraw, Report, Tally }
 import ./sample_routes { SampleView }
 import ./state { State, database }
 

@@ -7,9 +7,10 @@ import server/saved_state { Tx }
 import server/store
 import ./evidence { Assessment, Evidence }
 import ./inventory { Inventory, Line }
+import ./misstatements { Outcome }
 import ./period { Period }
 import ./planning { Terms }
-import ./report { OtherDraw, Outcome, Report }
+import ./report { OtherDraw, Report }
 import ./sampling { Pick, Draw, Selection }
 import ./spelling
 import ./widening
