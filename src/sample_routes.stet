@@ -61,27 +61,37 @@ NewSample is Json { null_is_none = false }
 type Basis = interval(Interval) | terms(Terms)
 
 fn NewSample.basis(self) -> Basis {
-  interval = @interval_kg else return :terms(@terms())
-  error.check(
-    (@materiality_kg, @confidence, @expected_kg, @trivial_kg) is (none, none, none, none),
-    "Give an interval or the terms, but not both.",
-    code: "interval_with_terms",
-  )
+  if @interval_kg is some(interval) {
+    if (@materiality_kg, @confidence, @expected_kg, @trivial_kg) is not (none, none, none, none) {
+      fail interval_with_terms()
+    }
 
-  :interval(interval)
-}
+    return :interval(interval)
+  }
 
-fn NewSample.terms(self) -> Terms {
   materiality = error.check_field("materiality_kg", @materiality_kg, "is needed")
   level = error.check_field("confidence", @confidence, "is needed")
-  trivial = @trivial_kg else 0
+  :terms(checked_terms(materiality, level, @expected_kg else 0, @trivial_kg else 0))
+}
+
+fn interval_with_terms() -> error.Error {
+  error.bad_request("Give an interval or the terms, but not both.", code: "interval_with_terms")
+}
+
+// A draw and a plan refuse the same terms.
+fn checked_terms(
+  materiality: Materiality,
+  level: Confidence,
+  expected: Emissions,
+  trivial: Emissions,
+) -> Terms {
   error.check(
     10 * trivial.units <= materiality.units,
     "What's trivial is at most a tenth of materiality.",
     code: "trivial_too_large",
   )
 
-  terms = Terms { materiality, confidence: level, expected: @expected_kg else 0, trivial }
+  terms = Terms { materiality, confidence: level, expected, trivial }
   error.check(
     terms.widest_interval() is not none,
     "These terms give an interval of under one gram.",
@@ -113,14 +123,18 @@ data PlanQuery {
 
 PlanQuery is http.Query { null_is_none = false }
 
+fn PlanQuery.terms(self) -> Terms {
+  if @interval_kg is not none { fail interval_with_terms() }
+  checked_terms(@materiality_kg, @confidence, @expected_kg else 0, @trivial_kg else 0)
+}
+
 data PlanView is Json { interval_kg: Interval, large: Int, random: Int }
 
 fn plan(caller: SignedIn<Text>, request: Request, id: Str, query: PlanQuery) -> PlanView {
-  PlanQuery { interval_kg, materiality_kg, confidence, expected_kg, trivial_kg } = query
-  basis = NewSample { interval_kg, materiality_kg, confidence, expected_kg, trivial_kg }.basis()
+  terms = query.terms()
   database.read(request, state => {
     inventory = access.viewer_for(state, caller, id).inventory(state)
-    interval = basis.interval_for(inventory.total)
+    interval = Basis.terms(terms).interval_for(inventory.total)
     Workload { large, random } = planning.workload(inventory, interval)
     PlanView { interval_kg: interval, large, random }
   })
