@@ -10,7 +10,7 @@ import ./evidence { Evidence, Fault }
 import ./inventory { Inventory, Line, LineNumber, index_of, number_of }
 import ./inventory_routes { LineView, line_view }
 import ./paging { Page, PageQuery, PageSize }
-import ./repeats
+import ./repeats { Receipt }
 import ./sampling { Pick }
 import ./state { Finding, Note, Sample, State, database }
 import ./widening
@@ -106,11 +106,7 @@ fn picked_index(state: State, viewer: Viewer, number: LineNumber) -> Size {
 }
 
 data NewFinding is Json { evidence: Evidence, note: Note = "" }
-data Recorded is Json { finding: FindingView, extra_lines: List<LineView> }
-
-// What a key keeps of that reply: which of the line's findings it was, and the extra lines'
-// indexes.
-data Receipt is Json { revision: Int, extra: List<Size> }
+data RecordedView is Json { finding: FindingView, extra_lines: List<LineView> }
 
 fn record(
   caller: SignedIn<Text>,
@@ -123,33 +119,40 @@ fn record(
     auditor = access.auditor_for(state, tx, id)
     state.check_stage(id, :testing)
     index = picked_index(state, auditor, number)
-    inventory = auditor.inventory(state)
-    assessment = evidence.assess(inventory.lines[index], new.evidence, auditor.audit(state).period)
-      else fail error.bad_request("The evidence comes to over a billion tonnes.", code: "too_large")
-
-    finding = Finding { evidence: new.evidence, note: new.note, assessment, recorded_at: tx.now }
-    state.add_finding(id, index, finding)
-
-    pick = state.picks.get((id, index)) else panic("it was just found")
-    sample = auditor.sample(state) else panic("an audit in testing has a sample")
-    widens = widening.is_needed(pick, inventory.lines[index].claimed, assessment, sample.terms)
-    extra = if widens { state.widen(id, inventory, index) } else { [] }
-    Created(Receipt { revision: state.findings.count_under((id, index)), extra }).respond()
+    finding = assessed(state, auditor, index, new, tx.now)
+    Created(save(edit state, auditor, index, finding)).respond()
   })
 
-  // An earlier release's key has the whole reply.
-  body = kept.bytes()?.utf8() else panic("a finding's write returns JSON")
-  receipt = json.try_decode<Receipt>(body) else return kept
-  saved = database.state()
-  shown = recorded(saved, access.viewer_for(saved, caller, id), index_of(number), receipt)
-  repeats.in_place_of(kept, Created(shown).respond())
+  repeats.reply_from_receipt(kept, caller, id, (state, viewer, receipt) => {
+    recorded_view(state, viewer, index_of(number), receipt)
+  })
 }
 
-fn recorded(state: State, viewer: Viewer, index: Size, receipt: Receipt) -> Recorded {
+fn assessed(state: State, auditor: Viewer, index: Size, new: NewFinding, now: Moment) -> Finding {
+  inventory = auditor.inventory(state)
+  assessment = evidence.assess(inventory.lines[index], new.evidence, auditor.audit(state).period)
+    else fail error.bad_request("The evidence comes to over a billion tonnes.", code: "too_large")
+  Finding { evidence: new.evidence, note: new.note, assessment, recorded_at: now }
+}
+
+// Saves a finding on a picked line, along with any extra lines that it calls for.
+fn save(edit state: State, auditor: Viewer, index: Size, take finding: Finding) -> Receipt {
+  (id, inventory) = (auditor.audit_id(), auditor.inventory(state))
+  pick = state.picks.get((id, index)) else panic("the line was picked")
+  sample = auditor.sample(state) else panic("an audit in testing has a sample")
+  claimed = inventory.lines[index].claimed
+  widens = widening.is_needed(pick, claimed, finding.assessment, sample.terms)
+
+  state.add_finding(id, index, finding)
+  extra = if widens { state.widen(id, inventory, index) } else { [] }
+  Receipt { revision: state.findings.count_under((id, index)), extra }
+}
+
+fn recorded_view(state: State, viewer: Viewer, index: Size, receipt: Receipt) -> RecordedView {
   (inventory, sample) = (viewer.inventory(state), viewer.sample(state))
   stored = state.findings.get((viewer.audit_id(), index, receipt.revision))
     else panic("no finding is ever lost")
-  Recorded {
+  RecordedView {
     finding: finding_view(inventory.lines[index], viewer.open(stored)),
     extra_lines: receipt.extra.map(added => line_view(inventory, sample, added)),
   }

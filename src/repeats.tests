@@ -136,3 +136,13 @@ test "repeats that race each get the one finding, and the one report" with scena
     expect ann.get("{audit}/picks/1/findings").int_at("items.size") == 1
   })
 }
+
+// Keys expire after a day, so the old data in test/ can't hold these.
+test "a finding's key is read as each release kept it" {
+  whole = `{"finding":{"evidence":{"status":"missing"},"note":"","faults":["missing_evidence"],`
+    + `"supported_kg":0.000,"misstated_kg":100.000,"recorded_at":"2027-01-08T12:00:00.000Z"},`
+    + `"extra_lines":[]}`
+  expect kept_for_finding(http.json(201, whole).as_repeat()) == :whole_reply
+  expect kept_for_finding(http.json(201, `{"revision":2,"extra":[3,4]}`).as_repeat())
+    == :receipt(Receipt { revision: 2, extra: [3, 4] })
+}

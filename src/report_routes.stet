@@ -1,7 +1,7 @@
 // The routes by which the auditor issues a report, and the partner reads it.
 import error
 import json { Json, RawJson }
-import server/http { Created, Reply, Request, Response, SignedIn }
+import server/http { Request, Response, SignedIn }
 import server/saved_state { Tx }
 import server/verbs { Verbs }
 import ./access { Viewer }
@@ -29,8 +29,7 @@ fn issue(caller: SignedIn<Text>, request: Request, id: Str) -> Response {
     http.empty(201)
   })
 
-  saved = database.state()
-  repeats.in_place_of(kept, Created(view(saved, access.viewer_for(saved, caller, id))).respond())
+  repeats.reply_from_rows(kept, caller, id, view)
 }
 
 fn compile(state: State, tx: Tx, viewer: Viewer) -> Report {
