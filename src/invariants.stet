@@ -9,48 +9,6 @@ pub proof fn new_state_is_valid() {
   claim State {}.samples_are_exact() and State {}.findings_are_numbered()
 }
 
-// A change that edits an audit's own row leaves the rest of that audit as it was. Its stage follows
-// from its sample and its report.
-spec fn corrections_keep_work(before: State, after: State) -> Bool {
-  every id: Text {
-    if before.audit_of(id) is some(was) and after.audit_of(id) is some(now) and now != was {
-      after.inventories.row(id) == before.inventories.row(id)
-        and after.samples.row(id) == before.samples.row(id)
-        and after.reports.row(id) == before.reports.row(id)
-        and every index: Size {
-          after.picks.row((id, index)) == before.picks.row((id, index))
-        }
-        and every key: FindingKey {
-          key.0 != id or after.findings.row(key) == before.findings.row(key)
-        }
-    }
-  }
-}
-
-// Once an audit is drawn, no change stops it from matching another, even one that's opened later.
-spec fn changes_hide_no_draw(before: State, after: State) -> Bool {
-  every id: Text {
-    if before.samples.row(id) is not none and before.audit_of(id) is some(was) {
-      after.audit_of(id) is some(now) and every other: Audit {
-        if clients_match(was, other) { clients_match(now, other) }
-      }
-    }
-  }
-}
-
-// A name only becomes a former one by being the audit's name after its draw.
-spec fn former_names_were_held(before: State, after: State) -> Bool {
-  every id: Text {
-    if after.audit_of(id) is some(now) {
-      every name in now.former_clients {
-        before.audit_of(id) is some(was)
-          and (was.former_clients.has(name)
-            or (name == was.client and before.samples.row(id) is not none))
-      }
-    }
-  }
-}
-
 // The sampled lines are just those that the recorded draw selects from the stored inventory.
 spec fn State.samples_are_exact(self) -> Bool {
   every id: Text {
@@ -284,19 +242,6 @@ pub spec fn State.subjects_match(self, id: AuditId, other: AuditId) -> Bool {
       <= min(ours.period.to.day_number(), theirs.period.to.day_number())
     and (clients_match(ours, theirs)
       or (@inventory_of(id)?.total else 0) == (@inventory_of(other)?.total else 0))
-}
-
-pub spec fn clients_match(one: Audit, other: Audit) -> Bool {
-  any key: Text { one.is_known_as(key) and other.is_known_as(key) }
-}
-
-spec fn Audit.is_known_as(self, key: Text) -> Bool {
-  has_key(@client, key) or any name in @former_clients { has_key(name, key) }
-}
-
-// A rule's calls have to return, and the prover doesn't know that `name_key` does.
-spec fn has_key(name: ClientName, key: Text) -> Bool {
-  if spelling.name_key(name) returns found { found == key }
 }
 
 // This audit's auditor is the other's auditor, and its partner is the other's partner.

@@ -1,5 +1,5 @@
 // The stored data, and the rules that every change to it has to pass.
-part invariants
+part invariants, state/audits, state/names
 
 import error
 import server/private_rows { Private, Reader }
@@ -15,46 +15,6 @@ import ./sampling { Pick, Draw, Selection }
 import ./spelling
 import ./widening
 
-pub type ClientName = Text where 1 <= it.size <= 200 and not it.is_blank()
-
-// `auditor` and `partner` are members' names.
-pub data Audit {
-  client: ClientName,
-  period: Period,
-  auditor: Text,
-  partner: Text,
-  opened_at: Moment,
-  // The name that its report was issued with. It's none until a correction follows the report.
-  reported_client: ClientName? = none,
-  // The names that were replaced after its draw, each in one spelling.
-  former_clients: List<ClientName> = [],
-}
-
-// The key of each name that it has had from its draw on.
-fn Audit.name_keys(self) -> Set<Text> {
-  claim every key: Text { result.has(key) == @is_known_as(key) }
-
-  var keys = Set.of([spelling.name_key(@client)])
-  for done, name in @former_clients {
-    invariant every key: Text {
-      keys.has(key)
-        == (has_key(@client, key) or any i in 0..done { has_key(@former_clients[i], key) })
-    }
-
-    keys.add(spelling.name_key(name))
-  }
-
-  keys
-}
-
-pub fn Audit.shares_name_with(self, other: Audit) -> Bool {
-  claim result == clients_match(self, other)
-
-  @name_keys().has_any(other.name_keys())
-}
-
-pub fn Audit.client_in_report(self) -> ClientName { @reported_client else @client }
-
 // It has no terms if the auditor gave the interval herself.
 pub data Sample { draw: Draw, drawn_at: Moment, terms: Terms? = none }
 pub Sample is store.Row { draw as "plan" }
@@ -63,18 +23,6 @@ pub type Note = Text where it.size <= 2_000
 pub data Finding { evidence: Evidence, note: Note, assessment: Assessment, recorded_at: Moment }
 
 pub type Stage = planning | testing | reported
-
-pub type Role = auditor | partner
-
-pub data SeatIndexes { audit: store.Index<Text>, auditor: store.Index<Text> }
-
-pub SeatIndexes is store.Indexes<(Text, Text), Role> {
-  fn add_keys(edit self, key: (Text, Text), role: Role) {
-    (member, audit) = key
-    @audit.add(audit)
-    if role is :auditor { @auditor.add(member) }
-  }
-}
 
 pub data InventoryIndexes { lines: store.Index<Text> }
 
@@ -126,8 +74,6 @@ pub State is store.Tables
 
 pub const database = saved_state.Database<State>.new()
 
-pub fn State.role(self, member: Str, audit: Str) -> Role? { @seats.get((member, audit)) }
-
 // Whether this audit's auditor and partner have the same roles in the other. They can then both see
 // it, so this one's report may mention it.
 pub fn State.has_same_people(self, id: Str, other: Str) -> Bool {
@@ -150,34 +96,6 @@ pub fn State.check_stage(self, id: Str, wanted: Stage) {
     :testing => fail error.conflict("The sample has already been drawn.", code: "already_drawn")
     :reported => fail error.conflict("The report has been issued.", code: "already_reported")
   }
-}
-
-pub fn State.open_audit(edit self, id: Str, take audit: Audit, auditor: Str, partner: Str) {
-  @audits.insert(id, Private(id, audit))
-  @seats.insert((auditor, id), :auditor)
-  @seats.insert((partner, id), :partner)
-}
-
-// `audit` is the row that's stored under `id`.
-pub fn State.correct_client(edit self, id: Str, audit: Audit, client: ClientName) {
-  claim if (old self).audit_of(id) == audit { @audit_of(id)?.client == client }
-  claim if client == audit.client { @audits.row(id) == (old self).audits.row(id) }
-
-  if client == audit.client { return }
-  reported_client = if @reports.has(id) { some(audit.client_in_report()) } else { none }
-  var corrected = Audit { ..audit, client, reported_client }
-  replaced = spelling.name_key(audit.client)
-  if @samples.has(id) and audit.former_clients.all(name => spelling.name_key(name) != replaced) {
-    corrected.former_clients.push(audit.client)
-  }
-
-  @audits.put(id, Private(id, corrected))
-}
-
-pub fn State.discard_audit(edit self, id: Str) {
-  @audits.remove(id)
-  @inventories.remove(id)
-  for key in @seats.all_with_key(it => it.audit, id).keys() { @seats.remove(key) }
 }
 
 pub fn State.draw_sample(edit self, id: Str, inventory: Inventory, sample: Sample) {
@@ -312,9 +230,8 @@ pub State is saved_state.Stored {
     State { audits: _, seats: _, inventories: _, samples: _, picks: _, findings: _, reports: _ } =
       after
 
-    kept_auditor =
-      tx.keeps_rule("only its auditor changes an audit", is_by_auditor(before, after, tx.user_id))
-    proved require kept_auditor
+    audit_rules(before, after, edit tx)
+    name_rules(before, after, edit tx)
 
     kept_draw = tx.keeps_rule(
       "a sample is drawn once, and its audit and inventory then stay",
@@ -338,34 +255,6 @@ pub State is saved_state.Stored {
       tx.keeps_rule("a report and its findings are final", keeps_reports(before, after))
     proved require kept_reports
 
-    kept_opening = tx.keeps_rule(
-      "an audit's period and people never change",
-      keeps_seats(before, after)
-        and all_audit_edits(before, after, private_rows.read_as, (_, was, now) => {
-          Audit { client, reported_client, former_clients, .. } = was
-          Audit { ..now, client, reported_client, former_clients } == was
-        }),
-    )
-    proved require kept_opening
-
-    kept_name = tx.keeps_rule(
-      "a report keeps the client's name that it was issued with",
-      all_audit_edits(before, after, private_rows.read_as, (id, was, now) => {
-        expected = if before.reports.has(id) { was.client_in_report() } else { now.client }
-        now.client_in_report() == expected
-      }),
-    )
-    proved require kept_name
-
-    kept_opener = tx.keeps_rule(
-      "an audit's only auditor is the member who opens it",
-      after.seats.all_changes(
-        before.seats,
-        ((member, _), _, now) => now != :auditor or member == tx.user_id,
-      ),
-    )
-    proved require kept_opener
-
     tx.guard_rule(
       "a report waits until every pick is examined",
       reports_are_complete(before, after),
@@ -375,17 +264,6 @@ pub State is saved_state.Stored {
       "a line has at most 100 findings",
       after.findings.all_changes(before.findings, ((_, _, revision), _, _) => revision <= 100),
       message: "This line has too many findings.",
-    )
-
-    tx.guard_rule(
-      "an audit has at most ten names from its draw on",
-      all_audit_edits(
-        before,
-        after,
-        private_rows.read_as,
-        (_, _, now) => now.name_keys().size <= 10,
-      ),
-      message: "This audit has had too many names since its draw.",
     )
 
     tx.guard_rule(
@@ -411,10 +289,7 @@ pub State is saved_state.Stored {
     if not tx.skips_proof {
       proved require if before.samples_are_exact() { after.samples_are_exact() }
       proved require if before.findings_are_numbered() { after.findings_are_numbered() }
-      proved require corrections_keep_work(before, after)
       proved require draws_lay_every_line(before, after)
-      proved require changes_hide_no_draw(before, after)
-      proved require former_names_were_held(before, after)
       proved require intervals_follow_terms(before, after)
       proved require assesses_findings(before, after)
       proved require only_errors_widen(before, after)
@@ -426,25 +301,6 @@ pub State is saved_state.Stored {
       proved require reports_keep_secrets(before, after)
     }
   }
-}
-
-fn State.is_auditor(self, member: Str, id: Str) -> Bool { @role(member, id) == :auditor }
-
-fn is_by_auditor(before: State, after: State, member: Str) -> Bool {
-  after.audits.all_changes(before.audits, (id, was, _) => {
-    if was is none { after.is_auditor(member, id) } else { before.is_auditor(member, id) }
-  })
-    and after.inventories.all_changes(
-      before.inventories,
-      (id, _, _) => before.is_auditor(member, id),
-    )
-    and after.samples.all_changes(before.samples, (id, _, _) => before.is_auditor(member, id))
-    and after.picks.all_changes(before.picks, ((id, _), _, _) => before.is_auditor(member, id))
-    and after.findings.all_changes(
-      before.findings,
-      ((id, _, _), _, _) => before.is_auditor(member, id),
-    )
-    and after.reports.all_changes(before.reports, (id, _, _) => before.is_auditor(member, id))
 }
 
 // Discarding the audit would hide a draw from its partner.
@@ -479,34 +335,6 @@ fn keeps_reports(before: State, after: State) -> Bool {
     and after.findings.all_changes(before.findings, ((id, _, _), _, _) => not after.reports.has(id))
 }
 
-fn keeps_seats(before: State, after: State) -> Bool {
-  after.seats.all_changes(before.seats, ((_, id), _, now) => {
-    if now is none {
-      not after.audits.has(id)
-    } else {
-      after.audits.has(id) and not before.audits.has(id)
-    }
-  })
-}
-
-// Tests each audit that was changed, but not opened or discarded. The caller supplies the readers,
-// so that a route can't use this to see an audit.
-fn all_audit_edits(
-  before: State,
-  after: State,
-  reader_for: fn(Str) -> Reader,
-  rule: fn(Str, Audit, Audit) -> Bool,
-) -> Bool {
-  after.audits.all_changes(before.audits, (id, old_row, new_row) => {
-    reader = reader_for(id)
-    match (old_row, new_row) {
-      (some(first), some(last)) =>
-        first.read(reader) is some(was) and last.read(reader) is some(now) and rule(id, was, now)
-      else => true
-    }
-  })
-}
-
 fn reports_are_complete(before: State, after: State) -> Bool {
   after.reports.all_changes(
     before.reports,
@@ -517,13 +345,6 @@ fn reports_are_complete(before: State, after: State) -> Bool {
 // An auditor whose rows are older than a limit may be over it, and can still do what adds nothing.
 fn keeps_quota(before: State, after: State, limit: Int, used: fn(State) -> Int) -> Bool {
   used(after) <= limit or used(after) <= used(before)
-}
-
-pub fn State.audits_by(self, auditor: Str) -> List<Text> {
-  claim result.all_distinct(id => id)
-  claim every id: Text { result.has(id) == (@seats.row((auditor, id)) == :auditor) }
-
-  @seats.all_with_key(it => it.auditor, auditor).keys().map(((_, id)) => id)
 }
 
 fn State.line_count(self, auditor: Str) -> Int {
