@@ -9,115 +9,6 @@ pub proof fn new_state_is_valid() {
   claim State {}.samples_are_exact() and State {}.findings_are_numbered()
 }
 
-// The sampled lines are just those that the recorded draw selects from the stored inventory.
-spec fn State.samples_are_exact(self) -> Bool {
-  every id: Text {
-    (@samples.row(id) is none or @inventory_of(id) is not none)
-      and @has_offset_for_every_line(id)
-      and every index: Size { @sampled_as(id, index) == @selected_as(id, index) }
-  }
-}
-
-spec fn State.has_offset_for_every_line(self, id: AuditId) -> Bool {
-  if @sample_of(id)?.draw.offsets is some(offsets) { @inventory_of(id)?.lines.size == offsets.size }
-}
-
-spec fn State.sampled_as(self, id: AuditId, index: Size) -> Selection? {
-  if @picks.row((id, index)) is some(:sampled(selection)) { selection } else { none }
-}
-
-spec fn State.selected_as(self, id: AuditId, index: Size) -> Selection? {
-  (try @sample_of(id)).draw.selection_at(try @inventory_of(id), index)
-}
-
-// A new sample's offsets lay the stored inventory's lines end to end, in some order.
-spec fn draws_lay_every_line(before: State, after: State) -> Bool {
-  every id: Text {
-    if before.samples.row(id) is none and after.sample_of(id) is some(sample) {
-      after.inventory_of(id) is some(inventory) and sample.draw.lays_out(inventory)
-    }
-  }
-}
-
-// A new sample's interval follows from its terms, if it has any, and the stored inventory.
-spec fn intervals_follow_terms(before: State, after: State) -> Bool {
-  every id: Text {
-    if before.samples.row(id) is none
-        and after.sample_of(id) is some(sample)
-        and sample.terms is some(terms) {
-      after.inventory_of(id) is some(inventory)
-        and terms.gives(inventory.total, sample.draw.interval)
-    }
-  }
-}
-
-// A line's findings count from 1 with no gaps, so the one whose number is their count is the
-// latest.
-spec fn State.findings_are_numbered(self) -> Bool {
-  every key: FindingKey {
-    (@findings.row(key) is not none) == (1 <= key.2 <= @findings.count_in(:under((key.0, key.1))))
-  }
-}
-
-// A new finding is assessed from its own evidence, the stored line and the audit's period.
-spec fn assesses_findings(before: State, after: State) -> Bool {
-  every key: FindingKey {
-    if before.findings.row(key) is none and after.findings.row(key) is not none {
-      after.finding_at(key) is some(finding)
-        and before.audit_of(key.0) is some(audit)
-        and before.line_at(key.0, key.1) is some(line)
-        and evidence.assess(line, finding.evidence, audit.period) == finding.assessment
-    }
-  }
-}
-
-// A new extra line comes with a new error that isn't trivial, in a similar line which had added
-// none before.
-spec fn only_errors_widen(before: State, after: State) -> Bool {
-  every id: Text {
-    every index: Size {
-      if before.picks.row((id, index)) is none
-          and after.picks.row((id, index)) is some(:extra(cause)) {
-        any revision: Int { calls_for_widening(before, after, (id, cause, revision)) }
-          and not has_extra(before.picks, id, cause)
-          and before.inventory_of(id) is some(inventory)
-          and widening.is_similar(inventory, cause, index)
-      }
-    }
-  }
-}
-
-// An error is saved along with its extra lines, unless it's trivial or an earlier error in that
-// line added them.
-spec fn every_error_widens(before: State, after: State) -> Bool {
-  every key: FindingKey {
-    (id, cause, _) = key
-    if calls_for_widening(before, after, key) and not has_extra(before.picks, id, cause) {
-      before.inventory_of(id) is some(inventory)
-        and any extra: List<Size> { is_widened(after.picks, id, inventory, cause, extra) }
-    }
-  }
-}
-
-spec fn calls_for_widening(before: State, after: State, key: FindingKey) -> Bool {
-  before.findings.row(key) is none
-    and after.finding_at(key) is some(finding)
-    and finding.assessment.is_error()
-    and not before.is_trivial(key.0, key.1, finding)
-}
-
-// It's in an extra line, whose evidence was seen and is within the draw's trivial amount either
-// way.
-spec fn State.is_trivial(self, id: AuditId, index: Size, finding: Finding) -> Bool {
-  @picks.row((id, index)) is some(:extra(_))
-    and finding.evidence is :seen(_)
-    and @sample_of(id)?.terms is some(terms)
-    and @line_at(id, index) is some(line)
-    and -terms.trivial.units
-      < line.claimed.units - finding.assessment.supported.units
-      < terms.trivial.units
-}
-
 // A new report's figures come from the stored inventory, interval, terms, picks and latest
 // findings.
 spec fn reports_are_true(before: State, after: State) -> Bool {

@@ -1,5 +1,5 @@
 // The stored data, and the rules that every change to it has to pass.
-part invariants, state/audits, state/names
+part invariants, state/audits, state/names, state/samples, state/findings, state/extra_lines
 
 import error
 import server/private_rows { Private, Reader }
@@ -15,13 +15,6 @@ import ./sampling { Pick, Draw, Selection }
 import ./spelling
 import ./widening
 
-// It has no terms if the auditor gave the interval herself.
-pub data Sample { draw: Draw, drawn_at: Moment, terms: Terms? = none }
-pub Sample is store.Row { draw as "plan" }
-
-pub type Note = Text where it.size <= 2_000
-pub data Finding { evidence: Evidence, note: Note, assessment: Assessment, recorded_at: Moment }
-
 pub type Stage = planning | testing | reported
 
 pub data InventoryIndexes { lines: store.Index<Text> }
@@ -29,28 +22,6 @@ pub data InventoryIndexes { lines: store.Index<Text> }
 pub InventoryIndexes is store.Indexes<Text, Private<Frozen<Inventory>>> {
   fn add_keys(edit self, audit: Text, stored: Private<Frozen<Inventory>>) {
     @lines.add_amount(audit, stored.read_for_index(@lines).lines.size)
-  }
-}
-
-pub data PickIndexes { cause: store.Index<(Text, Size)> }
-
-pub PickIndexes is store.Indexes<(Text, Size), Pick> {
-  fn add_keys(edit self, key: (Text, Size), pick: Pick) {
-    if pick is :extra(cause) { @cause.add((key.0, cause)) }
-  }
-}
-
-pub type Picks = store.Table<(Text, Size), Pick, store.InMemory, PickIndexes>
-
-// An audit, a line's index, and which of that line's findings this is, counting from 1.
-pub type FindingKey = (Text, Size, Int)
-
-pub data FindingIndexes { first_in_audit: store.Index<Text> }
-
-pub FindingIndexes is store.Indexes<FindingKey, Private<Finding>> {
-  fn add_keys(edit self, key: FindingKey, _finding: Private<Finding>) {
-    (audit, _, revision) = key
-    if revision == 1 { @first_in_audit.add(audit) }
   }
 }
 
@@ -98,112 +69,6 @@ pub fn State.check_stage(self, id: Str, wanted: Stage) {
   }
 }
 
-pub fn State.draw_sample(edit self, id: Str, inventory: Inventory, sample: Sample) {
-  claim every index in 0..inventory.lines.size {
-    if sample.draw.selection_at(inventory, index) is some(selection) {
-      @picks.row((id, index)) == :sampled(selection)
-    }
-  }
-
-  claim only_adds_selected(old @picks, @picks, id, inventory, sample.draw)
-  claim @sample_of(id) == sample
-
-  @samples.insert(id, Private(id, sample))
-  for chosen in sampling.select(inventory, sample.draw) {
-    invariant only_adds_selected(old @picks, @picks, id, inventory, sample.draw)
-
-    @picks.insert((id, chosen.index), :sampled(chosen.selection))
-  }
-}
-
-spec fn only_adds_selected(
-  before: Picks,
-  after: Picks,
-  id: Str,
-  inventory: Inventory,
-  draw: Draw,
-) -> Bool {
-  every key: (Text, Size) {
-    after.row(key) == before.row(key)
-      or (key.0 == id
-        and before.row(key) is none
-        and after.row(key) is some(:sampled(selection))
-        and draw.selection_at(inventory, key.1) == selection)
-  }
-}
-
-pub fn State.add_finding(edit self, id: Str, index: Size, take finding: Finding) {
-  claim if (old self).findings_are_numbered() { @findings_are_numbered() }
-  claim @latest_finding(id, index) == finding
-
-  revision = @findings.count_under((id, index)) + 1
-  @findings.insert((id, index, revision), Private(id, finding))
-}
-
-// Picks extra lines for an error in the line at `cause`, and returns their indexes. A line does
-// this only once, however often its finding is corrected.
-pub fn State.widen(edit self, id: Str, inventory: Inventory, cause: Size) -> List<Size> {
-  // It adds the lines that it returns, and changes no other pick.
-  claim adds_extra(old @picks, @picks, id, cause, result)
-  claim every index in result { widening.is_similar(inventory, cause, index) }
-
-  claim if has_extra(old @picks, id, cause) {
-    result.is_empty()
-  } else {
-    is_widened(@picks, id, inventory, cause, result)
-  }
-
-  if @picks.count_by(it => it.cause, (id, cause)) > 0 { return [] }
-
-  picked = Set.of(@picks.all().under(id).keys().map(((_, index)) => index))
-  prove every index: Size { picked.has(index) == (@picks.row((id, index)) is not none) }
-  prove every index: Size { @picks.row((id, index)) != :extra(cause) }
-  extra = widening.extra_lines(inventory, cause, picked)
-  for done, index in extra {
-    invariant adds_extra(old @picks, @picks, id, cause, extra[..done])
-
-    @picks.insert((id, index), :extra(cause))
-  }
-
-  extra
-}
-
-spec fn adds_extra(before: Picks, after: Picks, id: Text, cause: Size, indexes: [Size]) -> Bool {
-  every key: (Text, Size) {
-    if key.0 == id and indexes.has(key.1) {
-      before.row(key) is none and after.row(key) == :extra(cause)
-    } else {
-      after.row(key) == before.row(key)
-    }
-  }
-}
-
-spec fn has_extra(picks: Picks, id: Text, cause: Size) -> Bool {
-  any index: Size { picks.row((id, index)) == :extra(cause) }
-}
-
-// These are all of the extra lines for the one at `cause`. There are three, or fewer if no similar
-// line is left, and none that's left should have come before them.
-spec fn is_widened(
-  picks: Picks,
-  id: Text,
-  inventory: Inventory,
-  cause: Size,
-  extra: [Size],
-) -> Bool {
-  opaque
-  extra.size <= 3
-    and every index in extra { extra.count(other => other == index) == 1 }
-    and every index: Size {
-      (picks.row((id, index)) == :extra(cause)) == extra.has(index)
-    }
-    and every left: Size {
-      if widening.is_similar(inventory, cause, left) and picks.row((id, left)) is none {
-        extra.size == 3 and every index in extra { widening.comes_first(inventory, index, left) }
-      }
-    }
-}
-
 pub fn State.add_report(edit self, id: Str, take issued: Report) {
   claim if (old self).is_true_report(id, issued) { reports_are_true(old self, self) }
   claim if (old self).is_prudent_report(id, issued) { reports_are_prudent(old self, self) }
@@ -218,10 +83,6 @@ pub fn State.add_report(edit self, id: Str, take issued: Report) {
   @reports.insert(id, Private(id, issued))
 }
 
-pub fn State.unexamined_count(self, id: Str) -> Int {
-  @picks.count_under(id) - @findings.count_by(it => it.first_in_audit, id)
-}
-
 pub State is saved_state.Stored {
   keeps_members = true
 
@@ -232,24 +93,9 @@ pub State is saved_state.Stored {
 
     audit_rules(before, after, edit tx)
     name_rules(before, after, edit tx)
-
-    kept_draw = tx.keeps_rule(
-      "a sample is drawn once, and its audit and inventory then stay",
-      keeps_draws(before, after),
-    )
-    proved require kept_draw
-
-    kept_picks = tx.keeps_rule(
-      "no pick is dropped, swapped or slipped into the sample",
-      keeps_picks(before, after),
-    )
-    proved require kept_picks
-
-    kept_findings = tx.keeps_rule(
-      "findings are on picked lines, and are never changed or lost",
-      keeps_findings(before, after),
-    )
-    proved require kept_findings
+    sample_rules(before, after, edit tx)
+    finding_rules(before, after, edit tx)
+    extra_line_rules(before, after, tx)
 
     kept_reports =
       tx.keeps_rule("a report and its findings are final", keeps_reports(before, after))
@@ -258,12 +104,6 @@ pub State is saved_state.Stored {
     tx.guard_rule(
       "a report waits until every pick is examined",
       reports_are_complete(before, after),
-    )
-
-    tx.guard_rule(
-      "a line has at most 100 findings",
-      after.findings.all_changes(before.findings, ((_, _, revision), _, _) => revision <= 100),
-      message: "This line has too many findings.",
     )
 
     tx.guard_rule(
@@ -287,13 +127,6 @@ pub State is saved_state.Stored {
     )
 
     if not tx.skips_proof {
-      proved require if before.samples_are_exact() { after.samples_are_exact() }
-      proved require if before.findings_are_numbered() { after.findings_are_numbered() }
-      proved require draws_lay_every_line(before, after)
-      proved require intervals_follow_terms(before, after)
-      proved require assesses_findings(before, after)
-      proved require only_errors_widen(before, after)
-      proved require every_error_widens(before, after)
       proved require if before.samples_are_exact() { reports_are_true(before, after) }
       proved require if before.samples_are_exact() { reports_cover_large_lines(before, after) }
       proved require reports_are_prudent(before, after)
@@ -301,33 +134,6 @@ pub State is saved_state.Stored {
       proved require reports_keep_secrets(before, after)
     }
   }
-}
-
-// Discarding the audit would hide a draw from its partner.
-fn keeps_draws(before: State, after: State) -> Bool {
-  after.samples.all_old_rows(before.samples, _ => false)
-    and after.inventories.all_changes(before.inventories, (id, _, _) => not after.samples.has(id))
-    and after.audits.all_changes(
-      before.audits,
-      (id, _, now) => now is not none or not after.samples.has(id),
-    )
-}
-
-// A sampled line comes with the draw, and an extra one with a finding on its cause.
-fn keeps_picks(before: State, after: State) -> Bool {
-  after.picks.all_changes(before.picks, ((id, _), was, now) => match (was, now) {
-    (none, some(:sampled(_))) => after.samples.has(id) and not before.samples.has(id)
-    (none, some(:extra(cause))) =>
-      after.findings.count_under((id, cause)) > before.findings.count_under((id, cause))
-    else => false
-  })
-}
-
-fn keeps_findings(before: State, after: State) -> Bool {
-  after.findings.all_changes(
-    before.findings,
-    ((id, index, _), was, _) => was is none and before.picks.has((id, index)),
-  )
 }
 
 fn keeps_reports(before: State, after: State) -> Bool {

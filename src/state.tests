@@ -138,8 +138,8 @@ test "only its auditor draws a sample" {
   expect refusal(opened(), "pat", state => draw(edit state)) == "only its auditor changes an audit"
 }
 
-test "a sample is drawn once, and its audit and inventory then stay" {
-  rule = "a sample is drawn once, and its audit and inventory then stay"
+test "a sample is drawn once, and then its inventory is fixed and its audit can't be discarded" {
+  rule = "a sample is drawn once, and then its inventory is fixed and its audit can't be discarded"
   expect refusal(drawn(), "ann", state => state.samples.remove("a")) == rule
   redrawn = sample_from(7)
   expect refusal(drawn(), "ann", state => state.samples.put("a", Private("a", redrawn))) == rule
