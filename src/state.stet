@@ -1,5 +1,7 @@
-// The stored data, and the rules that every change to it has to pass.
-part invariants, state/audits, state/names, state/samples, state/findings, state/extra_lines
+// The stored data. Each part in state/ has one subject's rows, its edits, and the rules that every
+// change has to pass.
+part state/audits, state/names, state/samples, state/findings, state/extra_lines
+part state/reports, state/listed_draws, state/quotas, state/spec_rows
 
 import error
 import server/private_rows { Private, Reader }
@@ -11,19 +13,11 @@ import ./misstatements { Outcome }
 import ./period { Period }
 import ./planning { Terms }
 import ./report { OtherDraw, Report }
-import ./sampling { Pick, Draw, Selection }
+import ./sampling { Draw, Pick, Selection }
 import ./spelling
 import ./widening
 
 pub type Stage = planning | testing | reported
-
-pub data InventoryIndexes { lines: store.Index<Text> }
-
-pub InventoryIndexes is store.Indexes<Text, Private<Frozen<Inventory>>> {
-  fn add_keys(edit self, audit: Text, stored: Private<Frozen<Inventory>>) {
-    @lines.add_amount(audit, stored.read_for_index(@lines).lines.size)
-  }
-}
 
 // The owner of each Private row is its audit's id.
 pub type State {
@@ -45,17 +39,6 @@ pub State is store.Tables
 
 pub const database = saved_state.Database<State>.new()
 
-// Whether this audit's auditor and partner have the same roles in the other. They can then both see
-// it, so this one's report may mention it.
-pub fn State.has_same_people(self, id: Str, other: Str) -> Bool {
-  claim result == @seats_match(id, other)
-
-  @seats
-    .all_with_key(it => it.audit, id)
-    .keys()
-    .all(((member, _)) => @role(member, other) == @role(member, id))
-}
-
 pub fn State.stage(self, id: Str) -> Stage {
   if @reports.has(id) { :reported } else if @samples.has(id) { :testing } else { :planning }
 }
@@ -69,94 +52,52 @@ pub fn State.check_stage(self, id: Str, wanted: Stage) {
   }
 }
 
-pub fn State.add_report(edit self, id: Str, take issued: Report) {
-  claim if (old self).is_true_report(id, issued) { reports_are_true(old self, self) }
-  claim if (old self).is_prudent_report(id, issued) { reports_are_prudent(old self, self) }
-  claim if issued.other_draws is some(listed) and (old self).are_other_draws(id, listed) {
-    reports_list_other_draws(old self, self)
-  }
-
-  claim if issued.other_draws is some(listed) and (old self).readers_can_see(id, listed) {
-    reports_keep_secrets(old self, self)
-  }
-
-  @reports.insert(id, Private(id, issued))
-}
-
 pub State is saved_state.Stored {
   keeps_members = true
 
+  // A `keeps_rule` is proved, and also checked on every write. A `guard_rule` is only checked. The
+  // rules under `if not tx.skips_proof` are only proved, and never run. A client hears of the first
+  // rule that's broken, so the order matters.
   fn rules(before: State, after: State, edit tx: Tx) {
     // A new table won't compile until it's listed here.
     State { audits: _, seats: _, inventories: _, samples: _, picks: _, findings: _, reports: _ } =
       after
+
+    // This rule covers every table. The parts' rules are only proved of the routes because this
+    // function also has a `proved require` of its own.
+    kept_auditor =
+      tx.keeps_rule("only its auditor changes an audit", is_by_auditor(before, after, tx.user_id))
+    proved require kept_auditor
 
     audit_rules(before, after, edit tx)
     name_rules(before, after, edit tx)
     sample_rules(before, after, edit tx)
     finding_rules(before, after, edit tx)
     extra_line_rules(before, after, tx)
-
-    kept_reports =
-      tx.keeps_rule("a report and its findings are final", keeps_reports(before, after))
-    proved require kept_reports
-
-    tx.guard_rule(
-      "a report waits until every pick is examined",
-      reports_are_complete(before, after),
-    )
-
-    tx.guard_rule(
-      "an auditor has at most 1,000 audits",
-      after.seats.count_by(it => it.auditor, tx.user_id) <= 1_000,
-      message: "You have too many audits.",
-    )
-
-    // Every row is in memory and a drawn audit is never removed, so these two keep one auditor from
-    // filling the server. Picks need no limit, since a line has at most one.
-    tx.guard_rule(
-      "an auditor has at most 500,000 lines",
-      keeps_quota(before, after, 500_000, state => state.line_count(tx.user_id)),
-      message: "Your audits have too many lines in all.",
-    )
-
-    tx.guard_rule(
-      "an auditor has at most 100,000 findings",
-      keeps_quota(before, after, 100_000, state => state.finding_count(tx.user_id)),
-      message: "Your audits have too many findings in all.",
-    )
-
-    if not tx.skips_proof {
-      proved require if before.samples_are_exact() { reports_are_true(before, after) }
-      proved require if before.samples_are_exact() { reports_cover_large_lines(before, after) }
-      proved require reports_are_prudent(before, after)
-      proved require reports_list_other_draws(before, after)
-      proved require reports_keep_secrets(before, after)
-    }
+    report_rules(before, after, edit tx)
+    listed_draw_rules(before, after, tx)
+    quota_rules(before, after, edit tx)
   }
 }
 
-fn keeps_reports(before: State, after: State) -> Bool {
-  after.reports.all_old_rows(before.reports, _ => false)
-    and after.findings.all_changes(before.findings, ((id, _, _), _, _) => not after.reports.has(id))
+fn is_by_auditor(before: State, after: State, member: Str) -> Bool {
+  after.audits.all_changes(before.audits, (id, was, _) => {
+    if was is none { after.is_auditor(member, id) } else { before.is_auditor(member, id) }
+  })
+    and after.inventories.all_changes(
+      before.inventories,
+      (id, _, _) => before.is_auditor(member, id),
+    )
+    and after.samples.all_changes(before.samples, (id, _, _) => before.is_auditor(member, id))
+    and after.picks.all_changes(before.picks, ((id, _), _, _) => before.is_auditor(member, id))
+    and after.findings.all_changes(
+      before.findings,
+      ((id, _, _), _, _) => before.is_auditor(member, id),
+    )
+    and after.reports.all_changes(before.reports, (id, _, _) => before.is_auditor(member, id))
 }
 
-fn reports_are_complete(before: State, after: State) -> Bool {
-  after.reports.all_changes(
-    before.reports,
-    (id, _, _) => after.samples.has(id) and after.unexamined_count(id) == 0,
-  )
-}
-
-// An auditor whose rows are older than a limit may be over it, and can still do what adds nothing.
-fn keeps_quota(before: State, after: State, limit: Int, used: fn(State) -> Int) -> Bool {
-  used(after) <= limit or used(after) <= used(before)
-}
-
-fn State.line_count(self, auditor: Str) -> Int {
-  @audits_by(auditor).sum(id => @inventories.sum_by(it => it.lines, id))
-}
-
-fn State.finding_count(self, auditor: Str) -> Int {
-  @audits_by(auditor).sum(id => @findings.count_under(id))
+// Some rules are only proved of a state that has these two properties, which every change keeps.
+pub proof fn new_state_is_valid() {
+  claim State {}.samples_are_exact() and State {}.findings_are_numbered()
 }

@@ -49,11 +49,7 @@ pub fn State.discard_audit(edit self, id: Str) {
   for key in @seats.all_with_key(it => it.audit, id).keys() { @seats.remove(key) }
 }
 
-inline fn audit_rules(before: State, after: State, edit tx: Tx) {
-  kept_auditor =
-    tx.keeps_rule("only its auditor changes an audit", is_by_auditor(before, after, tx.user_id))
-  proved require kept_auditor
-
+fn audit_rules(before: State, after: State, edit tx: Tx) {
   kept_opening = tx.keeps_rule(
     "an audit's period and people never change",
     keeps_seats(before, after)
@@ -72,23 +68,6 @@ inline fn audit_rules(before: State, after: State, edit tx: Tx) {
     ),
   )
   proved require kept_opener
-}
-
-fn is_by_auditor(before: State, after: State, member: Str) -> Bool {
-  after.audits.all_changes(before.audits, (id, was, _) => {
-    if was is none { after.is_auditor(member, id) } else { before.is_auditor(member, id) }
-  })
-    and after.inventories.all_changes(
-      before.inventories,
-      (id, _, _) => before.is_auditor(member, id),
-    )
-    and after.samples.all_changes(before.samples, (id, _, _) => before.is_auditor(member, id))
-    and after.picks.all_changes(before.picks, ((id, _), _, _) => before.is_auditor(member, id))
-    and after.findings.all_changes(
-      before.findings,
-      ((id, _, _), _, _) => before.is_auditor(member, id),
-    )
-    and after.reports.all_changes(before.reports, (id, _, _) => before.is_auditor(member, id))
 }
 
 fn keeps_seats(before: State, after: State) -> Bool {

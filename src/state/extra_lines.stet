@@ -65,7 +65,7 @@ spec fn is_widened(
     }
 }
 
-inline fn extra_line_rules(before: State, after: State, tx: Tx) {
+fn extra_line_rules(before: State, after: State, tx: Tx) {
   if not tx.skips_proof {
     proved require only_errors_widen(before, after)
     proved require every_error_widens(before, after)

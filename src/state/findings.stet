@@ -28,7 +28,7 @@ pub fn State.unexamined_count(self, id: Str) -> Int {
   @picks.count_under(id) - @findings.count_by(it => it.first_in_audit, id)
 }
 
-inline fn finding_rules(before: State, after: State, edit tx: Tx) {
+fn finding_rules(before: State, after: State, edit tx: Tx) {
   kept_findings = tx.keeps_rule(
     "findings are on picked lines, and are never changed or lost",
     keeps_findings(before, after),

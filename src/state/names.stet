@@ -57,7 +57,7 @@ spec fn has_key(name: ClientName, key: Text) -> Bool {
   if spelling.name_key(name) returns found { found == key }
 }
 
-inline fn name_rules(before: State, after: State, edit tx: Tx) {
+fn name_rules(before: State, after: State, edit tx: Tx) {
   kept_name = tx.keeps_rule(
     "a report keeps the client's name that it was issued with",
     all_audit_edits(before, after, private_rows.read_as, (id, was, now) => {

@@ -49,7 +49,7 @@ spec fn only_adds_selected(
   }
 }
 
-inline fn sample_rules(before: State, after: State, edit tx: Tx) {
+fn sample_rules(before: State, after: State, edit tx: Tx) {
   kept_draw = tx.keeps_rule(
     "a sample is drawn once, and then its inventory is fixed and its audit can't be discarded",
     keeps_draws(before, after),
