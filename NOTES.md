@@ -9,7 +9,7 @@ None.
    from the recorded start, interval and offsets.
 2. A line at least as large as the interval is always examined before the partner gets a report.
 3. A sample is drawn once, and its interval follows from its terms, if it has any. After that nobody
-   changes the terms or the inventory, or drops or swaps a pick.
+   changes the terms or the inventory, drops or swaps a pick, or discards the audit.
 4. Missing evidence counts as an error for the line's whole claim, and never earns a substitute.
 5. An error widens testing among similar lines, unless it's in an extra line whose evidence was seen
    and is misstated by less than `trivial_kg`. Extra lines never move the projection or an upper
@@ -26,51 +26,35 @@ None.
 11. Nothing that one member stores stops another from saving, on a server with 2 GB.
 
 ## Other rules
-- A line claims its quantity times its factor. A total of the client's own isn't read, so compare it
-  with the audit's `claimed_kg` before the draw.
-- Quantities and kilograms have up to 3 decimal places, and factors 8. An input with more is refused.
-- A line of 0 kg can't be hit by the sample, so the report counts such lines. A negative line, such
-  as a credit note, is refused.
+- A negative line, such as a credit note, is refused. One bad line refuses the whole inventory.
 - Lines are numbered from 1 in the order given, and are always listed by number. Until the draw,
-  their offsets follow that order too. One bad line refuses the whole inventory.
-- A CSV needs a header with all seven columns, even if it has no rows. Other columns are ignored, but
-  no two may have the same name.
-- Lines are similar if they have the same activity. An error adds the three largest similar lines
-  that aren't picked yet, also when it's in an extra line. Of two of the same size, the one with
-  the lower number is picked first.
+  their offsets follow that order too.
+- A CSV needs a header with all seven columns, even if it has no rows. Other columns are ignored,
+  but no two may have the same name.
+- Of two similar lines of the same size, the one with the lower number is added first.
 - In activities and clients' names, a dot above an i never counts, even beside another accent.
-- In a unit, a letter with an accent is outside ASCII however it was typed, so `UNITÉ` isn't `unité`.
-  Signs that Unicode takes for a letter, such as those for the ohm and the kelvin, are that letter.
-- An inventory's similar lines are settled when it's loaded, so an older one may tell `i` from `İ`.
+- In a unit, a letter with an accent is outside ASCII however it was typed, so `UNITÉ` isn't
+  `unité`. Signs that Unicode takes for a letter, such as those for the ohm and the kelvin, are that
+  letter.
 - A correction of the name is saved as typed, even if it differs only in case or spaces.
 - The name at the draw is the first of an audit's ten. They go on counting after its report, and
   going back to one of them is always allowed.
-- The start is a whole number of grams, from 0 to just under the interval. A point on a boundary
-  belongs to the line that begins there. The interval can't be more than the inventory claims.
+- The start may be 0, and a point on a boundary belongs to the line that begins there. The interval
+  can't be more than the inventory claims.
 - A draw's terms stand beside `interval_kg` in its sample, and are left out if it has none. A term
   that's sent as `null`, or empty in a query, is a bad one.
 - Bad terms or a bad name get their 400 before any 403, 404 or 409.
-- A plan only tries terms, so `interval_kg` gets 400 there even alone. Like any query, it ignores a
-  parameter that it doesn't know.
-- Any difference in quantity, unit, period or factor is an error, even if the kilograms agree.
-- The auditor judges which document is evidence for a line, so its name is recorded but not compared.
+- A plan only tries terms, so `interval_kg` gets 400 there even alone. It ignores a parameter that
+  it doesn't know.
+- The auditor judges which document is evidence for a line, so its name is recorded but not
+  compared.
 - Units aren't converted. A finding's factor is for the finding's own unit. Where the client rightly
   converted a document or split it between lines, record it as converted or split.
-- Evidence that reaches outside the reporting period is a period error, and supports only the share
-  of its days that are inside.
-- A line's latest finding is the one that counts. Its extra lines stay if the error is corrected.
 - Each finding is judged trivial or not by itself, so a second trivial error on a line adds no lines
   either. An error that changes no kilograms, such as a wrong unit, can be trivial too.
-- The limits use the interval that was drawn, also when it was lowered to the inventory's claim.
+- The upper limits use the interval that was drawn, also when it was lowered to the inventory's
+  claim.
 - The projection isn't capped, so it can be more than the small lines claim. The report gives what
-  they claim beside it.
-- Anyone who can reach the server may sign up, since it's for a firm's private network.
-- An older account that's named by an address can log in and audit, but can't be named as a partner.
-- The partner is another member, and can follow the audit from the start. Neither of them can be
-  replaced, and accounts can't be deleted.
-- An audit can't be discarded after its draw, so a partner sees every draw that names them.
-- Limits: 50,000 lines and 32 MiB in an inventory, a billion tonnes in an inventory or a finding,
-  and 100 findings on a line.
-- An auditor has at most 1,000 audits, with 500,000 lines and 100,000 findings among them. A write
-  that would add more gets 409, even partway through an audit. These limits are for the life of an
-  account, since a drawn audit is never removed.
+  they claim beside it, and counts the lines of 0 kg.
+- The partner is another member, and can follow the audit from the start. Accounts can't be deleted.
+- A refused write doesn't use up its `Idempotency-Key`.
