@@ -44,6 +44,7 @@ pub fn offsets_in(inventory: Inventory, order: [Size]) -> List<Emissions> {
 
   var offsets = List.filled(order.size, Emissions(0)), end: Emissions = 0
   for done, index in order {
+    // The next line begins where the last one that was laid ends.
     invariant offsets.size == order.size and end.units == end_of(inventory, order[..done], offsets)
 
     // No index comes twice, so a line that has been laid stays where it is.
