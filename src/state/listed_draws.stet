@@ -15,8 +15,8 @@ pub fn State.has_same_people(self, id: Str, other: Str) -> Bool {
 
 fn listed_draw_rules(before: State, after: State, tx: Tx) {
   if not tx.skips_proof {
-    proved require reports_list_other_draws(before, after)
     proved require reports_keep_secrets(before, after)
+    proved require reports_list_other_draws(before, after)
   }
 }
 
